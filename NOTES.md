@@ -1,0 +1,17 @@
+# Notes
+
+## Open questions about the spec
+- **Should one bad link stop the copy?** The spec only asks that it's explained. The copy is made
+  without it, and the exit code says that something was left out.
+- **Is a link to an outside folder an "outside target"?** Taken as yes. The whole folder is
+  borrowed, and its own links are treated like the trench's.
+- **May a link pass beyond the archive on its way?** Taken as yes, since only where it finally
+  resolves counts. So names and links beyond the archive are looked at, but no file there is opened.
+
+## Rules that must always hold
+1. Nothing from beyond the archive I named ends up in the copy, even if someone swaps a link midway.
+2. Every link in the copy leads to what it led to before, wherever the copy is moved.
+3. A link back to an ancestor never causes a loop, and never drags in the whole dig.
+4. Nothing goes missing silently: all is either copied, or named with the reason why not.
+5. Each file is copied once, with its bytes, mode, times and holes, and its hard links stay shared.
+6. The copy appears whole or not at all, and nothing that I already have is changed.
