@@ -1,0 +1,72 @@
+// The only way to the archive's contents. Every path is looked up from the archive's open top
+// folder, and the system follows no link on the way. So whatever is swapped for a link, and
+// whenever, nothing beyond the archive can be opened.
+import file_details
+import io
+import system { FileTime }
+import unix { Metadata }
+import ./paths { Names }
+
+// `place` is the archive's absolute path, with links resolved.
+pub type Archive { top: io.Folder, pub readonly place: Names }
+
+pub fn Archive.open(path: Path) -> Archive {
+  Archive { top: io.Folder.open_to_read(path), place: paths.split(io.real_path(path)) }
+}
+
+// Describes something that was seen a moment ago. A link is described, and not followed.
+pub fn Archive.metadata(self, path: [Text]) -> Metadata {
+  found = file_details.metadata_in(@top, paths.join(path)) catch e { fail as_change(e) }
+  found else fail @changed(path)
+}
+
+// Returns the sorted names in a folder, or none if this user may not list and enter it.
+pub fn Archive.list(self, path: [Text]) -> List<Text>? {
+  {
+    names = @top.list_names(paths.join(path))
+    if names.first() is some(name) { _ = @metadata(paths.child(path, name)) }
+    names
+  } catch e {
+    if e.reason is :denied { return none }
+    fail as_change(e)
+  }
+}
+
+pub fn Archive.can_read(self, path: [Text]) -> Bool {
+  _ = @top.open(paths.join(path)) catch e {
+    if e.reason is :denied { return false }
+    fail as_change(e)
+  }
+
+  true
+}
+
+// Lends `use` the open file, and fails unless it's as it was `seen`, both before and afterward.
+pub fn Archive.with_file(self, path: [Text], seen: Metadata, use: fn(io.File) fails io.Error) {
+  file = @top.open(paths.join(path)) catch e { fail as_change(e) }
+  if version(file_details.metadata_of(file)) != version(seen) { fail @changed(path) }
+  use(file)
+  if version(file_details.metadata_of(file)) != version(seen) { fail @changed(path) }
+}
+
+fn Archive.changed(self, path: [Text]) -> io.Error { @top.error(paths.join(path), :changed) }
+
+// A file's identity, with enough of its state to tell when it has been rewritten, or when its
+// inode has gone to a new file.
+pub data Version { device: Int, inode: Int, size: Int, modified: FileTime, changed: FileTime }
+
+pub fn version(file: Metadata) -> Version {
+  Version {
+    device: file.device,
+    inode: file.inode,
+    size: file.size,
+    modified: file.modified,
+    changed: file.changed,
+  }
+}
+
+// For a name that was just seen, these failures mean that someone has removed or replaced it.
+fn as_change(failure: io.Error) -> io.Error {
+  is_swap = failure.reason is :missing | :link | :not_folder | :is_folder | :not_file
+  if is_swap { io.Error { ..failure, reason: :changed } } else { failure }
+}

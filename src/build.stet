@@ -1,0 +1,55 @@
+// Carries out a plan. The copy is built in a hidden, private folder beside its destination, and
+// gets its name in one rename when it's complete and on the disk.
+import codec
+import io
+import ./archive { Archive }
+import ./paths
+import ./plan { Entry, Plan }
+
+const draft_prefix = ".standalone-unfinished-"
+const chunk_size = 1 << 20
+
+pub fn make_copy(source: Archive, plan: Plan, into: io.Folder, name: Str) {
+  draft_name = draft_prefix + codec.hex(Random.bytes(16))
+  {
+    into.make_folders(draft_name, mode: 0o700, durable: false)
+    draft = into.subfolder(draft_name)
+    fill(draft, source, plan)
+    draft.sync_tree()
+    into.rename_new(draft_name, name)
+  } catch e {
+    discard(into, draft_name)
+    fail e
+  }
+}
+
+fn fill(draft: io.Folder, source: Archive, plan: Plan) {
+  var buffer = List.filled(chunk_size, u8(0))
+  for entry in plan.entries[1..] {
+    at = paths.join(entry.at)
+    match entry.content {
+      :folder => draft.make_folders(at, mode: 0o700, durable: false)
+      :file => copy_file(draft, source, entry, edit buffer)
+    }
+  }
+}
+
+fn copy_file(draft: io.Folder, source: Archive, entry: Entry, edit buffer: [u8]) {
+  to = draft.create_new(paths.join(entry.at), replacing: none, mode: 0o600)
+  size = entry.metadata.size
+  source.with_file(entry.source, entry.metadata, from => {
+    for at in 0..size by chunk_size {
+      edit chunk = buffer[..min(chunk_size, size - at)]
+      if from.read_at(at, edit chunk) != chunk.size { fail from.error(:changed) }
+      to.write_at(at, chunk)
+    }
+  })
+
+  to.close()
+}
+
+fn discard(into: io.Folder, draft_name: Str) {
+  into.remove_tree(draft_name, durable: false) catch e {
+    Log.line("standalone: couldn't remove the unfinished copy: {e}")
+  }
+}

@@ -1,0 +1,35 @@
+// Paths as lists of names, with no `.`, `..` or slash in them. Nothing here looks at a disk.
+
+pub type Names = List<Text>
+
+pub fn split(path: Str) -> Names {
+  path.split('/').filter(name => not name.is_empty()).map(name => copy name)
+}
+
+pub fn join(path: [Text]) -> Text { path.join("/") }
+
+pub fn child(folder: [Text], name: Str) -> Names {
+  var path = copy folder
+  path.push(name)
+  path
+}
+
+// Whether `path` is `folder` itself, or anywhere below it.
+pub fn is_within(path: [Text], folder: [Text]) -> Bool {
+  folder.size <= path.size and path[..folder.size] == folder
+}
+
+// Returns the way down from `folder` to `path`, or none if `path` isn't within it.
+pub fn below(path: [Text], folder: [Text]) -> Names? {
+  claim if result is some(rest) { folder + rest == path }
+  claim (result is not none) == (folder.size <= path.size and path[..folder.size] == folder)
+
+  if is_within(path, folder) { copy path[folder.size..] } else { none }
+}
+
+test "a name that only begins like a folder's isn't within it" {
+  expect below(split("/dig/plans/a"), split("/dig/")) == split("plans/a")
+  expect below(split("/dig"), split("/dig")) == split("")
+  expect below(split("/dig-private/a"), split("/dig")) is none
+  expect below(split("/"), split("/dig")) is none
+}

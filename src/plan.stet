@@ -1,0 +1,28 @@
+// Turns a survey into the exact list of what to make. It doesn't touch the disk.
+import unix { Metadata }
+import ./paths { Names }
+import ./survey { Reason, Survey }
+
+pub type Content = folder | file
+
+// One name in the copy. `at` starts at the top of the copy, and `source` at that of the archive.
+pub data Entry { at: Names, source: Names, metadata: Metadata, content: Content }
+
+pub data Omission { source: Names, reason: Reason }
+
+// The entries are sorted, so the top comes first, and each folder comes before what's in it.
+pub data Plan { entries: List<Entry>, omissions: List<Omission> }
+
+pub fn Plan.of(survey: Survey) -> Plan {
+  var entries = survey.found.map((source, metadata) => Entry {
+    at: source[survey.trench.size..],
+    source,
+    metadata,
+    content: if metadata.kind is :folder { :folder } else { :file },
+  })
+
+  var omissions = survey.left_out.map((source, reason) => Omission { source, reason })
+  entries.sort_with((a, b) => a.at < b.at)
+  omissions.sort_with((a, b) => a.source < b.source)
+  Plan { entries, omissions }
+}

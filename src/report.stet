@@ -1,0 +1,66 @@
+// What the user is told about a plan.
+import system
+import ./paths
+import ./plan { Omission, Plan }
+
+// Explains each thing that's left out, and ends with the totals.
+pub fn outcome(plan: Plan, destination: Str) -> Text {
+  "{explanations(plan)}Made {printable(destination)}: {totals(plan)}.\n"
+}
+
+fn explanations(plan: Plan) -> Text {
+  plan.omissions.map(omission => "left out  {explanation(omission)}\n").join("")
+}
+
+fn explanation(omission: Omission) -> Text {
+  why = match omission.reason {
+    :unreadable => "you don't have permission to read it"
+    :special => "it's a pipe, a socket or a device"
+  }
+
+  "{shown(omission.source)}: {why}"
+}
+
+fn totals(plan: Plan) -> Text {
+  var folders = 0, files = 0, bytes: i128 = 0
+  for entry in plan.entries[1..] {
+    match entry.content {
+      :folder => folders += 1
+      :file => {
+        files += 1
+        bytes += entry.metadata.size
+      }
+    }
+  }
+
+  var parts: List<Text> = ["{files.with_noun("file", "files")} ({bytes_text(bytes)})"]
+  if folders > 0 { parts.push(folders.with_noun("folder", "folders")) }
+  if not plan.omissions.is_empty() { parts.push("{plan.omissions.size} left out") }
+  parts.join(", ")
+}
+
+fn bytes_text(bytes: i128) -> Text {
+  if bytes == 1 { "1 byte" } else { "{"{bytes}".with_commas()} bytes" }
+}
+
+fn shown(path: [Text]) -> Text {
+  if path.is_empty() { "." } else { printable(paths.join(path)) }
+}
+
+// Escapes whatever in a name could forge a line of the report or steer a terminal.
+fn printable(name: Str) -> Text {
+  var text = ""
+  for c in name.chars {
+    bytes = system.raw_name_bytes("{c}")
+    if c == '\\' or c < ' ' or c.is_unsafe_to_print() or bytes.size != c.utf8_size() {
+      for byte in bytes { text.add("\\x{Int(byte).hex(2)}") }
+    } else {
+      text.push_char(c)
+    }
+  }
+
+  text
+}
+
+expect printable("café plan") == "café plan"
+expect printable(system.decode_file_name([0xe9, '\n', '\t', 27, '\\'])) == `\xe9\x0a\x09\x1b\x5c`
