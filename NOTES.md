@@ -15,3 +15,9 @@
 4. Nothing goes missing silently: all is either copied, or named with the reason why not.
 5. Each file is copied once, with its bytes, mode, times and holes, and its hard links stay shared.
 6. The copy appears whole or not at all, and nothing that I already have is changed.
+
+## Other rules
+- The copy belongs to whoever makes it. Owners, ACLs and extended attributes aren't copied. A file
+  keeps its set-user-ID bit only if its owner stays the same, and likewise for its group.
+- A file that has a name in the archive is in the archive, whatever other hard links it has. So is a
+  disk that's mounted inside the archive.

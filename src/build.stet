@@ -1,8 +1,11 @@
 // Carries out a plan. The copy is built in a hidden, private folder beside its destination, and
 // gets its name in one rename when it's complete and on the disk.
 import codec
+import file_details
 import io
+import unix { Metadata }
 import ./archive { Archive }
+import ./modes
 import ./paths
 import ./plan { Entry, Plan }
 
@@ -18,7 +21,7 @@ pub fn make_copy(source: Archive, plan: Plan, into: io.Folder, name: Str) {
     draft.sync_tree()
     into.rename_new(draft_name, name)
   } catch e {
-    discard(into, draft_name)
+    discard(into, draft_name, plan)
     fail e
   }
 }
@@ -30,6 +33,14 @@ fn fill(draft: io.Folder, source: Archive, plan: Plan) {
     match entry.content {
       :folder => draft.make_folders(at, mode: 0o700, durable: false)
       :file => copy_file(draft, source, entry, edit buffer)
+    }
+  }
+
+  // Folders come last, from the bottom up. Adding a name changes a folder's time, and its own mode
+  // may not let us in.
+  for entry in reverse plan.entries {
+    if entry.content is :folder {
+      stamp(draft, paths.join(entry.at), entry.metadata, entry.metadata.mode)
     }
   }
 }
@@ -45,10 +56,28 @@ fn copy_file(draft: io.Folder, source: Archive, entry: Entry, edit buffer: [u8])
     }
   })
 
+  original = entry.metadata
+  made = file_details.metadata_of(to)
+  mode =
+    modes.for_file(u16(original.mode), made.user == original.user, made.group == original.group)
+  stamp(to, "", original, mode)
   to.close()
 }
 
-fn discard(into: io.Folder, draft_name: Str) {
+// Gives what's at `path` this mode, and the times of `original`.
+fn stamp(opened: any file_details.Opened, path: Str, original: Metadata, mode: Int?) {
+  file_details.set_metadata(opened, path, mode, original.modified, original.accessed)
+}
+
+fn discard(into: io.Folder, draft_name: Str, plan: Plan) {
+  // A read-only folder can't be emptied. This fails for those that were never made, and any failure
+  // that matters shows when the tree is removed.
+  for entry in plan.entries {
+    if entry.content is :folder {
+      file_details.set_metadata(into, paths.join([draft_name] + entry.at), mode: 0o700) catch _ {}
+    }
+  }
+
   into.remove_tree(draft_name, durable: false) catch e {
     Log.line("standalone: couldn't remove the unfinished copy: {e}")
   }

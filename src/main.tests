@@ -1,4 +1,7 @@
 // These tests run the real main on a simulated machine, whose working folder is /here.
+import file_details
+import system { FileTime }
+import unix { Metadata }
 import server/scenarios { CommandResult, main_host, run_command }
 import ./trees
 
@@ -18,6 +21,10 @@ fn tree(path: Str) -> List<Text> { main_host().run_function(() => trees.describe
 
 fn set_mode(path: Path, mode: Int) {
   main_host().run_function(() => file_details.chmod(path, mode))
+}
+
+fn metadata(path: Path) -> Metadata {
+  main_host().run_function(() => file_details.metadata(path, false)) else panic("it's missing")
 }
 
 fn refusal(message: Str) -> CommandResult {
@@ -88,6 +95,47 @@ test "a request that makes no sense is refused" with scenarios {
 test "a full disk leaves nothing behind" with scenarios {
   with_tree(["dig/t/a: one", "dig/t/b: {"x".repeat(9000)}"], () => {
     main_host().edit_disk(disk => disk.free_bytes = 5000)
+    expect run_command(copy_trench).exit_code == 2
+    expect tree("out").is_empty()
+  })
+}
+
+test "modes and times carry over, even for read-only folders" with scenarios {
+  with_tree(["dig/t/a/b: one"], () => {
+    below: List<(Text, Int)> = [("t/a/b", 0o4467), ("t/a", 0o1500), ("t", 0o2555)]
+    for (name, mode) in below {
+      path = system.any_path("dig/{name}")
+      set_mode(path, mode)
+      main_host().run_function(() => {
+        file_details.set_times(path, FileTime.from_seconds(mode, 123), FileTime.from_seconds(-5))
+      })
+    }
+
+    expect run_command(copy_trench).exit_code == 0
+    for (name, mode) in below {
+      made = metadata(system.any_path("out/{name}"))
+      expect made.mode == mode
+      expect made.modified == FileTime.from_seconds(mode, 123)
+      expect made.accessed == FileTime.from_seconds(-5)
+    }
+  })
+}
+
+test "someone else's set-ID program doesn't become mine" with scenarios {
+  with_tree(["dig/t/run: code"], () => {
+    main_host().run_function(() => file_details.chown("dig/t/run", 1000, 1000))
+    set_mode("dig/t/run", 0o6755)
+    expect metadata("dig/t/run").mode == 0o6755
+    expect run_command(copy_trench).exit_code == 0
+    expect metadata("out/t/run").mode == 0o755
+  })
+}
+
+test "a failure at the very end removes read-only folders too" with scenarios {
+  with_tree(["dig/t/a/b: one"], () => {
+    set_mode("dig/t/a", 0o500)
+    set_mode("dig/t", 0o500)
+    main_host().edit_disk(disk => disk.failing_syncs = 1)
     expect run_command(copy_trench).exit_code == 2
     expect tree("out").is_empty()
   })
