@@ -33,6 +33,7 @@ fn fill(draft: io.Folder, source: Archive, plan: Plan) {
     match entry.content {
       :folder => draft.make_folders(at, mode: 0o700, durable: false)
       :file => copy_file(draft, source, entry, edit buffer)
+      :hard_link(first) => file_details.make_hard_link_in(draft, paths.join(first), at)
     }
   }
 

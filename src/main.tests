@@ -140,3 +140,21 @@ test "a failure at the very end removes read-only folders too" with scenarios {
     expect tree("out").is_empty()
   })
 }
+
+test "hard links stay shared, and files that only look alike don't" with scenarios {
+  lines: List<Text> = [
+    "dig/t/layers/1: photo",
+    "dig/t/finds/17 = dig/t/layers/1",
+    "dig/t/finds/18: photo",
+    "dig/t/z = dig/t/layers/1",
+    "dig/elsewhere = dig/t/layers/1",
+  ]
+  with_tree(lines, () => {
+    expect run_command(copy_trench).stdout
+      == "Made out/t: 2 files (10 bytes), 2 folders, 2 hard links.\n"
+    expect tree("out/t")
+      == ["finds/17: photo", "finds/18: photo", "layers/1 = finds/17", "z = finds/17"]
+    expect metadata("out/t/z").links == 3
+    expect metadata("dig/t/z").links == 4
+  })
+}

@@ -1,9 +1,13 @@
 // Turns a survey into the exact list of what to make. It doesn't touch the disk.
 import unix { Metadata }
+import ./archive { Version }
 import ./paths { Names }
 import ./survey { Reason, Survey }
 
-pub type Content = folder | file
+pub type Content =
+  | folder
+  | file
+  | hard_link(first: Names)  // Another name for an earlier entry's file.
 
 // One name in the copy. `at` starts at the top of the copy, and `source` at that of the archive.
 pub data Entry { at: Names, source: Names, metadata: Metadata, content: Content }
@@ -24,5 +28,20 @@ pub fn Plan.of(survey: Survey) -> Plan {
   var omissions = survey.left_out.map((source, reason) => Omission { source, reason })
   entries.sort_with((a, b) => a.at < b.at)
   omissions.sort_with((a, b) => a.source < b.source)
+  share_files(edit entries)
   Plan { entries, omissions }
+}
+
+// Keeps the first entry for each file, and turns the others into hard links to it.
+fn share_files(edit entries: [Entry]) {
+  var first_names = Map<Version, Names>()
+  for edit entry in entries {
+    if entry.content is not :file { continue }
+    version = archive.version(entry.metadata)
+    if first_names.get(version) is some(first) {
+      entry.content = :hard_link(first)
+    } else {
+      first_names[version] = entry.at
+    }
+  }
 }

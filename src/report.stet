@@ -22,10 +22,11 @@ fn explanation(omission: Omission) -> Text {
 }
 
 fn totals(plan: Plan) -> Text {
-  var folders = 0, files = 0, bytes: i128 = 0
+  var folders = 0, files = 0, hard_links = 0, bytes: i128 = 0
   for entry in plan.entries[1..] {
     match entry.content {
       :folder => folders += 1
+      :hard_link(_) => hard_links += 1
       :file => {
         files += 1
         bytes += entry.metadata.size
@@ -35,6 +36,7 @@ fn totals(plan: Plan) -> Text {
 
   var parts: List<Text> = ["{files.with_noun("file", "files")} ({bytes_text(bytes)})"]
   if folders > 0 { parts.push(folders.with_noun("folder", "folders")) }
+  if hard_links > 0 { parts.push(hard_links.with_noun("hard link", "hard links")) }
   if not plan.omissions.is_empty() { parts.push("{plan.omissions.size} left out") }
   parts.join(", ")
 }
