@@ -21,3 +21,5 @@
   keeps its set-user-ID bit only if its owner stays the same, and likewise for its group.
 - A file that has a name in the archive is in the archive, whatever other hard links it has. So is a
   disk that's mounted inside the archive.
+- A file is sparse if it takes up less room than its size. In its copy, every block of zeros is a
+  hole. Holes are found by reading, so a sparse file takes time in proportion to its full size.

@@ -5,6 +5,7 @@ import file_details
 import io
 import unix { Metadata }
 import ./archive { Archive }
+import ./holes
 import ./modes
 import ./paths
 import ./plan { Entry, Plan }
@@ -48,21 +49,32 @@ fn fill(draft: io.Folder, source: Archive, plan: Plan) {
 
 fn copy_file(draft: io.Folder, source: Archive, entry: Entry, edit buffer: [u8]) {
   to = draft.create_new(paths.join(entry.at), replacing: none, mode: 0o600)
-  size = entry.metadata.size
-  source.with_file(entry.source, entry.metadata, from => {
-    for at in 0..size by chunk_size {
-      edit chunk = buffer[..min(chunk_size, size - at)]
-      if from.read_at(at, edit chunk) != chunk.size { fail from.error(:changed) }
-      to.write_at(at, chunk)
-    }
-  })
-
   original = entry.metadata
+  source.with_file(entry.source, original, from => copy_bytes(from, to, original, edit buffer))
   made = file_details.metadata_of(to)
   mode =
     modes.for_file(u16(original.mode), made.user == original.user, made.group == original.group)
   stamp(to, "", original, mode)
   to.close()
+}
+
+fn copy_bytes(from: io.File, to: io.File, original: Metadata, edit buffer: [u8]) {
+  is_sparse = holes.is_sparse(original.size, original.blocks)
+  if is_sparse { to.resize(original.size) }  // It's one big hole until data is written.
+
+  for at in 0..original.size by chunk_size {
+    edit chunk = buffer[..min(chunk_size, original.size - at)]
+    if from.read_at(at, edit chunk) != chunk.size { fail from.error(:changed) }
+    if is_sparse { write_around_holes(to, at, chunk) } else { to.write_at(at, chunk) }
+  }
+}
+
+fn write_around_holes(to: io.File, at: Int, chunk: [u8]) {
+  var done: Size = 0
+  while holes.next_data(chunk, done) is some(data) {
+    to.write_at(at + data.start, chunk[data.start..data.end])
+    done = data.end
+  }
 }
 
 // Gives what's at `path` this mode, and the times of `original`.
