@@ -14,6 +14,11 @@ pub fn child(folder: [Text], name: Str) -> Names {
   path
 }
 
+// The top is its own parent, as `/..` is `/`.
+pub fn parent(path: [Text]) -> Names {
+  if path.is_empty() { [] } else { path[..path.size - 1] }
+}
+
 // Whether `path` is `folder` itself, or anywhere below it.
 pub fn is_within(path: [Text], folder: [Text]) -> Bool {
   folder.size <= path.size and path[..folder.size] == folder

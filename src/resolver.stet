@@ -1,0 +1,100 @@
+// Works out where a symbolic link finally leads, one name at a time as the kernel does, but with no
+// limit on hops. Paths here are absolute. A link may pass anywhere on its way, so this looks beyond
+// the archive, but only at metadata and the text of links.
+import file_details
+import io
+import system { FileKind, FsError }
+import ./paths { Names }
+
+// No name in `path` is a link.
+pub data Place { path: Names, kind: FileKind }
+
+pub type Obstacle = missing | not_folder | cycle | blocked(FsError)
+pub data DeadEnd { obstacle: Obstacle, at: Names }
+
+pub type Outcome = reached(Place) | dead_end(DeadEnd)
+
+// A link that's being followed, and the names of its text that remain, with the next one last.
+type Hop { link: Names, remaining: List<Text> }
+
+pub type Resolver {
+  root: io.Folder,
+  // The trench and the folders above it, by device and inode. They're recognized under any other
+  // spelling, such as through a bind mount or on a disk that ignores case.
+  landmarks: Map<(Int, Int), Names>,
+  // Each link is followed once, or a few links that name each other twice could take forever.
+  outcomes: Map<Names, Outcome> = Map(),
+}
+
+pub fn Resolver.new(trench: [Text]) -> Resolver {
+  root = io.Folder.open_to_read("/")
+  var landmarks = Map<(Int, Int), Names>()
+  for depth in 1..=trench.size {
+    path = paths.join(trench[..depth])
+    folder = file_details.metadata_in(root, path) else fail root.error(path, :changed)
+    landmarks[(folder.device, folder.inode)] = trench[..depth]
+  }
+
+  Resolver { root, landmarks }
+}
+
+pub fn Resolver.follow(edit self, link: [Text]) -> Outcome {
+  var hops = List<Hop>()
+  :reached(@walk(link, edit hops) catch DeadEnd(dead_end) {
+    // Every link that was waiting on this one ends here too.
+    for hop in hops { @outcomes[hop.link] = :dead_end(dead_end) }
+    return :dead_end(dead_end)
+  })
+}
+
+fn Resolver.walk(edit self, link: [Text], edit hops: List<Hop>) -> Place {
+  var here = Place { path: link, kind: :link }
+  loop {
+    if here.kind is :link { here = @enter(here.path, edit hops) }
+    if hops.is_empty() { return here }
+
+    if hops[hops.size - 1].remaining.pop() is some(name) {
+      here = @step(here, name)
+    } else if hops.pop() is some(finished) {
+      @outcomes[finished.link] = :reached(here)
+    }
+  }
+}
+
+// Returns where a link leads if that's known. Otherwise it begins a hop, and returns its start.
+fn Resolver.enter(edit self, link: [Text], edit hops: List<Hop>) -> Place {
+  match @outcomes.get(link) {
+    some(:reached(place)) => return place
+    some(:dead_end(dead_end)) => fail dead_end
+    none => {}
+  }
+
+  bytes = file_details.link_target_in(@root, paths.join(link)) catch e {
+    if e.reason is :invalid | :missing | :link { fail io.Error { ..e, reason: :changed } }
+    fail DeadEnd { obstacle: :blocked(e.reason), at: link }
+  }
+
+  text = system.decode_file_name(bytes)
+
+  // To meet this link again before its hop is finished is to go in a circle.
+  @outcomes[link] = :dead_end(DeadEnd { obstacle: :cycle, at: link })
+  hops.push(Hop { link, remaining: text.split('/').map(name => copy name).reversed() })
+  Place { path: if text.starts_with("/") { [] } else { paths.parent(link) }, kind: :folder }
+}
+
+fn Resolver.step(self, here: Place, name: Str) -> Place {
+  if here.kind is not :folder { fail DeadEnd { obstacle: :not_folder, at: here.path } }
+  if name is "" | "." { return here }
+  if name == ".." {
+    return Place { path: paths.parent(here.path), kind: :folder }
+  }
+
+  path = paths.child(here.path, name)
+  found = file_details.metadata_in(@root, paths.join(path)) catch e {
+    if e.reason is :link { fail io.Error { ..e, reason: :changed } }
+    fail DeadEnd { obstacle: :blocked(e.reason), at: path }
+  }
+
+  metadata = found else fail DeadEnd { obstacle: :missing, at: path }
+  Place { path: @landmarks.get((metadata.device, metadata.inode)) else path, kind: metadata.kind }
+}
