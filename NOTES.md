@@ -23,3 +23,6 @@
   disk that's mounted inside the archive.
 - A file is sparse if it takes up less room than its size. In its copy, every block of zeros is a
   hole. Holes are found by reading, so a sparse file takes time in proportion to its full size.
+- A rewritten link goes straight to its final target, and not through other links.
+- A link to a folder above it within the trench is kept, since it's internal.
+- A link whose new text would be over Linux's 4,095 bytes is left out, and explained.

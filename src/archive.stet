@@ -20,6 +20,14 @@ pub fn Archive.metadata(self, path: [Text]) -> Metadata {
   found else fail @changed(path)
 }
 
+pub fn Archive.link_text(self, path: [Text]) -> Text {
+  bytes = file_details.link_target_in(@top, paths.join(path)) catch e {
+    fail if e.reason is :invalid { @changed(path) } else { as_change(e) }
+  }
+
+  system.decode_file_name(bytes)
+}
+
 // Returns the sorted names in a folder, or none if this user may not list and enter it.
 pub fn Archive.list(self, path: [Text]) -> List<Text>? {
   {

@@ -35,6 +35,10 @@ fn fill(draft: io.Folder, source: Archive, plan: Plan) {
       :folder => draft.make_folders(at, mode: 0o700, durable: false)
       :file => copy_file(draft, source, entry, edit buffer)
       :hard_link(first) => file_details.make_hard_link_in(draft, paths.join(first), at)
+      :link(text) => {
+        file_details.make_symlink_below(draft, at, text)
+        stamp(draft, at, entry.metadata, none)
+      }
     }
   }
 

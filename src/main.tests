@@ -158,3 +158,65 @@ test "hard links stay shared, and files that only look alike don't" with scenari
     expect metadata("dig/t/z").links == 4
   })
 }
+
+test "a link that ends inside is rewritten to work anywhere, whatever way it took" with scenarios {
+  lines: List<Text> = [
+    "dig/t/a/f: one",
+    "dig/t/absolute -> /here/dig/t/a/f",
+    "dig/t/b/around -> ../../t/a",
+    "dig/t/b/self -> ../b",
+    "dig/t/b/top -> /here/dig/t/",
+    "dig/t/far -> ../hop",
+    "dig/hop -> ../shortcut/a/f",
+    "shortcut -> dig/t",
+  ]
+  with_tree(lines, () => {
+    expect run_command("shortcut --archive dig --into out")
+      == CommandResult { stdout: "Made out/t: 1 file (3 bytes), 2 folders, 5 symbolic links.\n" }
+    expect tree("out/t") == [
+      "a/f: one", "absolute -> a/f", "b/around -> ../a", "b/self -> .", "b/top -> ..", "far -> a/f",
+    ]
+    expect metadata("out/t/far").modified == metadata("dig/t/far").modified
+  })
+}
+
+test "every broken or refused link is explained" with scenarios {
+  lines: List<Text> = [
+    "dig/all/t/f: one",
+    "dig/all/t/a -> gone",
+    "dig/all/t/b -> f/x",
+    "dig/all/t/c -> c",
+    "dig/all/t/d -> ..",
+    "dig/all/t/e -> ../..",
+    "dig/all/t/g -> ../../innocent",
+    "dig/all/t/h -> /",
+    "dig/all/t/i -> ../../locked/f",
+    "dig/all/t/j -> pipe",
+    "dig/all/t/pipe|",
+    "dig/innocent -> ../dig-private/pay",
+    "dig/locked/f: two",
+    "dig-private/pay: secret",
+  ]
+  with_tree(lines, () => {
+    set_mode("dig/locked", 0)
+    expect run_command("dig/all/t --archive dig --into out") == CommandResult {
+      exit_code: 1,
+      stdout: """
+        left out  all/t/a -> gone: broken, /here/dig/all/t/gone doesn't exist
+        left out  all/t/b -> f/x: broken, /here/dig/all/t/f isn't a folder
+        left out  all/t/c -> c: broken, it goes in a circle through /here/dig/all/t/c
+        left out  all/t/d -> ..: refused, it leads back up to all
+        left out  all/t/e -> ../..: refused, it leads back up to the whole archive
+        left out  all/t/g -> ../../innocent: refused, it leads beyond the archive, to /here/dig-private/pay
+        left out  all/t/h -> /: refused, it leads beyond the archive, to /
+        left out  all/t/i -> ../../locked/f: it can't be followed at /here/dig/locked/f (access is denied)
+        left out  all/t/j -> pipe: it leads to all/t/pipe, which couldn't be copied
+        left out  all/t/pipe: it's a pipe, a socket or a device
+        Made out/t: 1 file (3 bytes), 10 left out.
+
+        """,
+    }
+
+    expect tree("out") == ["t/f: one"]
+  })
+}

@@ -32,6 +32,32 @@ pub fn below(path: [Text], folder: [Text]) -> Names? {
   if is_within(path, folder) { copy path[folder.size..] } else { none }
 }
 
+// A relative path: up some folders, and then down through some names.
+pub data Route { ups: Size, downs: Names }
+
+// Returns the shortest route from the folder `from` to `to`.
+pub fn route(from: [Text], to: [Text]) -> Route {
+  // It never climbs above the top, so it works wherever the top is moved.
+  claim result.ups <= from.size
+  claim from[..from.size - result.ups] + result.downs == to
+
+  var shared: Size = 0
+  while shared < min(from.size, to.size) and from[shared] == to[shared] { shared += 1 }
+  Route { ups: from.size - shared, downs: to[shared..] }
+}
+
+pub fn Route.text(self) -> Text {
+  names = List<Text>.filled(@ups, "..") + @downs
+  if names.is_empty() { "." } else { join(names) }
+}
+
+test "routes as a link spells them" {
+  expect route(split("a/b"), split("a/c/d")).text() == "../c/d"
+  expect route(split("a/b"), split("")).text() == "../.."
+  expect route(split("a"), split("a")).text() == "."
+  expect route(split(""), split("a")).text() == "a"
+}
+
 test "a name that only begins like a folder's isn't within it" {
   expect below(split("/dig/plans/a"), split("/dig/")) == split("plans/a")
   expect below(split("/dig"), split("/dig")) == split("")

@@ -1,7 +1,9 @@
 // What the user is told about a plan.
 import system
 import ./paths
-import ./plan { Omission, Plan }
+import ./plan { Plan }
+import ./resolver { DeadEnd }
+import ./survey { Omission }
 
 // Explains each thing that's left out, and ends with the totals.
 pub fn outcome(plan: Plan, destination: Str) -> Text {
@@ -16,17 +18,36 @@ fn explanation(omission: Omission) -> Text {
   why = match omission.reason {
     :unreadable => "you don't have permission to read it"
     :special => "it's a pipe, a socket or a device"
+    :dead_end(dead_end) => dead_end_text(dead_end)
+    :beyond(target) => "refused, it leads beyond the archive, to {shown_absolute(target)}"
+    :outside(target) => "it leads out of the folder, to {shown(target)}"
+    :ancestor([]) => "refused, it leads back up to the whole archive"
+    :ancestor(target) => "refused, it leads back up to {shown(target)}"
+    :target_left_out(target) => "it leads to {shown(target)}, which couldn't be copied"
+    :too_far => "the way to its target in the copy is too long for a link to hold"
   }
 
-  "{shown(omission.source)}: {why}"
+  arrow = if omission.link_text is some(text) { " -> {printable(text)}" } else { "" }
+  "{shown(omission.source)}{arrow}: {why}"
+}
+
+fn dead_end_text(dead_end: DeadEnd) -> Text {
+  at = shown_absolute(dead_end.at)
+  match dead_end.obstacle {
+    :missing => "broken, {at} doesn't exist"
+    :not_folder => "broken, {at} isn't a folder"
+    :cycle => "broken, it goes in a circle through {at}"
+    :blocked(reason) => "it can't be followed at {at} ({reason})"
+  }
 }
 
 fn totals(plan: Plan) -> Text {
-  var folders = 0, files = 0, hard_links = 0, bytes: i128 = 0
+  var folders = 0, files = 0, hard_links = 0, links = 0, bytes: i128 = 0
   for entry in plan.entries[1..] {
     match entry.content {
       :folder => folders += 1
       :hard_link(_) => hard_links += 1
+      :link(_) => links += 1
       :file => {
         files += 1
         bytes += entry.metadata.size
@@ -37,6 +58,10 @@ fn totals(plan: Plan) -> Text {
   var parts: List<Text> = ["{files.with_noun("file", "files")} ({bytes_text(bytes)})"]
   if folders > 0 { parts.push(folders.with_noun("folder", "folders")) }
   if hard_links > 0 { parts.push(hard_links.with_noun("hard link", "hard links")) }
+  if links > 0 {
+    parts.push(links.with_noun("symbolic link", "symbolic links"))
+  }
+
   if not plan.omissions.is_empty() { parts.push("{plan.omissions.size} left out") }
   parts.join(", ")
 }
@@ -48,6 +73,8 @@ fn bytes_text(bytes: i128) -> Text {
 fn shown(path: [Text]) -> Text {
   if path.is_empty() { "." } else { printable(paths.join(path)) }
 }
+
+fn shown_absolute(path: [Text]) -> Text { "/{printable(paths.join(path))}" }
 
 // Escapes whatever in a name could forge a line of the report or steer a terminal.
 fn printable(name: Str) -> Text {

@@ -82,7 +82,7 @@ fn Resolver.enter(edit self, link: [Text], edit hops: List<Hop>) -> Place {
   Place { path: if text.starts_with("/") { [] } else { paths.parent(link) }, kind: :folder }
 }
 
-fn Resolver.step(self, here: Place, name: Str) -> Place {
+fn Resolver.step(self, take here: Place, name: Str) -> Place {
   if here.kind is not :folder { fail DeadEnd { obstacle: :not_folder, at: here.path } }
   if name is "" | "." { return here }
   if name == ".." {
