@@ -26,3 +26,7 @@
 - A rewritten link goes straight to its final target, and not through other links.
 - A link to a folder above it within the trench is kept, since it's internal.
 - A link whose new text would be over Linux's 4,095 bytes is left out, and explained.
+- The folders on the way down to a borrowed file keep their modes and times. `_borrowed` itself gets
+  the trench's.
+- If the destination's disk can't hold the copy as it is, because it has no links or takes two names
+  for one, the copy fails.

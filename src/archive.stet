@@ -3,7 +3,7 @@
 // whenever, nothing beyond the archive can be opened.
 import file_details
 import io
-import system { FileTime }
+import system { FileTime, FsError }
 import unix { Metadata }
 import ./paths { Names }
 
@@ -17,12 +17,12 @@ pub fn Archive.open(path: Path) -> Archive {
 // Describes something that was seen a moment ago. A link is described, and not followed.
 pub fn Archive.metadata(self, path: [Text]) -> Metadata {
   found = file_details.metadata_in(@top, paths.join(path)) catch e { fail as_change(e) }
-  found else fail @changed(path)
+  found else fail @error(path, :changed)
 }
 
 pub fn Archive.link_text(self, path: [Text]) -> Text {
   bytes = file_details.link_target_in(@top, paths.join(path)) catch e {
-    fail if e.reason is :invalid { @changed(path) } else { as_change(e) }
+    fail if e.reason is :invalid { @error(path, :changed) } else { as_change(e) }
   }
 
   system.decode_file_name(bytes)
@@ -52,12 +52,14 @@ pub fn Archive.can_read(self, path: [Text]) -> Bool {
 // Lends `use` the open file, and fails unless it's as it was `seen`, both before and afterward.
 pub fn Archive.with_file(self, path: [Text], seen: Metadata, use: fn(io.File) fails io.Error) {
   file = @top.open(paths.join(path)) catch e { fail as_change(e) }
-  if version(file_details.metadata_of(file)) != version(seen) { fail @changed(path) }
+  if version(file_details.metadata_of(file)) != version(seen) { fail @error(path, :changed) }
   use(file)
-  if version(file_details.metadata_of(file)) != version(seen) { fail @changed(path) }
+  if version(file_details.metadata_of(file)) != version(seen) { fail @error(path, :changed) }
 }
 
-fn Archive.changed(self, path: [Text]) -> io.Error { @top.error(paths.join(path), :changed) }
+pub fn Archive.error(self, path: [Text], reason: FsError) -> io.Error {
+  @top.error(paths.join(path), reason)
+}
 
 // A file's identity, with enough of its state to tell when it has been rewritten, or when its
 // inode has gone to a new file.

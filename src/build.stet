@@ -32,7 +32,7 @@ fn fill(draft: io.Folder, source: Archive, plan: Plan) {
   for entry in plan.entries[1..] {
     at = paths.join(entry.at)
     match entry.content {
-      :folder => draft.make_folders(at, mode: 0o700, durable: false)
+      :folder => make_new_folder(draft, at)
       :file => copy_file(draft, source, entry, edit buffer)
       :hard_link(first) => file_details.make_hard_link_in(draft, paths.join(first), at)
       :link(text) => {
@@ -49,6 +49,12 @@ fn fill(draft: io.Folder, source: Archive, plan: Plan) {
       stamp(draft, paths.join(entry.at), entry.metadata, entry.metadata.mode)
     }
   }
+}
+
+// On a disk that ignores case, `make_folders` alone would merge two folders and say nothing.
+fn make_new_folder(draft: io.Folder, at: Str) {
+  if draft.exists(at) { fail draft.error(at, :exists) }
+  draft.make_folders(at, mode: 0o700, durable: false)
 }
 
 fn copy_file(draft: io.Folder, source: Archive, entry: Entry, edit buffer: [u8]) {

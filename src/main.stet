@@ -55,7 +55,6 @@ fn run(options: Options) -> u8 {
   if file_details.metadata_in(into, name) is not none { fail into.error(name, :exists) }
 
   survey = Survey.of(source, trench)
-  if not survey.found.has(trench) { fail io.error(options.folder.path(), :denied) }
   if survey.includes(file_details.metadata_of(into)) { fail Refusal.into_itself }
 
   plan = Plan.of(survey)

@@ -2,8 +2,9 @@
 import system
 import unix { Metadata }
 import ./archive { Version }
+import ./layout { Layout }
 import ./paths { Names }
-import ./survey { Omission, Survey }
+import ./survey { Link, Omission, Survey }
 
 const max_link_bytes = 4095  // This limit comes from Linux.
 
@@ -17,31 +18,54 @@ pub type Content =
 pub data Entry { at: Names, source: Names, metadata: Metadata, content: Content }
 
 // The entries are sorted, so the top comes first, and each folder comes before what's in it.
-pub data Plan { entries: List<Entry>, omissions: List<Omission> }
+pub data Plan { layout: Layout, entries: List<Entry>, omissions: List<Omission> }
 
 pub fn Plan.of(survey: Survey) -> Plan {
-  var entries = survey.found.map((source, metadata) => Entry {
-    at: source[survey.trench.size..],
-    source,
-    metadata,
-    content: if metadata.kind is :folder { :folder } else { :file },
-  })
-
-  var omissions = copy survey.left_out
-  for (link, target) in survey.links {
-    at = link.source[survey.trench.size..]
-    text = paths.route(paths.parent(at), target[survey.trench.size..]).text()
-    if system.raw_name_bytes(text).size > max_link_bytes {
-      omissions.push(link.omitted(:too_far))
-    } else {
-      entries.push(Entry { at, source: link.source, metadata: link.metadata, content: :link(text) })
-    }
+  // The copy may end up on a disk that ignores case.
+  shelf = layout.free_shelf_name(Set.of(survey.top_names.map(name => name.lower_ascii())))
+  var plan = Plan {
+    layout: Layout { trench: survey.trench, shelf },
+    entries: [],
+    omissions: survey.left_out.values(),
   }
 
-  entries.sort_with((a, b) => a.at < b.at)
-  omissions.sort_with((a, b) => a.source < b.source)
-  share_files(edit entries)
-  Plan { entries, omissions }
+  for source, metadata in survey.found {
+    plan.add(source, metadata, if metadata.kind is :folder { :folder } else { :file })
+  }
+
+  for source, metadata in survey.on_the_way {
+    if not survey.found.has(source) { plan.add(source, metadata, :folder) }
+  }
+
+  // The shelf stands where the top of the archive would, with the trench's mode and times.
+  if plan.entries.any(entry => plan.is_borrowed(entry)) {
+    trench = survey.found.get(survey.trench) else panic("a survey fails without its trench")
+    plan.add([], trench, :folder)
+  }
+
+  for (link, target) in survey.links { plan.add_link(link, target) }
+
+  plan.entries.sort_with((a, b) => a.at < b.at)
+  plan.omissions.sort_with((a, b) => a.source < b.source)
+  share_files(edit plan.entries)
+  plan
+}
+
+pub fn Plan.is_borrowed(self, entry: Entry) -> Bool {
+  not paths.is_within(entry.source, @layout.trench)
+}
+
+fn Plan.add(edit self, source: [Text], metadata: Metadata, content: Content) {
+  @entries.push(Entry { at: @layout.place(source), source, metadata, content })
+}
+
+fn Plan.add_link(edit self, link: Link, target: [Text]) {
+  text = paths.route(paths.parent(@layout.place(link.source)), @layout.place(target)).text()
+  if system.raw_name_bytes(text).size > max_link_bytes {
+    @omissions.push(link.omitted(:too_far))
+  } else {
+    @add(link.source, link.metadata, :link(text))
+  }
 }
 
 // Keeps the first entry for each file, and turns the others into hard links to it.

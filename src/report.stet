@@ -20,7 +20,6 @@ fn explanation(omission: Omission) -> Text {
     :special => "it's a pipe, a socket or a device"
     :dead_end(dead_end) => dead_end_text(dead_end)
     :beyond(target) => "refused, it leads beyond the archive, to {shown_absolute(target)}"
-    :outside(target) => "it leads out of the folder, to {shown(target)}"
     :ancestor([]) => "refused, it leads back up to the whole archive"
     :ancestor(target) => "refused, it leads back up to {shown(target)}"
     :target_left_out(target) => "it leads to {shown(target)}, which couldn't be copied"
@@ -62,6 +61,9 @@ fn totals(plan: Plan) -> Text {
     parts.push(links.with_noun("symbolic link", "symbolic links"))
   }
 
+  borrowed =
+    plan.entries.count(entry => plan.is_borrowed(entry) and entry.content is :file | :hard_link(_))
+  if borrowed > 0 { parts.push("{borrowed} borrowed in {plan.layout.shelf}") }
   if not plan.omissions.is_empty() { parts.push("{plan.omissions.size} left out") }
   parts.join(", ")
 }

@@ -13,7 +13,6 @@ pub type Reason =
   | special
   | dead_end(DeadEnd)
   | beyond(absolute: Names)
-  | outside(target: Names)
   | ancestor(target: Names)
   | target_left_out(target: Names)
   | too_far
@@ -29,43 +28,58 @@ pub fn Link.omitted(self, reason: Reason) -> Omission {
 
 pub type Survey {
   pub readonly trench: Names,
+  pub readonly top_names: List<Text> = [],  // Those that are directly in the trench.
   // The files, and the folders whose contents are all copied.
   pub readonly found: Map<Names, Metadata> = Map(),
+  // The folders on the way down to what's borrowed. That doesn't bring in their other contents.
+  pub readonly on_the_way: Map<Names, Metadata> = Map(),
   // Each link that can be kept, and its final target, which is in `found`.
   pub readonly links: List<(Link, Names)> = [],
-  pub readonly left_out: List<Omission> = [],
+  pub readonly left_out: Map<Names, Omission> = Map(),
   unfollowed: List<Link> = [],
+  to_ancestors: List<(Link, Names)> = [],
 }
 
 pub fn Survey.of(source: Archive, trench: [Text]) -> Survey {
   var survey = Survey { trench }, resolver = Resolver(source.place + trench)
   survey.add_tree(source, trench)
+  if survey.left_out.has(trench) { fail source.error(trench, :denied) }
+  if survey.found.get(trench)?.kind != :folder { fail source.error(trench, :changed) }
+
   while survey.unfollowed.pop() is some(link) { survey.follow(source, edit resolver, link) }
+
+  // Some other link may have borrowed the ancestor by now. Waiting until the end keeps the result
+  // from depending on the order of the links.
+  while survey.to_ancestors.pop() is some((link, target)) {
+    survey.keep_if_found(link, target, :ancestor(target))
+  }
+
   survey
 }
 
-// Adds `top` and everything below it, without following any link.
+// Adds `top` and everything below it, without following any link. No path is added twice.
 fn Survey.add_tree(edit self, source: Archive, top: [Text]) {
   var waiting: List<Names> = [top]
   while waiting.pop() is some(path) {
+    if @found.has(path) or @left_out.has(path) { continue }
     metadata = source.metadata(path)
     match metadata.kind {
       :file if source.can_read(path) => @found[path] = metadata
-      :file => @leave_out(path, :unreadable)
+      :file => @leave_out(Omission { source: path, reason: :unreadable })
       :folder => if source.list(path) is some(names) {
         @found[path] = metadata
+        if path == @trench { @top_names = names }
         for name in reverse names { waiting.push(paths.child(path, name)) }
       } else {
-        @leave_out(path, :unreadable)
+        @leave_out(Omission { source: path, reason: :unreadable })
       }
+      // It wasn't one when it was resolved.
+      :link if path == top => fail source.error(path, :changed)
       :link => @unfollowed.push(Link { source: path, text: source.link_text(path), metadata })
-      :pipe | :socket | :char_device | :block_device | :unknown => @leave_out(path, :special)
+      :pipe | :socket | :char_device | :block_device | :unknown =>
+        @leave_out(Omission { source: path, reason: :special })
     }
   }
-}
-
-fn Survey.leave_out(edit self, path: [Text], reason: Reason) {
-  @left_out.push(Omission { source: path, reason })
 }
 
 fn Survey.follow(edit self, source: Archive, edit resolver: Resolver, link: Link) {
@@ -73,25 +87,39 @@ fn Survey.follow(edit self, source: Archive, edit resolver: Resolver, link: Link
     :reached(place) => place.path
     :dead_end(dead_end) => {
       fail_if_disk_failed(dead_end, source)
-      return @left_out.push(link.omitted(:dead_end(dead_end)))
+      return @leave_out(link.omitted(:dead_end(dead_end)))
     }
   }
 
   match rules.judge(target, source.place, @trench, link.source) {
     :inside(path) => @keep_if_found(link, path, :target_left_out(path))
-    :outside(path) => @left_out.push(link.omitted(:outside(path)))
-    :ancestor(path) => @left_out.push(link.omitted(:ancestor(path)))
-    :beyond => @left_out.push(link.omitted(:beyond(target)))
+    :outside(path) => {
+      @borrow(source, path)
+      @keep_if_found(link, path, :target_left_out(path))
+    }
+    :ancestor(path) => @to_ancestors.push((link, path))
+    :beyond => @leave_out(link.omitted(:beyond(target)))
+  }
+}
+
+fn Survey.borrow(edit self, source: Archive, target: [Text]) {
+  @add_tree(source, target)
+  if not @found.has(target) { return }
+
+  for depth in 1..target.size {
+    folder = target[..depth]
+    if @on_the_way.has(folder) { continue }
+    metadata = source.metadata(folder)
+    if metadata.kind is not :folder { fail source.error(folder, :changed) }
+    @on_the_way[folder] = metadata
   }
 }
 
 fn Survey.keep_if_found(edit self, link: Link, target: [Text], otherwise: Reason) {
-  if @found.has(target) {
-    @links.push((link, target))
-  } else {
-    @left_out.push(link.omitted(otherwise))
-  }
+  if @found.has(target) { @links.push((link, target)) } else { @leave_out(link.omitted(otherwise)) }
 }
+
+fn Survey.leave_out(edit self, omission: Omission) { @left_out[omission.source] = omission }
 
 // An error from the archive's own disk isn't the link's fault, and mustn't pass for a broken link.
 fn fail_if_disk_failed(dead_end: DeadEnd, source: Archive) {
