@@ -1,4 +1,4 @@
-// standalone FOLDER --archive ARCHIVE --into DESTINATION
+// standalone FOLDER --archive ARCHIVE --into DESTINATION [--name NAME] [--preview]
 //
 // A run surveys the folder, turns the survey into a plan, builds the plan and reports on it.
 import cli
@@ -17,6 +17,7 @@ data Options {
   archive: cli.File,  // the archive that holds it; nothing beyond this is copied
   into: cli.File,     // the existing folder in which the copy appears
   name: Name?,        // what to call the copy, if not the same as FOLDER
+  preview: Bool,      // list what the copy would hold, and make nothing
 }
 
 type Name = Text
@@ -26,7 +27,8 @@ Options is cli.Cli {
   folder as "FOLDER",
   archive as "--archive ARCHIVE",
   into as "--into DESTINATION",
-  name as "--name NAME"
+  name as "--name NAME",
+  preview as "-n --preview"
 }
 
 table Refusal    | message: LogLine {
@@ -41,6 +43,10 @@ const failed: u8 = 2
 const report_lost: u8 = 3
 
 fn run(options: Options) -> u8 {
+  // A preview changes nothing.
+  claim if options.preview { build.make_copy never called }
+  claim never uses files except [files.read, io.Folder.open_to_edit, build.make_copy]
+
   source = Archive.open(options.archive.path())
   into = io.Folder.open_to_edit(options.into.path())
   _ = io.Folder.open_to_read(options.folder.path())  // Fails unless it's a readable folder.
@@ -58,8 +64,14 @@ fn run(options: Options) -> u8 {
   if survey.includes(file_details.metadata_of(into)) { fail Refusal.into_itself }
 
   plan = Plan.of(survey)
-  build.make_copy(source, plan, into, name)
-  io.write_stdout(report.outcome(plan, into.name_of(name))) catch e {
+  text = if options.preview {
+    report.preview(plan, into.name_of(name))
+  } else {
+    build.make_copy(source, plan, into, name)
+    report.outcome(plan, into.name_of(name))
+  }
+
+  io.write_stdout(text) catch e {
     return io.report(report_lost, "standalone: the report couldn't be printed: {e}")
   }
 

@@ -318,3 +318,33 @@ test "the copy may go elsewhere in the archive, but not in a borrowed folder" wi
       == refusal("the destination is inside a folder that would be copied")
   })
 }
+
+test "a preview lists the whole copy, and makes nothing" with scenarios {
+  lines: List<Text> = [
+    "dig/t/finds/17: photo",
+    "dig/t/layer = dig/t/finds/17",
+    "dig/t/old -> gone",
+    "dig/t/plan -> /here/dig/plans/site",
+    "dig/plans/site: {"x".repeat(1200)}",
+  ]
+  with_tree(lines, () => {
+    changes = main_host().edit_disk(disk => disk.changes_tried)
+    expect run_command("{copy_trench} --preview") == CommandResult {
+      exit_code: 1,
+      stdout: """
+        borrow    _borrowed/
+        borrow    _borrowed/plans/
+        borrow    _borrowed/plans/site (1,200 bytes)
+        copy      finds/
+        copy      finds/17 (5 bytes)
+        copy      layer = finds/17
+        copy      plan -> _borrowed/plans/site
+        left out  t/old -> gone: broken, /here/dig/t/gone doesn't exist
+        Would make out/t: 2 files (1,205 bytes), 3 folders, 1 hard link, 1 symbolic link, 1 borrowed in _borrowed, 1 left out.
+
+        """,
+    }
+
+    expect main_host().edit_disk(disk => disk.changes_tried) == changes
+  })
+}

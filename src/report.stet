@@ -1,13 +1,31 @@
 // What the user is told about a plan.
 import system
 import ./paths
-import ./plan { Plan }
+import ./plan { Entry, Plan }
 import ./resolver { DeadEnd }
 import ./survey { Omission }
 
 // Explains each thing that's left out, and ends with the totals.
 pub fn outcome(plan: Plan, destination: Str) -> Text {
   "{explanations(plan)}Made {printable(destination)}: {totals(plan)}.\n"
+}
+
+// Lists every name that the copy would have, and then says what `outcome` would.
+pub fn preview(plan: Plan, destination: Str) -> Text {
+  listing = plan.entries[1..].map(entry => "{entry_line(plan, entry)}\n").join("")
+  "{listing}{explanations(plan)}Would make {printable(destination)}: {totals(plan)}.\n"
+}
+
+fn entry_line(plan: Plan, entry: Entry) -> Text {
+  action = if plan.is_borrowed(entry) { "borrow" } else { "copy" }
+  detail = match entry.content {
+    :folder => "/"
+    :file => " ({bytes_text(entry.metadata.size)})"
+    :hard_link(first) => " = {shown(first)}"
+    :link(text) => " -> {printable(text)}"
+  }
+
+  "{action.pad_end(10)}{shown(entry.at)}{detail}"
 }
 
 fn explanations(plan: Plan) -> Text {
