@@ -3,6 +3,7 @@
 import codec
 import file_details
 import io
+import tasks
 import unix { Metadata }
 import ./archive { Archive }
 import ./holes
@@ -13,24 +14,47 @@ import ./plan { Entry, Plan }
 const draft_prefix = ".standalone-unfinished-"
 const chunk_size = 1 << 20
 
-pub fn make_copy(source: Archive, plan: Plan, into: io.Folder, name: Str) {
+// The copy has its name, but the name may not survive a power cut.
+pub data NotDurable { cause: io.Error }
+
+pub fn make_copy(source: Archive, plan: Plan, into: io.Folder, name: Str) -> NotDurable? {
+  // The copy only gets its name once it's complete and synced, by a rename that replaces nothing.
+  claim before io.Folder.rename_new(_, _, _, _, _) {
+    last fill returned _ and last io.Folder.sync_tree returned _
+  }
+
+  claim before io.Folder.sync_tree(_, _) { fill returned _ }
+  claim io.Folder.rename_new.calls.size <= 1
+  claim succeeds == (io.Folder.rename_new returned _)
+
   draft_name = draft_prefix + codec.hex(Random.bytes(16))
   {
     into.make_folders(draft_name, mode: 0o700, durable: false)
     draft = into.subfolder(draft_name)
     fill(draft, source, plan)
     draft.sync_tree()
-    into.rename_new(draft_name, name)
+    into.rename_new(draft_name, name, durable: false)
   } catch e {
-    discard(into, draft_name, plan)
+    as_cleanup(() => discard(into, draft_name, plan))
     fail e
   }
+
+  as_cleanup(() => into.sync()) catch cause { return NotDurable { cause } }
+  none
+}
+
+// Returns the names of other runs' drafts. Those runs were killed, or are still going. They aren't
+// removed, since a name doesn't prove what a folder is, or that nobody wants it.
+pub fn other_drafts(into: io.Folder) -> List<Text> {
+  names = into.list_names() catch io.Error { reason: :denied, .. } { return [] }
+  names.filter(name => name.starts_with(draft_prefix))
 }
 
 fn fill(draft: io.Folder, source: Archive, plan: Plan) {
   var buffer = List.filled(chunk_size, u8(0))
   for entry in plan.entries[1..] {
     at = paths.join(entry.at)
+    if not tasks.yield_now() { fail draft.error(at, :canceled) }
     match entry.content {
       :folder => make_new_folder(draft, at)
       :file => copy_file(draft, source, entry, edit buffer)

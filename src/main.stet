@@ -4,6 +4,7 @@
 import cli
 import file_details
 import io
+import sockets
 import ./archive { Archive }
 import ./build
 import ./paths
@@ -40,7 +41,9 @@ table Refusal    | message: LogLine {
 const complete: u8 = 0
 const left_some_out: u8 = 1
 const failed: u8 = 2
-const report_lost: u8 = 3
+const unconfirmed: u8 = 3  // The work was done, but the last sync or the report failed.
+
+const cleanup_time = 5m  // Removing a large draft is slow. A second Ctrl-C doesn't wait for it.
 
 fn run(options: Options) -> u8 {
   // A preview changes nothing.
@@ -64,15 +67,32 @@ fn run(options: Options) -> u8 {
   if survey.includes(file_details.metadata_of(into)) { fail Refusal.into_itself }
 
   plan = Plan.of(survey)
-  text = if options.preview {
-    report.preview(plan, into.name_of(name))
-  } else {
-    build.make_copy(source, plan, into, name)
-    report.outcome(plan, into.name_of(name))
+  for draft in build.other_drafts(into) {
+    Log.line(
+      "standalone: {into.name_of(draft)} is unfinished; remove it unless a copy is under way"
+    )
   }
 
+  if options.preview {
+    return finish(report.preview(plan, into.name_of(name)), plan)
+  }
+
+  // A signal cancels the work, which then removes its draft.
+  (not_durable, received) = sockets.until_signal([:int, :term, :hup], cleanup_time, () => {
+    build.make_copy(source, plan, into, name)
+  })
+
+  if received is some(signal) { Signals.exit_with_signal(signal) }
+
+  code = finish(report.outcome(plan, into.name_of(name)), plan)
+  problem = not_durable else return code
+  io.report(unconfirmed, "standalone: the copy may not survive a power cut: {problem.cause}")
+}
+
+// Prints the report, and returns the exit code.
+fn finish(text: Str, plan: Plan) -> u8 {
   io.write_stdout(text) catch e {
-    return io.report(report_lost, "standalone: the report couldn't be printed: {e}")
+    return io.report(unconfirmed, "standalone: the report couldn't be printed: {e}")
   }
 
   if plan.omissions.is_empty() { complete } else { left_some_out }

@@ -1,8 +1,10 @@
 // These tests run the real main on a simulated machine, whose working folder is /here.
 import file_details
+import sim
 import system { FileTime }
+import tasks
 import unix { Metadata }
-import server/scenarios { CommandResult, main_host, run_command }
+import server/scenarios { CommandResult, main_host, power_loss, run_command, start_command }
 import ./trees
 
 const copy_trench = "dig/t --archive dig --into out"
@@ -346,5 +348,84 @@ test "a preview lists the whole copy, and makes nothing" with scenarios {
     }
 
     expect main_host().edit_disk(disk => disk.changes_tried) == changes
+  })
+}
+
+const small_dig: List<Text> = [
+  "dig/t/a/f: one",
+  "dig/t/g = dig/t/a/f",
+  "dig/t/l -> ../p/h",
+  "dig/p/h: two",
+]
+
+const small_copy: List<Text> = ["_borrowed/p/h: two", "a/f: one", "g = a/f", "l -> _borrowed/p/h"]
+
+const max_operations = 240  // A copy of `small_dig` takes fewer file operations than this.
+
+fn names_in(path: Path) -> List<Text> { main_host().run_function(() => io.list_names(path)) }
+
+test "after a kill, a power cut or a disk error, the copy is whole or absent" with scenarios {
+  with_tree(small_dig, () => {
+    before = tree("dig")
+    var code = -1
+    simulate(() => { code = run_command(copy_trench).exit_code })
+    if code == 0 { power_loss() }
+
+    is_there = names_in("out").has("t")
+    if code == 0 { expect is_there }  // 3 warns that a power cut may take it.
+    if code == 2 { expect not is_there }
+    expect code != 1
+    if not is_there { expect run_command(copy_trench).exit_code == 0 }
+    expect tree("out/t") == small_copy
+    expect tree("dig") == before
+  })
+}
+
+test "Ctrl-C at any moment leaves no draft" with scenarios {
+  with_tree(small_dig, () => {
+    operation = each(1..=max_operations)
+    process = start_command(copy_trench)
+    (code, sent) = sim.pause_at_file_operation(
+      operation,
+      1m,
+      () => process.wait_for_exit(10m),
+      _ => process.signal(:int),
+    )
+
+    if operation == max_operations { expect sent is none }  // So no operation was left out.
+    expect code == if sent is none { 0 } else { 130 }
+    if not names_in("out").is_empty() {
+      expect names_in("out") == ["t"]
+      expect tree("out/t") == small_copy
+    }
+  })
+}
+
+test "of two runs to one destination, exactly one makes the copy" with scenarios {
+  with_tree(small_dig, () => {
+    operation = each(1..=max_operations)
+    (first, second) = sim.pause_at_file_operation(
+      operation,
+      0s,
+      () => run_command(copy_trench).exit_code,
+      _ => run_command(copy_trench).exit_code,
+    )
+
+    if operation == max_operations { expect second is none }
+    expect (first, second) is (0, none) | (0, some(2)) | (2, some(0))
+    expect names_in("out") == ["t"]
+    expect tree("out/t") == small_copy
+  })
+}
+
+test "a killed run's draft is pointed out, and left alone" with scenarios {
+  draft = ".standalone-unfinished-00"
+  with_tree(["dig/t/", "out/{draft}/f: one"], () => {
+    expect run_command(copy_trench) == CommandResult {
+      stdout: "Made out/t: 0 files (0 bytes).\n",
+      stderr: "standalone: out/{draft} is unfinished; remove it unless a copy is under way\n",
+    }
+
+    expect tree("out") == ["{draft}/f: one", "t/"]
   })
 }
