@@ -30,3 +30,5 @@
   the trench's.
 - If the destination's disk can't hold the copy as it is, because it has no links or takes two names
   for one, the copy fails.
+- A file that changes or is replaced between the survey and the end of its copying fails the whole
+  run. A link or a folder's listing is taken as it was when the survey read it.

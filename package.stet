@@ -5,3 +5,7 @@ limits src/main.stet
   // A link may pass anywhere on its way back into the archive.
   may read anything
   may edit $--into
+
+  // A file is only opened to read through the archive's own handle.
+  only src/archive may use io.Folder.open
+  only src/archive, src/resolver, src/build, src/main may use files

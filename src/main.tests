@@ -429,3 +429,67 @@ test "a killed run's draft is pointed out, and left alone" with scenarios {
     expect tree("out") == ["{draft}/f: one", "t/"]
   })
 }
+
+// Each name that a copy of `small_dig` reads, and the private thing that it's swapped for a link
+// to.
+table Swap        | victim: Str | target: Str {
+  link            | "dig/t/l"   | "/here/private/h"
+  file            | "dig/t/a/f" | "/here/private/f"
+  folder          | "dig/t/a"   | "/here/private"
+  trench          | "dig/t"     | "/here/private"
+  borrowed_file   | "dig/p/h"   | "/here/private/h"
+  borrowed_folder | "dig/p"     | "/here/private"
+}
+
+fn Swap.perform(self) {
+  main_host().run_function(() => io.rename(system.any_path(@victim), "dig/moved"))
+  make(["{@victim} -> {@target}"])
+}
+
+test "whenever a name is swapped for a link, nothing beyond the archive is copied" with scenarios {
+  set_time_limit(120s)
+  with_tree(small_dig + ["private/f: secret", "private/h: secret"], () => {
+    swap = each(Swap.all)
+    operation = each(1..=max_operations)
+    (run, swapped) = sim.pause_at_file_operation(
+      operation,
+      1m,
+      () => run_command(copy_trench),
+      _ => swap.perform(),
+    )
+
+    if operation == max_operations { expect swapped is none }
+    expect not tree("out").any(line => line.contains("secret") or line.contains("private"))
+    match run.exit_code {
+      0 => expect tree("out/t") == small_copy
+      1 => expect run.stdout.contains("refused, it leads beyond the archive, to /here/private")
+      else => {
+        expect run.exit_code == 2 and tree("out").is_empty()
+        expect run.stderr.contains("changed") or run.stderr.contains("isn't in the archive")
+      }
+    }
+  })
+}
+
+test "a file that's rewritten midway is never copied half and half" with scenarios {
+  with_tree(["dig/t/f: {"a".repeat(1 << 20)}a"], () => {
+    operation = each(1..=80)
+    (run, rewritten) = sim.pause_at_file_operation(
+      operation,
+      1m,
+      () => run_command(copy_trench),
+      _ => main_host().run_function(() => {
+        io.open_to_write("dig/t/f").write_at(0, "b".repeat((1 << 20) + 1))
+      }),
+    )
+
+    if operation == 80 { expect rewritten is none }
+    if run.exit_code == 0 {
+      [line] = tree("out") else panic("there should be one file")
+      expect line.starts_with("t/f: a") == line.ends_with("a")
+    } else {
+      expect run == refusal(`"dig/t/f": it has changed since it was read`)
+      expect tree("out").is_empty()
+    }
+  })
+}

@@ -39,6 +39,9 @@ pub fn Resolver.new(trench: [Text]) -> Resolver {
 }
 
 pub fn Resolver.follow(edit self, link: [Text]) -> Outcome {
+  // No file is opened, and no folder is listed.
+  claim never uses files except [file_details.metadata_in, file_details.link_target_in]
+
   var hops = List<Hop>()
   :reached(@walk(link, edit hops) catch DeadEnd(dead_end) {
     // Every link that was waiting on this one ends here too.
