@@ -1,0 +1,95 @@
+#!/usr/bin/env python3
+"""Runs the built program on what's large, deep or long, and interrupts it."""
+import os
+import signal
+import subprocess
+import time
+
+
+def command(trench):
+    return [os.environ["PROGRAM"], f"dig/{trench}", "--archive", "dig", "--into", "out"]
+
+
+def copy(trench, exit_code=0):
+    run = subprocess.run(command(trench), capture_output=True, text=True)
+    assert run.returncode == exit_code, (run.returncode, run.stdout[-500:], run.stderr[-500:])
+    return run.stdout
+
+
+def write(path, text="data", dir_fd=None):
+    with open(os.open(path, os.O_WRONLY | os.O_CREAT, dir_fd=dir_fd), "w") as file:
+        file.write(text)
+
+
+def descend(top, names, make=False):
+    fd = os.open(top, os.O_RDONLY)
+    for name in names:
+        if make:
+            os.mkdir(name, dir_fd=fd)
+        above, fd = fd, os.open(name, os.O_RDONLY, dir_fd=fd)
+        os.close(above)
+    return fd
+
+
+def many_files():
+    for layer in range(50):
+        os.makedirs(f"dig/many/{layer}")
+        for find in range(100):
+            write(f"dig/many/{layer}/{find}")
+            os.link(f"dig/many/{layer}/{find}", f"dig/many/{layer}-{find}")
+            os.symlink("../../plan", f"dig/many/{layer}/{find}.plan")
+    assert "5,001 files (20,004 bytes), 51 folders, 5,000 hard links, 5,000 symbolic" in copy("many")
+
+
+def far_more_hops_than_the_kernel_follows():
+    os.makedirs("dig/hops")
+    os.makedirs("dig/chain")
+    for hop in range(10_000):
+        os.symlink(str(hop + 1), f"dig/chain/{hop}")
+    os.symlink("../plan", "dig/chain/10000")
+    os.symlink("../chain/0", "dig/hops/link")
+    copy("hops")
+    assert os.readlink("out/hops/link") == "_borrowed/plan"
+
+
+def paths_longer_than_the_kernel_takes():
+    names = ["n" * 255] * 20
+    os.makedirs("dig/deep")
+    bottom = descend("dig/deep", names, make=True)
+    write("file", dir_fd=bottom)
+    os.link("file", "dig/deep/z", src_dir_fd=bottom)
+    os.symlink(os.path.abspath("dig/plan"), "plan", dir_fd=bottom)
+    os.symlink("/".join(names[10:] + ["file"]), "down", dir_fd=descend("dig/deep", names[:10]))
+    os.symlink("/".join(names[:10] + ["down"]), "dig/deep/too-far")
+    os.symlink("x" * 300, "dig/deep/no-such-name")
+
+    report = copy("deep", exit_code=1)
+    assert "too long for a link to hold" in report and "2 left out" in report
+    bottom = descend("out/deep", names)
+    assert os.stat("file", dir_fd=bottom).st_ino == os.stat("out/deep/z").st_ino
+    assert os.stat("plan", dir_fd=bottom).st_ino == os.stat("out/deep/_borrowed/plan").st_ino
+
+
+def interrupted():
+    os.makedirs("dig/slow")
+    write("dig/slow/scan")
+    os.truncate("dig/slow/scan", 1 << 40)
+    before = set(os.listdir("out"))
+    process = subprocess.Popen(command("slow"), stderr=subprocess.DEVNULL)
+    try:
+        while set(os.listdir("out")) == before and process.poll() is None:
+            time.sleep(0.01)
+        process.terminate()
+        assert process.wait(60) == -signal.SIGTERM
+    finally:
+        process.kill()
+    assert set(os.listdir("out")) == before
+
+
+os.makedirs("dig")
+os.makedirs("out")
+write("dig/plan")
+many_files()
+far_more_hops_than_the_kernel_follows()
+paths_longer_than_the_kernel_takes()
+interrupted()
