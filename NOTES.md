@@ -32,3 +32,6 @@
   for one, the copy fails.
 - A file that changes or is replaced between the survey and the end of its copying fails the whole
   run. A link or a folder's listing is taken as it was when the survey read it.
+- A link that passes through /proc can't be followed, so it's left out, and explained.
+- The destination may be in the archive, but not in a folder that's being copied.
+- The report writes a backslash, a control character or a byte that isn't UTF-8 as `\xNN`.

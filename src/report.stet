@@ -81,8 +81,11 @@ fn totals(plan: Plan) -> Text {
 
   borrowed =
     plan.entries.count(entry => plan.is_borrowed(entry) and entry.content is :file | :hard_link(_))
-  if borrowed > 0 { parts.push("{borrowed} borrowed in {plan.layout.shelf}") }
-  if not plan.omissions.is_empty() { parts.push("{plan.omissions.size} left out") }
+  if borrowed > 0 {
+    parts.push("{borrowed.with_commas()} borrowed in {plan.layout.shelf}")
+  }
+
+  if not plan.omissions.is_empty() { parts.push("{plan.omissions.size.with_commas()} left out") }
   parts.join(", ")
 }
 
