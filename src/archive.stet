@@ -51,6 +51,11 @@ pub fn Archive.can_read(self, path: [Text]) -> Bool {
 
 // Lends `use` the open file, and fails unless it's as it was `seen`, both before and afterward.
 pub fn Archive.with_file(self, path: [Text], seen: Metadata, use: fn(io.File) fails io.Error) {
+  claim if succeeds {
+    file_details.metadata_of.calls.size == 2
+      and every file_details.metadata_of(_) returned now { is_unchanged(now, seen) }
+  }
+
   file = @top.open(paths.join(path)) catch e { fail as_change(e) }
   if version(file_details.metadata_of(file)) != version(seen) { fail @error(path, :changed) }
   use(file)
@@ -73,6 +78,20 @@ pub fn version(file: Metadata) -> Version {
     modified: file.modified,
     changed: file.changed,
   }
+}
+
+// Two disks can use the same inode number, and anyone who writes a file can put its modified time
+// back, but not its change time.
+pub spec fn is_unchanged(now: Metadata, seen: Metadata) -> Bool {
+  now.device == seen.device
+    and now.inode == seen.inode
+    and now.size == seen.size
+    and now.modified == seen.modified
+    and now.changed == seen.changed
+}
+
+pub proof fn versions_tell_files_apart(a: Metadata, b: Metadata) {
+  claim (version(a) == version(b)) == is_unchanged(a, b)
 }
 
 // For a name that was just seen, these failures mean that someone has removed or replaced it.

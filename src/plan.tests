@@ -1,0 +1,44 @@
+import system { At, FakeDisk, FileTime }
+import unix { FileInfo }
+import ./archive { Archive }
+import ./trees
+
+with Fs, Disk, FileInfo, FileControl = FakeDisk.new()
+
+fn Plan.content_at(self, path: Str) -> Content? {
+  @entries.first_where(entry => entry.at == paths.split(path))?.content
+}
+
+// Makes it seem that each file and folder is on a disk of its own, where it has the same inode
+// number and times as all the others.
+type ManyDisks {}
+
+ManyDisks is FileInfo {
+  fn stat(self, at: At, follow: Bool) -> FileInfo.stat {
+    answer = FileInfo.stat(at, follow)
+    :ok(real) = answer else return answer
+    time = FileTime.from_seconds(0)
+    :ok(Metadata { ..real, device: real.inode, inode: 2, modified: time, changed: time })
+  }
+
+  forward stat_of, id_of, open_parent, read_folder, read_names, read_link_in, disk_space
+  forward get_attribute, read_attributes, check_access, has_writer_in, real_path_of, take_cause
+  forward forget_causes, are_new_files_private
+}
+
+test "things on two disks aren't taken for one, however alike they are" {
+  trees.make([
+    "dig/t/a: one", "dig/t/b: two", "dig/t/c = dig/t/a", "dig/t/l -> ../p", "dig/p/", "out/",
+  ])
+  with FileInfo = ManyDisks {} {
+    source = Archive.open("dig")
+    survey = Survey.of(source, ["t"])
+    expect source.metadata(["t", "a"]).inode == source.metadata(["t", "b"]).inode
+    expect not survey.includes(Archive.open(".").metadata(["out"]))
+
+    plan = Plan.of(survey)
+    expect plan.content_at("b") == Content.file
+    expect plan.content_at("c") == Content.hard_link(["a"])
+    expect plan.content_at("l") == Content.link("_borrowed/p")
+  }
+}
