@@ -27,6 +27,13 @@ pub fn make_copy(source: Archive, plan: Plan, into: io.Folder, name: Str) -> Not
   claim io.Folder.rename_new.calls.size <= 1
   claim succeeds == (io.Folder.rename_new returned _)
 
+  // Nobody else can read a file, or plant one in a folder, before it has been given its own mode.
+  claim before io.Folder.make_folders(_, _, mode, _) { mode == 0o700 }
+  claim before io.Folder.create_new(_, _, _, mode, _) { mode == 0o600 }
+
+  // All that's ever removed is a draft.
+  claim before io.Folder.remove_tree(_, path, _) { path.starts_with(draft_prefix) }
+
   draft_name = draft_prefix + codec.hex(Random.bytes(16))
   {
     into.make_folders(draft_name, mode: 0o700, durable: false)

@@ -418,6 +418,29 @@ test "of two runs to one destination, exactly one makes the copy" with scenarios
   })
 }
 
+test "nobody else can get into the draft until it's complete" with scenarios {
+  with_tree(small_dig, () => {
+    set_mode("dig/t", 0o777)
+    main_host().edit_disk(disk => disk.default_umask = 0)
+    operation = each(1..=max_operations)
+    (run, looked) = sim.pause_at_file_operation(
+      operation,
+      1m,
+      () => run_command(copy_trench),
+      _ => {
+        for name in names_in("out") {
+          if metadata("out/{name}").mode != 0o700 { expect tree("out/{name}") == small_copy }
+        }
+
+        true
+      },
+    )
+
+    if operation == max_operations { expect looked is none }
+    expect run.exit_code == 0 and metadata("out/t").mode == 0o777
+  })
+}
+
 test "a killed run's draft is pointed out, and left alone" with scenarios {
   draft = ".standalone-unfinished-00"
   with_tree(["dig/t/", "out/{draft}/f: one"], () => {

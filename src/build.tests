@@ -1,0 +1,42 @@
+import system { FakeDisk }
+import ./survey { Survey }
+import ./trees
+
+with Fs, Disk, FileInfo, FileControl = FakeDisk.new()
+
+fn plan_of_trench() -> Plan { Plan.of(Survey.of(Archive.open("dig"), ["t"])) }
+
+fn build(plan: Plan) {
+  not_durable = make_copy(Archive.open("dig"), plan, io.Folder.open_to_edit("out"), "t")
+  expect not_durable is none
+}
+
+test "two names that the destination takes for one are never merged" {
+  // The archive's disk has to tell them apart, so the second is renamed in the plan alone.
+  Fs.ignores_case = true
+  first: Text = each("a/x: one", "a: one", "a -> .")
+  second: Text = each("b/", "b: two", "b -> .")
+  trees.make(["out/", "dig/t/{first}", "dig/t/{second}"])
+  var plan = plan_of_trench()
+  plan.entries[plan.entries.size - 1].at = ["A"]
+
+  expect build(plan) fails io.Error { reason: :exists, .. }
+  expect trees.describe("out").is_empty()
+}
+
+test "a destination that can't hold links gets no copy, and not a lesser one" {
+  link: Text = each("dig/t/b = dig/t/a", "dig/t/b -> a")
+  trees.make(["out/", "dig/t/a: one", link])
+  Fs.supports_links = false
+  expect build(plan_of_trench()) fails io.Error { reason: :unsupported, .. }
+  expect trees.describe("out").is_empty()
+}
+
+test "what has taken the copy's name since the survey is left alone" {
+  taken: Text = each("t/", "t: mine", "t/a: mine", "t -> nowhere")
+  trees.make(["dig/t/a: one"])
+  plan = plan_of_trench()
+  trees.make(["out/{taken}"])
+  expect build(plan) fails io.Error { reason: :exists, .. }
+  expect trees.describe("out") == [taken]
+}
