@@ -92,10 +92,7 @@ fn copy_file(draft: io.Folder, source: Archive, entry: Entry, edit buffer: [u8])
   to = draft.create_new(paths.join(entry.at), replacing: none, mode: 0o600)
   original = entry.metadata
   source.with_file(entry.source, original, from => copy_bytes(from, to, original, edit buffer))
-  made = file_details.metadata_of(to)
-  mode =
-    modes.for_file(u16(original.mode), made.user == original.user, made.group == original.group)
-  stamp(to, "", original, mode)
+  stamp(to, "", original, modes.for_file(original, file_details.metadata_of(to)))
   to.close()
 }
 

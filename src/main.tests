@@ -124,12 +124,46 @@ test "modes and times carry over, even for read-only folders" with scenarios {
 }
 
 test "someone else's set-ID program doesn't become mine" with scenarios {
+  (user, group, mode) =
+    each((1000, 1000, 0o755), (1000, 0, 0o2755), (0, 1000, 0o4755), (0, 0, 0o6755))
   with_tree(["dig/t/run: code"], () => {
-    main_host().run_function(() => file_details.chown("dig/t/run", 1000, 1000))
+    main_host().run_function(() => file_details.chown("dig/t/run", user, group))
     set_mode("dig/t/run", 0o6755)
     expect metadata("dig/t/run").mode == 0o6755
     expect run_command(copy_trench).exit_code == 0
-    expect metadata("out/t/run").mode == 0o755
+    expect metadata("out/t/run").mode == mode
+  })
+}
+
+test "someone else's folder is copied, even if its mode shuts out the copy's owner" with scenarios {
+  with_tree(["dig/t/a/b/c: one"], () => {
+    main_host().run_function(() => file_details.chown("dig/t/a", 1000, 0))
+    set_mode("dig/t/a", 0o075)
+    set_mode("dig/t/a/b", 0o751)
+    expect run_command(copy_trench)
+      == CommandResult { stdout: "Made out/t: 1 file (3 bytes), 2 folders.\n" }
+    expect metadata("out/t/a").mode == 0o075
+    set_mode("out/t/a", 0o700)
+    expect metadata("out/t/a/b").mode == 0o751
+    expect tree("out") == ["t/a/b/c: one"]
+  })
+}
+
+test "the shelf gets the trench's mode and time, and a folder on the way keeps its own"
+    with scenarios {
+  with_tree(["dig/t/l -> ../p/f", "dig/p/f: one"], () => {
+    set_mode("dig/t", 0o751)
+    set_mode("dig/p", 0o705)
+    main_host().run_function(() => {
+      file_details.set_times("dig/t", FileTime.from_seconds(1), FileTime.from_seconds(1))
+      file_details.set_times("dig/p", FileTime.from_seconds(2), FileTime.from_seconds(2))
+    })
+
+    expect run_command(copy_trench).exit_code == 0
+    shelf = metadata("out/t/_borrowed")
+    expect shelf.mode == 0o751 and shelf.modified == FileTime.from_seconds(1)
+    on_the_way = metadata("out/t/_borrowed/p")
+    expect on_the_way.mode == 0o705 and on_the_way.modified == FileTime.from_seconds(2)
   })
 }
 
