@@ -70,6 +70,24 @@ def paths_longer_than_the_kernel_takes():
     assert os.stat("plan", dir_fd=bottom).st_ino == os.stat("out/deep/_borrowed/plan").st_ino
 
 
+def the_longest_link_that_the_kernel_takes():
+    # The limit counts a name's bytes on the disk, and this one's aren't UTF-8.
+    names = [os.fsdecode(b"\xe9" * 255)] * 15 + ["d"]
+    os.makedirs("dig/limit")
+    bottom = descend("dig/limit", names, make=True)
+    os.symlink("/".join(names), "dig/limit/hop")
+    fits, too_long = "f" * 253, "f" * 254
+    for link, name in [("fits", fits), ("too-long", too_long)]:
+        write(name, dir_fd=bottom)
+        os.symlink(f"hop/{name}", f"dig/limit/{link}")
+
+    report = copy("limit", exit_code=1)
+    assert len(os.readlink(b"out/limit/fits")) == 4095
+    assert not os.path.lexists("out/limit/too-long")
+    why = "the way to its target in the copy is too long for a link to hold"
+    assert report.splitlines()[:-1] == [f"left out  limit/too-long -> hop/{too_long}: {why}"]
+
+
 def interrupted():
     os.makedirs("dig/slow")
     write("dig/slow/scan")
@@ -92,4 +110,5 @@ write("dig/plan")
 many_files()
 far_more_hops_than_the_kernel_follows()
 paths_longer_than_the_kernel_takes()
+the_longest_link_that_the_kernel_takes()
 interrupted()
