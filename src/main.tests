@@ -94,6 +94,21 @@ test "a request that makes no sense is refused" with scenarios {
   })
 }
 
+test "a trench that can't be entered is refused, and not copied as empty" with scenarios {
+  with_tree(["dig/t/a: one"], () => {
+    set_mode("dig/t", 0o600)
+    expect run_command(copy_trench) == refusal(`"dig/t": access is denied`)
+    expect tree("out").is_empty()
+  })
+}
+
+test "the root folder's copy needs a name" with scenarios {
+  with_tree([], () => {
+    expect run_command("/ --archive / --into out")
+      == refusal("the root folder has no name, so give the copy one with --name")
+  })
+}
+
 test "a full disk leaves nothing behind" with scenarios {
   with_tree(["dig/t/a: one", "dig/t/b: {"x".repeat(9000)}"], () => {
     main_host().edit_disk(disk => disk.free_bytes = 5000)
@@ -382,6 +397,41 @@ test "a preview lists the whole copy, and makes nothing" with scenarios {
     }
 
     expect main_host().edit_disk(disk => disk.changes_tried) == changes
+  })
+}
+
+test "no name or link can forge a line of the report" with scenarios {
+  lines: List<Text> = [
+    "dig/t/a\nb: 1",
+    "dig/t/c = dig/t/a\nb",
+    "dig/t/d -> a\nb",
+    "dig/t/e -> gone\n",
+    "dig/t/f -> /here/private\n",
+    "dig/t/g -> p\n",
+    "dig/t/p\n|",
+    "private\n/",
+  ]
+  with_tree(lines, () => {
+    expect run_command("{copy_trench} --preview --name t\u{1b}").stdout.lines() == [
+      `copy      a\x0ab (1 byte)`,
+      `copy      c = a\x0ab`,
+      `copy      d -> a\x0ab`,
+      `left out  t/e -> gone\x0a: broken, /here/dig/t/gone\x0a doesn't exist`,
+      `left out  t/f -> /here/private\x0a: refused, it leads beyond the archive, to /here/private\x0a`,
+      `left out  t/g -> p\x0a: it leads to t/p\x0a, which couldn't be copied`,
+      `left out  t/p\x0a: it's a pipe, a socket or a device`,
+      `Would make out/t\x1b: 1 file (1 byte), 1 hard link, 1 symbolic link, 4 left out.`,
+    ]
+  })
+}
+
+test "a report that can't be printed isn't taken for success" with scenarios {
+  with_tree(["dig/t/a: one", "dig/t/l -> gone"], () => {
+    process = start_command(copy_trench, has_piped_output: true)
+    process.close_output()
+    expect process.wait_for_exit(1m) == 3
+    expect process.stderr().starts_with("standalone: the report couldn't be printed")
+    expect tree("out") == ["t/a: one"]
   })
 }
 

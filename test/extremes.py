@@ -88,8 +88,9 @@ def the_longest_link_that_the_kernel_takes():
     assert report.splitlines()[:-1] == [f"left out  limit/too-long -> hop/{too_long}: {why}"]
 
 
-def interrupted():
-    os.makedirs("dig/slow")
+def interrupted(by):
+    signal.signal(by, signal.SIG_DFL)  # Under nohup, the program would inherit an ignored signal.
+    os.makedirs("dig/slow", exist_ok=True)
     write("dig/slow/scan")
     os.truncate("dig/slow/scan", 1 << 40)
     before = set(os.listdir("out"))
@@ -97,8 +98,8 @@ def interrupted():
     try:
         while set(os.listdir("out")) == before and process.poll() is None:
             time.sleep(0.01)
-        process.terminate()
-        assert process.wait(60) == -signal.SIGTERM
+        process.send_signal(by)
+        assert process.wait(60) == -by
     finally:
         process.kill()
     assert set(os.listdir("out")) == before
@@ -111,4 +112,5 @@ many_files()
 far_more_hops_than_the_kernel_follows()
 paths_longer_than_the_kernel_takes()
 the_longest_link_that_the_kernel_takes()
-interrupted()
+interrupted(signal.SIGTERM)
+interrupted(signal.SIGHUP)
