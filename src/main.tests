@@ -578,6 +578,42 @@ test "whenever a name is swapped for a link, nothing beyond the archive is copie
   })
 }
 
+// A name in a borrowed folder, what takes its place, and the way that another link takes through
+// it.
+table Replacement | before: Str | after: Str   | way: Str {
+  link_by_file    | "p/n -> f"  | "p/n: new"   | "../p/n"
+  link_by_folder  | "p/n -> f"  | "p/n/x: new" | "../p/n/x"
+  file_by_folder  | "p/n: old"  | "p/n/x: new" | "../p/n/x"
+}
+
+test "a name that's seen as two kinds of thing is reported as changed" with scenarios {
+  change = each(Replacement.all)
+  lines: List<Text> = [
+    "dig/t/a -> {change.way}",
+    "dig/t/z -> ../p",
+    "dig/p/f: one",
+    "dig/{change.before}",
+  ]
+  with_tree(lines, () => {
+    operation = each(1..=max_operations)
+    (run, replaced) = sim.pause_at_file_operation(
+      operation,
+      1m,
+      () => run_command(copy_trench),
+      _ => {
+        main_host().run_function(() => io.remove("dig/p/n"))
+        make(["dig/{change.after}"])
+      },
+    )
+
+    if operation == max_operations { expect replaced is none }
+    if run.exit_code is not 0 | 1 {
+      expect run.stderr.ends_with(`p/n": it has changed since it was read` + "\n")
+      expect run.exit_code == 2 and tree("out").is_empty()
+    }
+  })
+}
+
 test "a file that's rewritten midway is never copied half and half" with scenarios {
   with_tree(["dig/t/f: {"a".repeat(1 << 20)}a"], () => {
     operation = each(1..=80)

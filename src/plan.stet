@@ -4,7 +4,7 @@ import unix { Metadata }
 import ./archive { Version }
 import ./layout { Layout }
 import ./paths { Names }
-import ./survey { Link, Omission, Survey }
+import ./survey { KeptLink, Omission, Survey }
 
 const max_link_bytes = 4095  // This limit comes from Linux.
 
@@ -43,7 +43,7 @@ pub fn Plan.of(survey: Survey) -> Plan {
     plan.add([], trench, :folder)
   }
 
-  for (link, target) in survey.links { plan.add_link(link, target) }
+  for source, link in survey.links { plan.add_link(source, link) }
 
   plan.entries.sort_with((a, b) => a.at < b.at)
   plan.omissions.sort_with((a, b) => a.source < b.source)
@@ -59,12 +59,12 @@ fn Plan.add(edit self, source: [Text], metadata: Metadata, content: Content) {
   @entries.push(Entry { at: @layout.place(source), source, metadata, content })
 }
 
-fn Plan.add_link(edit self, link: Link, target: [Text]) {
-  text = paths.route(paths.parent(@layout.place(link.source)), @layout.place(target)).text()
+fn Plan.add_link(edit self, source: [Text], link: KeptLink) {
+  text = paths.route(paths.parent(@layout.place(source)), @layout.place(link.target)).text()
   if system.raw_name_bytes(text).size > max_link_bytes {
-    @omissions.push(link.omitted(:too_far))
+    @omissions.push(Omission { source, link_text: link.text, reason: :too_far })
   } else {
-    @add(link.source, link.metadata, :link(text))
+    @add(source, link.metadata, :link(text))
   }
 }
 

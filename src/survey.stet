@@ -20,9 +20,12 @@ pub type Reason =
 // `link_text` is what it said, if it's a symbolic link.
 pub data Omission { source: Names, link_text: Text? = none, reason: Reason }
 
-pub data Link { source: Names, text: Text, metadata: Metadata }
+// `target` is where it finally leads.
+pub data KeptLink { text: Text, metadata: Metadata, target: Names }
 
-pub fn Link.omitted(self, reason: Reason) -> Omission {
+data Link { source: Names, text: Text, metadata: Metadata }
+
+fn Link.omitted(self, reason: Reason) -> Omission {
   Omission { source: @source, link_text: @text, reason }
 }
 
@@ -33,8 +36,8 @@ pub type Survey {
   pub readonly found: Map<Names, Metadata> = Map(),
   // The folders on the way down to what's borrowed. That doesn't bring in their other contents.
   pub readonly on_the_way: Map<Names, Metadata> = Map(),
-  // Each link that can be kept, and its final target, which is in `found`.
-  pub readonly links: List<(Link, Names)> = [],
+  // Each link that can be kept. Its target is in `found`.
+  pub readonly links: Map<Names, KeptLink> = Map(),
   pub readonly left_out: Map<Names, Omission> = Map(),
   unfollowed: List<Link> = [],
   to_ancestors: List<(Link, Names)> = [],
@@ -54,6 +57,7 @@ pub fn Survey.of(source: Archive, trench: [Text]) -> Survey {
     survey.keep_if_found(link, target, :ancestor(target))
   }
 
+  survey.fail_if_seen_as_two_kinds(source)
   survey
 }
 
@@ -116,10 +120,23 @@ fn Survey.borrow(edit self, source: Archive, target: [Text]) {
 }
 
 fn Survey.keep_if_found(edit self, link: Link, target: [Text], otherwise: Reason) {
-  if @found.has(target) { @links.push((link, target)) } else { @leave_out(link.omitted(otherwise)) }
+  if not @found.has(target) { return @leave_out(link.omitted(otherwise)) }
+  @links[link.source] = KeptLink { text: link.text, metadata: link.metadata, target }
 }
 
 fn Survey.leave_out(edit self, omission: Omission) { @left_out[omission.source] = omission }
+
+// A name may be looked at twice: in its folder's listing, and on the way to some link's target. If
+// it was replaced in between, no copy could hold both of the things that were seen.
+fn Survey.fail_if_seen_as_two_kinds(self, source: Archive) {
+  for path, _ in @links {
+    if @found.has(path) or @on_the_way.has(path) { fail source.error(path, :changed) }
+  }
+
+  for path, _ in @on_the_way {
+    if @found.get(path)?.kind == :file { fail source.error(path, :changed) }
+  }
+}
 
 // An error from the archive's own disk isn't the link's fault, and mustn't pass for a broken link.
 fn fail_if_disk_failed(dead_end: DeadEnd, source: Archive) {
