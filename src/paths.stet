@@ -19,6 +19,11 @@ pub fn parent(path: [Text]) -> Names {
   if path.is_empty() { [] } else { path[..path.size - 1] }
 }
 
+// What claims mean by `is_within`, written apart from it so that one slip can't change both.
+pub spec fn holds(folder: [Text], path: [Text]) -> Bool {
+  folder.size <= path.size and every i in 0..folder.size { path[i] == folder[i] }
+}
+
 // Whether `path` is `folder` itself, or anywhere below it.
 pub fn is_within(path: [Text], folder: [Text]) -> Bool {
   folder.size <= path.size and path[..folder.size] == folder

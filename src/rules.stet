@@ -1,5 +1,5 @@
 // What to do about a link, given where it finally leads. Nothing here looks at a disk.
-import ./paths { Names }
+import ./paths { Names, holds }
 
 // The paths in these cases start at the top of the archive.
 pub type Verdict =
@@ -7,10 +7,6 @@ pub type Verdict =
   | outside(Names)   // It's elsewhere in the archive, and may be borrowed.
   | ancestor(Names)  // It's a folder above the trench or above the link, and may not be.
   | beyond
-
-spec fn holds(folder: [Text], path: [Text]) -> Bool {
-  folder.size <= path.size and every i in 0..folder.size { path[i] == folder[i] }
-}
 
 // `target` and `archive` are absolute, while `trench` and `link` start at the top of the archive.
 pub fn judge(target: [Text], archive: [Text], trench: [Text], link: [Text]) -> Verdict {

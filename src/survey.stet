@@ -3,7 +3,7 @@
 import io
 import unix { Metadata }
 import ./archive { Archive }
-import ./paths { Names }
+import ./paths { Names, holds }
 import ./resolver { DeadEnd, Resolver }
 import ./rules
 
@@ -42,18 +42,102 @@ pub type Survey {
   unfollowed: List<Link> = [],
   to_ancestors: List<(Link, Names)> = [],
 }
+  claim every path, metadata in @found { @may_hold(path) and metadata.kind is :file | :folder }
+  claim every path, link in @links { @may_hold(path) and @found.has(link.target) }
+  claim every path, _ in @on_the_way { path.size > 0 and not holds(@trench, path) }
+  claim every path, omission in @left_out { omission.source == path }
+  claim every link in @unfollowed { @may_hold(link.source) }
+  claim every waiting in @to_ancestors { @may_hold(waiting.0.source) }
+
+// What's in the trench is below one of `top_names`. What's outside it is never a folder above it,
+// so no run of links can drag in the whole dig.
+pub spec fn Survey.may_hold(self, path: [Text]) -> Bool {
+  if holds(@trench, path) {
+    path.size == @trench.size or (@found.has(@trench) and @top_names.has(path[@trench.size]))
+  } else {
+    not holds(path, @trench)
+  }
+}
+
+// Whether `path` is to be copied, or has a reason why not.
+pub spec fn Survey.accounts_for(self, path: [Text]) -> Bool {
+  @found.has(path) or @links.has(path) or @left_out.has(path)
+}
+
+// The same, or it's a link that's waiting its turn.
+spec fn Survey.has_seen(self, path: [Text]) -> Bool {
+  @accounts_for(path)
+    or (any link in @unfollowed { link.source == path })
+    or (any waiting in @to_ancestors { waiting.0.source == path })
+}
+
+// What has been found is never dropped or changed, a folder is only found by listing it, and the
+// trench is only listed once.
+spec fn Survey.extends(self, earlier: Survey) -> Bool {
+  @trench == earlier.trench
+    and (every path, metadata in earlier.found { @found.get(path) == metadata })
+    and (every path, metadata in @found {
+      earlier.found.has(path) or metadata.kind is :file or was_read(path)
+    })
+    and (not earlier.found.has(@trench) or @top_names == earlier.top_names)
+}
+
+spec fn was_read(folder: [Text]) -> Bool {
+  any Archive.list(_, asked) returned names { asked == folder and names is not none }
+}
+
+// Whether `path` was among the names that a folder's listing gave.
+spec fn was_listed(path: [Text]) -> Bool {
+  any Archive.list(_, folder) returned names {
+    names is some(listed) and is_among(path, folder, listed)
+  }
+}
+
+// Whether `path` is directly in `folder`, and has one of these names.
+spec fn is_among(path: [Text], folder: [Text], names: [Text]) -> Bool {
+  path.size == folder.size + 1 and path[..folder.size] == folder and names.has(path[folder.size])
+}
 
 pub fn Survey.of(source: Archive, trench: [Text]) -> Survey {
+  claim if succeeds {
+    result.trench == trench and result.found.get(trench)?.kind == :folder
+  }
+
+  // Nothing goes missing silently. Each folder that's copied was listed, and each name in a listing
+  // is copied or explained.
+  claim if succeeds {
+    every path, metadata in result.found {
+      if metadata.kind is :folder { was_read(path) }
+    }
+  }
+
+  claim if succeeds {
+    every path: Names {
+      if was_listed(path) { result.accounts_for(path) }
+    }
+  }
+
   var survey = Survey { trench }, resolver = Resolver(source.place + trench)
   survey.add_tree(source, trench)
   if survey.left_out.has(trench) { fail source.error(trench, :denied) }
   if survey.found.get(trench)?.kind != :folder { fail source.error(trench, :changed) }
 
-  while survey.unfollowed.pop() is some(link) { survey.follow(source, edit resolver, link) }
+  while survey.unfollowed.pop() is some(link) {
+    invariant every path: Names {
+      if was_listed(path) { survey.has_seen(path) }
+    }
+
+    survey.follow(source, edit resolver, link)
+  }
 
   // Some other link may have borrowed the ancestor by now. Waiting until the end keeps the result
   // from depending on the order of the links.
   while survey.to_ancestors.pop() is some((link, target)) {
+    invariant survey.unfollowed.is_empty()
+    invariant every path: Names {
+      if was_listed(path) { survey.has_seen(path) }
+    }
+
     survey.keep_if_found(link, target, :ancestor(target))
   }
 
@@ -63,8 +147,22 @@ pub fn Survey.of(source: Archive, trench: [Text]) -> Survey {
 
 // Adds `top` and everything below it, without following any link. No path is added twice.
 fn Survey.add_tree(edit self, source: Archive, top: [Text]) {
+  proved require @may_hold(top)
+  claim if succeeds { @extends(old self) }
+  claim if succeeds {
+    every path: Names {
+      if (old self).has_seen(path) or was_listed(path) { @has_seen(path) }
+    }
+  }
+
   var waiting: List<Names> = [top]
   while waiting.pop() is some(path) {
+    invariant @extends(old self)
+    invariant every next in waiting { @may_hold(next) }
+    invariant every known: Names {
+      if (old self).has_seen(known) or was_listed(known) { @has_seen(known) or waiting.has(known) }
+    }
+
     if @found.has(path) or @left_out.has(path) { continue }
     metadata = source.metadata(path)
     match metadata.kind {
@@ -73,7 +171,7 @@ fn Survey.add_tree(edit self, source: Archive, top: [Text]) {
       :folder => if source.list(path) is some(names) {
         @found[path] = metadata
         if path == @trench { @top_names = names }
-        for name in reverse names { waiting.push(paths.child(path, name)) }
+        push_children(edit waiting, path, names)
       } else {
         @leave_out(Omission { source: path, reason: :unreadable })
       }
@@ -86,7 +184,30 @@ fn Survey.add_tree(edit self, source: Archive, top: [Text]) {
   }
 }
 
+// They're pushed in reverse, so that they're popped in order.
+fn push_children(edit waiting: List<Names>, folder: [Text], names: [Text]) {
+  claim every path: Names {
+    waiting.has(path) == ((old waiting).has(path) or is_among(path, folder, names))
+  }
+
+  for at, name in reverse names {
+    invariant every path: Names {
+      waiting.has(path) == ((old waiting).has(path) or is_among(path, folder, names[at..]))
+    }
+
+    waiting.push(paths.child(folder, name))
+  }
+}
+
 fn Survey.follow(edit self, source: Archive, edit resolver: Resolver, link: Link) {
+  proved require @may_hold(link.source)
+  claim if succeeds { @extends(old self) }
+  claim if succeeds {
+    every path: Names {
+      if (old self).has_seen(path) or was_listed(path) or path == link.source { @has_seen(path) }
+    }
+  }
+
   target = match resolver.follow(source.place + link.source) {
     :reached(place) => place.path
     :dead_end(dead_end) => {
@@ -107,6 +228,14 @@ fn Survey.follow(edit self, source: Archive, edit resolver: Resolver, link: Link
 }
 
 fn Survey.borrow(edit self, source: Archive, target: [Text]) {
+  proved require not holds(@trench, target) and not holds(target, @trench)
+  claim if succeeds { @extends(old self) }
+  claim if succeeds {
+    every path: Names {
+      if (old self).has_seen(path) or was_listed(path) { @has_seen(path) }
+    }
+  }
+
   @add_tree(source, target)
   if not @found.has(target) { return }
 
@@ -120,6 +249,8 @@ fn Survey.borrow(edit self, source: Archive, target: [Text]) {
 }
 
 fn Survey.keep_if_found(edit self, link: Link, target: [Text], otherwise: Reason) {
+  proved require @may_hold(link.source)
+
   if not @found.has(target) { return @leave_out(link.omitted(otherwise)) }
   @links[link.source] = KeptLink { text: link.text, metadata: link.metadata, target }
 }
