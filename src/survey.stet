@@ -98,7 +98,19 @@ spec fn is_among(path: [Text], folder: [Text], names: [Text]) -> Bool {
   path.size == folder.size + 1 and path[..folder.size] == folder and names.has(path[folder.size])
 }
 
+// Whether the resolver said that `link` finally leads to `target`, which is in the archive.
+spec fn was_resolved(source: Archive, link: [Text], target: [Text]) -> Bool {
+  any Resolver.follow(_, asked) returned outcome {
+    asked == source.place + link and outcome is :reached(end) and end.path == source.place + target
+  }
+}
+
 pub fn Survey.of(source: Archive, trench: [Text]) -> Survey {
+  // A kept link's target is where it led.
+  claim if succeeds {
+    every path, link in result.links { was_resolved(source, path, link.target) }
+  }
+
   claim if succeeds {
     result.trench == trench and result.found.get(trench)?.kind == :folder
   }
@@ -127,6 +139,11 @@ pub fn Survey.of(source: Archive, trench: [Text]) -> Survey {
       if was_listed(path) { survey.has_seen(path) }
     }
 
+    invariant every path, kept in survey.links { was_resolved(source, path, kept.target) }
+    invariant every waiting in survey.to_ancestors {
+      was_resolved(source, waiting.0.source, waiting.1)
+    }
+
     survey.follow(source, edit resolver, link)
   }
 
@@ -136,6 +153,11 @@ pub fn Survey.of(source: Archive, trench: [Text]) -> Survey {
     invariant survey.unfollowed.is_empty()
     invariant every path: Names {
       if was_listed(path) { survey.has_seen(path) }
+    }
+
+    invariant every path, kept in survey.links { was_resolved(source, path, kept.target) }
+    invariant every waiting in survey.to_ancestors {
+      was_resolved(source, waiting.0.source, waiting.1)
     }
 
     survey.keep_if_found(link, target, :ancestor(target))
@@ -201,7 +223,23 @@ fn push_children(edit waiting: List<Names>, folder: [Text], names: [Text]) {
 
 fn Survey.follow(edit self, source: Archive, edit resolver: Resolver, link: Link) {
   proved require @may_hold(link.source)
+
+  // A link never brings in a folder that it's in.
+  claim before Survey.borrow(_, _, target) { not holds(target, link.source) }
+
   claim if succeeds { @extends(old self) }
+  claim if succeeds {
+    every path, kept in @links {
+      (old @links).get(path) == kept or was_resolved(source, path, kept.target)
+    }
+  }
+
+  claim if succeeds {
+    every waiting in @to_ancestors {
+      (old @to_ancestors).has(waiting) or was_resolved(source, waiting.0.source, waiting.1)
+    }
+  }
+
   claim if succeeds {
     every path: Names {
       if (old self).has_seen(path) or was_listed(path) or path == link.source { @has_seen(path) }
