@@ -43,11 +43,13 @@ pub type Survey {
   to_ancestors: List<(Link, Names)> = [],
 }
   claim every path, metadata in @found { @may_hold(path) and metadata.kind is :file | :folder }
-  claim every path, link in @links { @may_hold(path) and @found.has(link.target) }
-  claim every path, _ in @on_the_way { path.size > 0 and not holds(@trench, path) }
+  claim every path, link in @links { @may_hold_link(path) and @found.has(link.target) }
+  claim every path, _ in @on_the_way {
+    path.size > 0 and not holds(@trench, path) and @has_way_down(path)
+  }
   claim every path, omission in @left_out { omission.source == path }
-  claim every link in @unfollowed { @may_hold(link.source) }
-  claim every waiting in @to_ancestors { @may_hold(waiting.0.source) }
+  claim every link in @unfollowed { @may_hold_link(link.source) }
+  claim every waiting in @to_ancestors { @may_hold_link(waiting.0.source) }
 
 // What's in the trench is below one of `top_names`. What's outside it is never a folder above it,
 // so no run of links can drag in the whole dig.
@@ -57,6 +59,35 @@ pub spec fn Survey.may_hold(self, path: [Text]) -> Bool {
   } else {
     not holds(path, @trench)
   }
+}
+
+pub spec fn Survey.may_hold_link(self, path: [Text]) -> Bool {
+  @may_hold(path) and @is_in_found_folder(path)
+}
+
+pub spec fn Survey.is_in_found_folder(self, path: [Text]) -> Bool {
+  path.size > 0 and @found.get(path[..path.size - 1])?.kind == :folder
+}
+
+// Whether the copy will have the folders that lead down to `path` when it's borrowed.
+pub spec fn Survey.has_way_down(self, path: [Text]) -> Bool {
+  path.size == 1 or (path.size > 1 and @on_the_way.has(path[..path.size - 1]))
+}
+
+pub spec fn Survey.has_parent(self, path: [Text]) -> Bool {
+  path == @trench or @is_in_found_folder(path) or (not holds(@trench, path) and @has_way_down(path))
+}
+
+// What a plan relies on, besides the type's claims, which also hold while the survey is under way.
+pub spec fn Survey.is_finished(self) -> Bool {
+  @found.get(@trench)?.kind == :folder
+    and (every path, _ in @found { @has_parent(path) })
+    and @has_one_kind_each()
+}
+
+pub spec fn Survey.has_one_kind_each(self) -> Bool {
+  (every path, _ in @links { not @found.has(path) and not @on_the_way.has(path) })
+    and (every path, _ in @on_the_way { @found.get(path)?.kind != :file })
 }
 
 // Whether `path` is to be copied, or has a reason why not.
@@ -75,6 +106,7 @@ spec fn Survey.has_seen(self, path: [Text]) -> Bool {
 // trench is only listed once.
 spec fn Survey.extends(self, earlier: Survey) -> Bool {
   @trench == earlier.trench
+    and (every path, _ in earlier.on_the_way { @on_the_way.has(path) })
     and (every path, metadata in earlier.found { @found.get(path) == metadata })
     and (every path, metadata in @found {
       earlier.found.has(path) or metadata.kind is :file or was_read(path)
@@ -111,9 +143,7 @@ pub fn Survey.of(source: Archive, trench: [Text]) -> Survey {
     every path, link in result.links { was_resolved(source, path, link.target) }
   }
 
-  claim if succeeds {
-    result.trench == trench and result.found.get(trench)?.kind == :folder
-  }
+  claim if succeeds { result.trench == trench and result.is_finished() }
 
   // Nothing goes missing silently. Each folder that's copied was listed, and each name in a listing
   // is copied or explained.
@@ -144,6 +174,8 @@ pub fn Survey.of(source: Archive, trench: [Text]) -> Survey {
       was_resolved(source, waiting.0.source, waiting.1)
     }
 
+    invariant every path, _ in survey.found { survey.has_parent(path) }
+
     survey.follow(source, edit resolver, link)
   }
 
@@ -170,6 +202,12 @@ pub fn Survey.of(source: Archive, trench: [Text]) -> Survey {
 // Adds `top` and everything below it, without following any link. No path is added twice.
 fn Survey.add_tree(edit self, source: Archive, top: [Text]) {
   proved require @may_hold(top)
+  claim if succeeds {
+    every path, _ in @found {
+      (old @found).has(path) or path == top or @is_in_found_folder(path)
+    }
+  }
+
   claim if succeeds { @extends(old self) }
   claim if succeeds {
     every path: Names {
@@ -180,7 +218,14 @@ fn Survey.add_tree(edit self, source: Archive, top: [Text]) {
   var waiting: List<Names> = [top]
   while waiting.pop() is some(path) {
     invariant @extends(old self)
-    invariant every next in waiting { @may_hold(next) }
+    invariant every next in waiting {
+      @may_hold(next) and (next == top or @is_in_found_folder(next))
+    }
+
+    invariant every known, _ in @found {
+      (old @found).has(known) or known == top or @is_in_found_folder(known)
+    }
+
     invariant every known: Names {
       if (old self).has_seen(known) or was_listed(known) { @has_seen(known) or waiting.has(known) }
     }
@@ -222,10 +267,14 @@ fn push_children(edit waiting: List<Names>, folder: [Text], names: [Text]) {
 }
 
 fn Survey.follow(edit self, source: Archive, edit resolver: Resolver, link: Link) {
-  proved require @may_hold(link.source)
+  proved require @may_hold_link(link.source)
 
   // A link never brings in a folder that it's in.
   claim before Survey.borrow(_, _, target) { not holds(target, link.source) }
+
+  claim if succeeds {
+    every path, _ in @found { (old @found).has(path) or @has_parent(path) }
+  }
 
   claim if succeeds { @extends(old self) }
   claim if succeeds {
@@ -267,6 +316,10 @@ fn Survey.follow(edit self, source: Archive, edit resolver: Resolver, link: Link
 
 fn Survey.borrow(edit self, source: Archive, target: [Text]) {
   proved require not holds(@trench, target) and not holds(target, @trench)
+  claim if succeeds {
+    every path, _ in @found { (old @found).has(path) or @has_parent(path) }
+  }
+
   claim if succeeds { @extends(old self) }
   claim if succeeds {
     every path: Names {
@@ -278,6 +331,8 @@ fn Survey.borrow(edit self, source: Archive, target: [Text]) {
   if not @found.has(target) { return }
 
   for depth in 1..target.size {
+    invariant depth == 1 or @on_the_way.has(target[..depth - 1])
+
     folder = target[..depth]
     if @on_the_way.has(folder) { continue }
     metadata = source.metadata(folder)
@@ -287,7 +342,7 @@ fn Survey.borrow(edit self, source: Archive, target: [Text]) {
 }
 
 fn Survey.keep_if_found(edit self, link: Link, target: [Text], otherwise: Reason) {
-  proved require @may_hold(link.source)
+  proved require @may_hold_link(link.source)
 
   if not @found.has(target) { return @leave_out(link.omitted(otherwise)) }
   @links[link.source] = KeptLink { text: link.text, metadata: link.metadata, target }
@@ -298,6 +353,8 @@ fn Survey.leave_out(edit self, omission: Omission) { @left_out[omission.source] 
 // A name may be looked at twice: in its folder's listing, and on the way to some link's target. If
 // it was replaced in between, no copy could hold both of the things that were seen.
 fn Survey.fail_if_seen_as_two_kinds(self, source: Archive) {
+  claim succeeds == @has_one_kind_each()
+
   for path, _ in @links {
     if @found.has(path) or @on_the_way.has(path) { fail source.error(path, :changed) }
   }
