@@ -2,7 +2,7 @@
 import system
 import unix { Metadata }
 import ./archive { Version }
-import ./layout { Layout }
+import ./layout { Layout, avoids_shelf }
 import ./paths { Names }
 import ./survey { KeptLink, Omission, Survey }
 
@@ -21,8 +21,76 @@ pub data Entry { at: Names, source: Names, metadata: Metadata, content: Content 
 pub data Plan { layout: Layout, entries: List<Entry>, omissions: List<Omission> }
 
 pub fn Plan.of(survey: Survey) -> Plan {
-  // The copy may end up on a disk that ignores case.
-  shelf = layout.free_shelf_name(Set.of(survey.top_names.map(name => name.lower_ascii())))
+  proved require survey.is_finished()
+
+  // Nothing that was surveyed goes missing, and nothing else gets in.
+  claim result.covers(survey)
+  claim every entry in result.entries { is_right(entry, survey, result.layout) }
+
+  // No two entries have the same name.
+  claim every i in 0..result.entries.size {
+    every j in 0..i { result.entries[i].at != result.entries[j].at }
+  }
+
+  var plan = Plan.unsorted(survey)
+  prove every i in 0..plan.entries.size {
+    every j in 0..i { plan.entries[i].at != plan.entries[j].at }
+  } by {
+    layout.places_differ(plan.layout, plan.entries[i].source, plan.entries[j].source)
+  }
+
+  plan.entries.sort_with((a, b) => a.at < b.at)
+  plan.omissions.sort_with((a, b) => a.source < b.source)
+  share_files(edit plan.entries)
+  plan
+}
+
+pub spec fn Plan.has(self, source: [Text]) -> Bool {
+  any entry in @entries { entry.source == source }
+}
+
+pub spec fn Plan.explains(self, source: [Text]) -> Bool {
+  any omission in @omissions { omission.source == source }
+}
+
+pub spec fn Plan.covers(self, survey: Survey) -> Bool {
+  (every source, _ in survey.found { @has(source) })
+    and (every source, _ in survey.on_the_way { @has(source) })
+    and (every source, _ in survey.links { @has(source) or @explains(source) })
+    and (every _, omission in survey.left_out { @omissions.has(omission) })
+}
+
+// Whether an entry is in its place, and is just what the survey saw at its source.
+pub spec fn is_right(entry: Entry, survey: Survey, layout: Layout) -> Bool {
+  entry.at == layout.place_of(entry.source)
+    and avoids_shelf(layout, entry.source)
+    and match entry.content {
+      :file | :hard_link(_) =>
+        survey.found.get(entry.source) == entry.metadata and entry.metadata.kind is :file
+      :link(_) => survey.links.get(entry.source) is some(link) and link.metadata == entry.metadata
+      :folder => if survey.found.get(entry.source) is some(metadata) {
+        metadata == entry.metadata and metadata.kind is :folder
+      } else if entry.source.is_empty() {
+        survey.found.get(survey.trench) == entry.metadata
+      } else {
+        survey.on_the_way.get(entry.source) == entry.metadata
+      }
+    }
+}
+
+spec fn Plan.is_sound(self, survey: Survey) -> Bool {
+  (every entry in @entries { is_right(entry, survey, @layout) }) and every i in 0..@entries.size {
+    every j in 0..i { @entries[i].source != @entries[j].source }
+  }
+}
+
+// Has an entry or an omission for each name, in no order, and with no hard links yet.
+fn Plan.unsorted(survey: Survey) -> Plan {
+  proved require survey.is_finished()
+  claim result.covers(survey)
+  claim result.is_sound(survey)
+
+  shelf = layout.free_shelf_name(survey.top_names)
   var plan = Plan {
     layout: Layout { trench: survey.trench, shelf },
     entries: [],
@@ -30,10 +98,21 @@ pub fn Plan.of(survey: Survey) -> Plan {
   }
 
   for source, metadata in survey.found {
+    invariant plan.is_sound(survey)
+    invariant every path: Names {
+      plan.has(path) == (survey.found.has(path) and not _rest.has(path))
+    }
+
     plan.add(source, metadata, if metadata.kind is :folder { :folder } else { :file })
   }
 
   for source, metadata in survey.on_the_way {
+    invariant plan.is_sound(survey)
+    invariant every path: Names {
+      plan.has(path)
+        == (survey.found.has(path) or (survey.on_the_way.has(path) and not _rest.has(path)))
+    }
+
     if not survey.found.has(source) { plan.add(source, metadata, :folder) }
   }
 
@@ -43,11 +122,21 @@ pub fn Plan.of(survey: Survey) -> Plan {
     plan.add([], trench, :folder)
   }
 
-  for source, link in survey.links { plan.add_link(source, link) }
+  spec folders = plan
+  for source, link in survey.links {
+    invariant plan.is_sound(survey)
+    invariant every path: Names {
+      if folders.has(path) { plan.has(path) }
+    }
 
-  plan.entries.sort_with((a, b) => a.at < b.at)
-  plan.omissions.sort_with((a, b) => a.source < b.source)
-  share_files(edit plan.entries)
+    invariant every omission in folders.omissions { plan.omissions.has(omission) }
+    invariant every path, _ in survey.links {
+      if _rest.has(path) { not plan.has(path) } else { plan.has(path) or plan.explains(path) }
+    }
+
+    plan.add_link(source, link)
+  }
+
   plan
 }
 
@@ -56,6 +145,14 @@ pub fn Plan.is_borrowed(self, entry: Entry) -> Bool {
 }
 
 fn Plan.add(edit self, source: [Text], metadata: Metadata, content: Content) {
+  claim @entries.size == old @entries.size + 1 and @entries[..old @entries.size] == old @entries
+  claim every path: Names { @has(path) == (path == source or (old self).has(path)) }
+  claim @entries.last() is some(added)
+    and added.at == @layout.place_of(source)
+    and added.source == source
+    and added.metadata == metadata
+    and added.content == content
+
   @entries.push(Entry { at: @layout.place(source), source, metadata, content })
 }
 
@@ -70,6 +167,12 @@ fn Plan.add_link(edit self, source: [Text], link: KeptLink) {
 
 // Keeps the first entry for each file, and turns the others into hard links to it.
 fn share_files(edit entries: [Entry]) {
+  claim entries.size == old entries.size
+  claim every i, entry in entries {
+    entry == (old entries)[i]
+      or (entry.content is :hard_link(_) and (old entries)[i] == Entry { ..entry, content: :file })
+  }
+
   var first_names = Map<Version, Names>()
   for edit entry in entries {
     if entry.content is not :file { continue }
