@@ -1,7 +1,7 @@
 // Turns a survey into the exact list of what to make. It doesn't touch the disk.
 import system
 import unix { Metadata }
-import ./archive { Version }
+import ./archive { Version, is_unchanged }
 import ./layout { Layout, avoids_shelf }
 import ./paths { Names }
 import ./survey { KeptLink, Omission, Survey }
@@ -31,6 +31,10 @@ pub fn Plan.of(survey: Survey) -> Plan {
   claim every i in 0..result.entries.size {
     every j in 0..i { result.entries[i].at != result.entries[j].at }
   }
+
+  // No file is copied twice, and a hard link is to an earlier copy of the very same file.
+  claim copies_each_file_once(result.entries)
+  claim every i, _ in result.entries { shares_rightly(result.entries, i) }
 
   var plan = Plan.unsorted(survey)
   prove every i in 0..plan.entries.size {
@@ -78,10 +82,34 @@ pub spec fn is_right(entry: Entry, survey: Survey, layout: Layout) -> Bool {
     }
 }
 
-spec fn Plan.is_sound(self, survey: Survey) -> Bool {
-  (every entry in @entries { is_right(entry, survey, @layout) }) and every i in 0..@entries.size {
-    every j in 0..i { @entries[i].source != @entries[j].source }
+pub spec fn copies_each_file_once(entries: [Entry]) -> Bool {
+  every i, entry in entries {
+    every j in 0..i {
+      if entry.content is :file and entries[j].content is :file {
+        not is_unchanged(entry.metadata, entries[j].metadata)
+      }
+    }
   }
+}
+
+pub spec fn shares_rightly(entries: [Entry], i: Int) -> Bool {
+  0 <= i < entries.size
+    and if entries[i].content is :hard_link(first) {
+      any j in 0..i {
+        entries[j].at == first
+          and entries[j].content is :file
+          and is_unchanged(entries[j].metadata, entries[i].metadata)
+      }
+    }
+}
+
+spec fn Plan.is_sound(self, survey: Survey) -> Bool {
+  (every entry in @entries {
+    is_right(entry, survey, @layout) and entry.content is not :hard_link(_)
+  })
+    and every i in 0..@entries.size {
+      every j in 0..i { @entries[i].source != @entries[j].source }
+    }
 }
 
 // Has an entry or an omission for each name, in no order, and with no hard links yet.
@@ -167,6 +195,9 @@ fn Plan.add_link(edit self, source: [Text], link: KeptLink) {
 
 // Keeps the first entry for each file, and turns the others into hard links to it.
 fn share_files(edit entries: [Entry]) {
+  proved require every entry in entries { entry.content is not :hard_link(_) }
+  claim copies_each_file_once(entries)
+  claim every i, _ in entries { shares_rightly(entries, i) }
   claim entries.size == old entries.size
   claim every i, entry in entries {
     entry == (old entries)[i]
@@ -174,7 +205,21 @@ fn share_files(edit entries: [Entry]) {
   }
 
   var first_names = Map<Version, Names>()
-  for edit entry in entries {
+  for at, edit entry in entries {
+    invariant copies_each_file_once(entries[..at])
+    invariant every i in 0..at { shares_rightly(entries, i) }
+    invariant every i in 0..at {
+      if entries[i].content is :file { first_names.has(archive.version(entries[i].metadata)) }
+    }
+
+    invariant every known, first in first_names {
+      any j in 0..at {
+        entries[j].at == first
+          and entries[j].content is :file
+          and archive.version(entries[j].metadata) == known
+      }
+    }
+
     if entry.content is not :file { continue }
     version = archive.version(entry.metadata)
     if first_names.get(version) is some(first) {
