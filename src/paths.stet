@@ -16,8 +16,12 @@ pub fn child(folder: [Text], name: Str) -> Names {
 
 // The top is its own parent, as `/..` is `/`.
 pub fn parent(path: [Text]) -> Names {
+  claim result == parent_of(path)
+
   if path.is_empty() { [] } else { path[..path.size - 1] }
 }
+
+pub spec fn parent_of(path: [Text]) -> [Text] { path[..max(path.size - 1, 0)] }
 
 // What claims mean by `is_within`, written apart from it so that one slip can't change both.
 pub spec fn holds(folder: [Text], path: [Text]) -> Bool {
@@ -51,7 +55,28 @@ pub fn route(from: [Text], to: [Text]) -> Route {
   Route { ups: from.size - shared, downs: to[shared..] }
 }
 
+// Whether a link in the folder `from` that says `text` leads to `to`, without climbing above the
+// top.
+pub spec fn leads(text: Str, from: [Text], to: [Text]) -> Bool {
+  any way: Route {
+    way.ups <= from.size and from[..from.size - way.ups] + way.downs == to and spells(text, way)
+  }
+}
+
+// A link's text is `..` for each step up and then the names, with slashes between, or else `.`.
+pub spec fn spells(text: Str, way: Route) -> Bool {
+  if way.ups == 0 and way.downs.is_empty() { return text == "." }
+  any names: Names {
+    names.size == way.ups + way.downs.size
+      and (every i in 0..way.ups { names[i] == ".." })
+      and names[way.ups..] == way.downs
+      and text == names.join("/")
+  }
+}
+
 pub fn Route.text(self) -> Text {
+  claim spells(result, self)
+
   names = List<Text>.filled(@ups, "..") + @downs
   if names.is_empty() { "." } else { join(names) }
 }

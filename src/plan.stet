@@ -3,7 +3,7 @@ import system
 import unix { Metadata }
 import ./archive { Version, is_unchanged }
 import ./layout { Layout, avoids_shelf }
-import ./paths { Names }
+import ./paths { Names, leads, parent_of }
 import ./survey { KeptLink, Omission, Survey }
 
 const max_link_bytes = 4095  // This limit comes from Linux.
@@ -30,6 +30,18 @@ pub fn Plan.of(survey: Survey) -> Plan {
   // No two entries have the same name.
   claim every i in 0..result.entries.size {
     every j in 0..i { result.entries[i].at != result.entries[j].at }
+  }
+
+  // Each link leads straight to the entry for what it led to before.
+  claim every entry in result.entries {
+    if entry.content is :link(text) {
+      any target in result.entries {
+        survey.links.get(entry.source) is some(link)
+          and link.target == target.source
+          and target.content is not :link(_)
+          and leads(text, parent_of(entry.at), target.at)
+      }
+    }
   }
 
   // No file is copied twice, and a hard link is to an earlier copy of the very same file.
@@ -71,7 +83,9 @@ pub spec fn is_right(entry: Entry, survey: Survey, layout: Layout) -> Bool {
     and match entry.content {
       :file | :hard_link(_) =>
         survey.found.get(entry.source) == entry.metadata and entry.metadata.kind is :file
-      :link(_) => survey.links.get(entry.source) is some(link) and link.metadata == entry.metadata
+      :link(text) => survey.links.get(entry.source) is some(link)
+        and link.metadata == entry.metadata
+        and leads(text, parent_of(entry.at), layout.place_of(link.target))
       :folder => if survey.found.get(entry.source) is some(metadata) {
         metadata == entry.metadata and metadata.kind is :folder
       } else if entry.source.is_empty() {
@@ -185,6 +199,11 @@ fn Plan.add(edit self, source: [Text], metadata: Metadata, content: Content) {
 }
 
 fn Plan.add_link(edit self, source: [Text], link: KeptLink) {
+  // Linux would refuse a longer text, and that would fail the whole copy.
+  claim before Plan.add(_, _, _, content) {
+    content is :link(text) and system.raw_name_bytes(text).size <= 4095
+  }
+
   text = paths.route(paths.parent(@layout.place(source)), @layout.place(link.target)).text()
   if system.raw_name_bytes(text).size > max_link_bytes {
     @omissions.push(Omission { source, link_text: link.text, reason: :too_far })
