@@ -3,7 +3,7 @@ import system
 import unix { Metadata }
 import ./archive { Version, is_unchanged }
 import ./layout { Layout, avoids_shelf }
-import ./paths { Names, leads, parent_of }
+import ./paths { Names, holds, leads, parent_of }
 import ./survey { KeptLink, Omission, Survey }
 
 const max_link_bytes = 4095  // This limit comes from Linux.
@@ -28,21 +28,13 @@ pub fn Plan.of(survey: Survey) -> Plan {
   claim every entry in result.entries { is_right(entry, survey, result.layout) }
 
   // No two entries have the same name.
-  claim every i in 0..result.entries.size {
-    every j in 0..i { result.entries[i].at != result.entries[j].at }
-  }
+  claim has_distinct_names(result.entries)
+
+  // The top comes first, and everything else is in a real folder that comes before it.
+  claim is_top_down(result.entries)
 
   // Each link leads straight to the entry for what it led to before.
-  claim every entry in result.entries {
-    if entry.content is :link(text) {
-      any target in result.entries {
-        survey.links.get(entry.source) is some(link)
-          and link.target == target.source
-          and target.content is not :link(_)
-          and leads(text, parent_of(entry.at), target.at)
-      }
-    }
-  }
+  claim result.links_lead_to_targets(survey)
 
   // No file is copied twice, and a hard link is to an earlier copy of the very same file.
   claim copies_each_file_once(result.entries)
@@ -55,9 +47,16 @@ pub fn Plan.of(survey: Survey) -> Plan {
     layout.places_differ(plan.layout, plan.entries[i].source, plan.entries[j].source)
   }
 
-  plan.entries.sort_with((a, b) => a.at < b.at)
+  prove every entry in plan.entries {
+    any folder in plan.entries { is_folder_at(folder, parent_of(entry.at)) }
+  } by {
+    parent_is_planned(plan, survey, entry)
+  }
+
+  sort_entries(edit plan.entries)
   plan.omissions.sort_with((a, b) => a.source < b.source)
   share_files(edit plan.entries)
+  proof targets_are_planned(plan, survey)
   plan
 }
 
@@ -96,6 +95,71 @@ pub spec fn is_right(entry: Entry, survey: Survey, layout: Layout) -> Bool {
     }
 }
 
+pub spec fn Plan.links_lead_to_targets(self, survey: Survey) -> Bool {
+  every entry in @entries {
+    if entry.content is :link(text) {
+      any target in @entries {
+        survey.links.get(entry.source) is some(link)
+          and link.target == target.source
+          and target.content is not :link(_)
+          and leads(text, parent_of(entry.at), target.at)
+      }
+    }
+  }
+}
+
+proof fn targets_are_planned(plan: Plan, survey: Survey) {
+  require survey.is_finished(), plan.covers(survey)
+  require every entry in plan.entries { is_right(entry, survey, plan.layout) }
+  claim plan.links_lead_to_targets(survey)
+}
+
+pub spec fn has_distinct_names(entries: [Entry]) -> Bool {
+  every i in 0..entries.size {
+    every j in 0..i { entries[i].at != entries[j].at }
+  }
+}
+
+pub spec fn is_top_down(entries: [Entry]) -> Bool {
+  entries.size > 0 and is_folder_at(entries[0], []) and every i in 1..entries.size {
+    any j in 0..i { is_folder_at(entries[j], parent_of(entries[i].at)) }
+  }
+}
+
+pub spec fn is_folder_at(entry: Entry, at: [Text]) -> Bool {
+  entry.content is :folder and entry.at == at
+}
+
+spec fn Plan.has_shelf_if_needed(self) -> Bool {
+  every entry in @entries { holds(@layout.trench, entry.source) or @has([]) }
+}
+
+proof fn parent_is_planned(plan: Plan, survey: Survey, entry: Entry) {
+  require survey.is_finished(),
+    plan.covers(survey),
+    plan.is_sound(survey),
+    plan.has_shelf_if_needed()
+  require plan.layout.trench == survey.trench, plan.entries.has(entry)
+  claim any folder in plan.entries { is_folder_at(folder, parent_of(entry.at)) }
+
+  above = if entry.source == survey.trench or entry.source.is_empty() {
+    survey.trench
+  } else {
+    parent_of(entry.source)
+  }
+
+  prove plan.has(above)
+  prove plan.layout.place_of(above) == parent_of(entry.at)
+  prove every folder in plan.entries {
+    if folder.source == above { folder.content is :folder }
+  }
+}
+
+proof fn parent_sorts_first(path: Names) {
+  claim not (path < parent_of(path))
+  claim path.is_empty() or parent_of(path) < path
+}
+
 pub spec fn copies_each_file_once(entries: [Entry]) -> Bool {
   every i, entry in entries {
     every j in 0..i {
@@ -131,6 +195,7 @@ fn Plan.unsorted(survey: Survey) -> Plan {
   proved require survey.is_finished()
   claim result.covers(survey)
   claim result.is_sound(survey)
+  claim result.layout.trench == survey.trench and result.has_shelf_if_needed()
 
   shelf = layout.free_shelf_name(survey.top_names)
   var plan = Plan {
@@ -166,6 +231,7 @@ fn Plan.unsorted(survey: Survey) -> Plan {
 
   spec folders = plan
   for source, link in survey.links {
+    invariant plan.has_shelf_if_needed()
     invariant plan.is_sound(survey)
     invariant every path: Names {
       if folders.has(path) { plan.has(path) }
@@ -210,6 +276,36 @@ fn Plan.add_link(edit self, source: [Text], link: KeptLink) {
   } else {
     @add(source, link.metadata, :link(text))
   }
+}
+
+fn sort_entries(edit entries: [Entry]) {
+  proved require entries.size > 0, has_distinct_names(entries)
+  proved require every entry in entries {
+    any folder in entries { is_folder_at(folder, parent_of(entry.at)) }
+  }
+
+  claim is_permutation(entries, old entries)
+  claim has_distinct_names(entries)
+  claim is_top_down(entries)
+
+  prove is_strict_weak_order(entries, (a, b) => a.at < b.at)
+  entries.sort_with((a, b) => a.at < b.at)
+  prove has_distinct_names(entries)
+  prove every i in 0..entries.size {
+    every j in 0..i { not (entries[i].at < entries[j].at) }
+  }
+
+  prove every entry in entries {
+    any folder in entries { is_folder_at(folder, parent_of(entry.at)) }
+  }
+
+  prove every i in 0..entries.size {
+    entries[i].at.is_empty() or any j in 0..i { is_folder_at(entries[j], parent_of(entries[i].at)) }
+  } by {
+    parent_sorts_first(entries[i].at)
+  }
+
+  prove every i in 1..entries.size { not entries[i].at.is_empty() }
 }
 
 // Keeps the first entry for each file, and turns the others into hard links to it.
