@@ -24,6 +24,7 @@ pub fn make_copy(source: Archive, plan: Plan, into: io.Folder, name: Str) -> Not
   }
 
   claim before io.Folder.sync_tree(_, _) { fill returned _ }
+  claim before fill(_, _, filled) { filled == plan }
   claim io.Folder.rename_new.calls.size <= 1
   claim succeeds == (io.Folder.rename_new returned _)
 
@@ -58,8 +59,15 @@ pub fn other_drafts(into: io.Folder) -> List<Text> {
 }
 
 fn fill(draft: io.Folder, source: Archive, plan: Plan) {
+  // No entry is skipped, apart from the top, which is the draft itself. No failure is ignored.
+  claim if succeeds {
+    every i in 1..plan.entries.size { was_made(plan.entries[i]) }
+  }
+
   var buffer = List.filled(chunk_size, u8(0))
-  for entry in plan.entries[1..] {
+  for done, entry in plan.entries[1..] {
+    invariant every i in 1..=done { was_made(plan.entries[i]) }
+
     at = paths.join(entry.at)
     if not tasks.yield_now() { fail draft.error(at, :canceled) }
     match entry.content {
@@ -78,6 +86,20 @@ fn fill(draft: io.Folder, source: Archive, plan: Plan) {
   for entry in reverse plan.entries {
     if entry.content is :folder {
       stamp(draft, paths.join(entry.at), entry.metadata, entry.metadata.mode)
+    }
+  }
+}
+
+spec fn was_made(entry: Entry) -> Bool {
+  path = entry.at.join("/")
+  match entry.content {
+    :folder => any io.Folder.make_folders(_, at, _, _) returned _ { at == path }
+    :file => any copy_file(_, _, copied, _) returned _ { copied == entry }
+    :hard_link(first) => any file_details.make_hard_link_in(_, from, at) returned _ {
+      at == path and from == first.join("/")
+    }
+    :link(text) => any file_details.make_symlink_below(_, at, to) returned _ {
+      at == path and to == text
     }
   }
 }

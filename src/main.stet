@@ -50,6 +50,21 @@ fn run(options: Options) -> u8 {
   claim if options.preview { build.make_copy never called }
   claim never uses files except [files.read, io.Folder.open_to_edit, build.make_copy]
 
+  // What's built is the plan for this run's survey, so their claims are about the real copy.
+  claim before Plan.of(planned) {
+    any Survey.of(_, _) returned surveyed { identical(surveyed, planned) }
+  }
+
+  claim before build.make_copy(_, built, _, _) {
+    any Plan.of(_) returned planned { planned == built }
+  }
+
+  // Success is only reported for a copy that has its name, with nothing left out.
+  claim if succeeds and result == 0 {
+    (options.preview or build.make_copy returned none)
+      and any Plan.of(_) returned planned { planned.omissions.is_empty() }
+  }
+
   source = Archive.open(options.archive.path())
   into = io.Folder.open_to_edit(options.into.path())
   _ = io.Folder.open_to_read(options.folder.path())  // Fails unless it's a readable folder.
