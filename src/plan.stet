@@ -6,6 +6,8 @@ import ./layout { Layout, avoids_shelf }
 import ./paths { Names, holds, leads, parent_of }
 import ./survey { KeptLink, Omission, Survey }
 
+part proofs/plan
+
 const max_link_bytes = 4095  // This limit comes from Linux.
 
 pub type Content =
@@ -58,136 +60,6 @@ pub fn Plan.of(survey: Survey) -> Plan {
   share_files(edit plan.entries)
   proof targets_are_planned(plan, survey)
   plan
-}
-
-pub spec fn Plan.has(self, source: [Text]) -> Bool {
-  any entry in @entries { entry.source == source }
-}
-
-pub spec fn Plan.explains(self, source: [Text]) -> Bool {
-  any omission in @omissions { omission.source == source }
-}
-
-pub spec fn Plan.covers(self, survey: Survey) -> Bool {
-  (every source, _ in survey.found { @has(source) })
-    and (every source, _ in survey.on_the_way { @has(source) })
-    and (every source, _ in survey.links { @has(source) or @explains(source) })
-    and (every _, omission in survey.left_out { @omissions.has(omission) })
-}
-
-// Whether an entry is in its place, and is just what the survey saw at its source.
-pub spec fn is_right(entry: Entry, survey: Survey, layout: Layout) -> Bool {
-  entry.at == layout.place_of(entry.source)
-    and avoids_shelf(layout, entry.source)
-    and match entry.content {
-      :file | :hard_link(_) =>
-        survey.found.get(entry.source) == entry.metadata and entry.metadata.kind is :file
-      :link(text) => survey.links.get(entry.source) is some(link)
-        and link.metadata == entry.metadata
-        and leads(text, parent_of(entry.at), layout.place_of(link.target))
-      :folder => if survey.found.get(entry.source) is some(metadata) {
-        metadata == entry.metadata and metadata.kind is :folder
-      } else if entry.source.is_empty() {
-        survey.found.get(survey.trench) == entry.metadata
-      } else {
-        survey.on_the_way.get(entry.source) == entry.metadata
-      }
-    }
-}
-
-pub spec fn Plan.links_lead_to_targets(self, survey: Survey) -> Bool {
-  every entry in @entries {
-    if entry.content is :link(text) {
-      any target in @entries {
-        survey.links.get(entry.source) is some(link)
-          and link.target == target.source
-          and target.content is not :link(_)
-          and leads(text, parent_of(entry.at), target.at)
-      }
-    }
-  }
-}
-
-proof fn targets_are_planned(plan: Plan, survey: Survey) {
-  require survey.is_finished(), plan.covers(survey)
-  require every entry in plan.entries { is_right(entry, survey, plan.layout) }
-  claim plan.links_lead_to_targets(survey)
-}
-
-pub spec fn has_distinct_names(entries: [Entry]) -> Bool {
-  every i in 0..entries.size {
-    every j in 0..i { entries[i].at != entries[j].at }
-  }
-}
-
-pub spec fn is_top_down(entries: [Entry]) -> Bool {
-  entries.size > 0 and is_folder_at(entries[0], []) and every i in 1..entries.size {
-    any j in 0..i { is_folder_at(entries[j], parent_of(entries[i].at)) }
-  }
-}
-
-pub spec fn is_folder_at(entry: Entry, at: [Text]) -> Bool {
-  entry.content is :folder and entry.at == at
-}
-
-spec fn Plan.has_shelf_if_needed(self) -> Bool {
-  every entry in @entries { holds(@layout.trench, entry.source) or @has([]) }
-}
-
-proof fn parent_is_planned(plan: Plan, survey: Survey, entry: Entry) {
-  require survey.is_finished(),
-    plan.covers(survey),
-    plan.is_sound(survey),
-    plan.has_shelf_if_needed()
-  require plan.layout.trench == survey.trench, plan.entries.has(entry)
-  claim any folder in plan.entries { is_folder_at(folder, parent_of(entry.at)) }
-
-  above = if entry.source == survey.trench or entry.source.is_empty() {
-    survey.trench
-  } else {
-    parent_of(entry.source)
-  }
-
-  prove plan.has(above)
-  prove plan.layout.place_of(above) == parent_of(entry.at)
-  prove every folder in plan.entries {
-    if folder.source == above { folder.content is :folder }
-  }
-}
-
-proof fn parent_sorts_first(path: Names) {
-  claim not (path < parent_of(path))
-  claim path.is_empty() or parent_of(path) < path
-}
-
-pub spec fn copies_each_file_once(entries: [Entry]) -> Bool {
-  every i, entry in entries {
-    every j in 0..i {
-      if entry.content is :file and entries[j].content is :file {
-        not is_unchanged(entry.metadata, entries[j].metadata)
-      }
-    }
-  }
-}
-
-pub spec fn shares_rightly(entries: [Entry], i: Int) -> Bool {
-  0 <= i < entries.size
-    and if entries[i].content is :hard_link(first) {
-      any j in 0..i {
-        entries[j].at == first
-          and entries[j].content is :file
-          and is_unchanged(entries[j].metadata, entries[i].metadata)
-      }
-    }
-}
-
-spec fn Plan.is_sound(self, survey: Survey) -> Bool {
-  (every entry in @entries {
-    is_right(entry, survey, @layout) and entry.content is not :hard_link(_)
-  })
-    and every i in 0..@entries.size {
-      every j in 0..i { @entries[i].source != @entries[j].source }
-    }
 }
 
 // Has an entry or an omission for each name, in no order, and with no hard links yet.
@@ -343,4 +215,93 @@ fn share_files(edit entries: [Entry]) {
       first_names[version] = entry.at
     }
   }
+}
+
+// The rest defines the terms in the claims above.
+
+pub spec fn Plan.covers(self, survey: Survey) -> Bool {
+  (every source, _ in survey.found { @has(source) })
+    and (every source, _ in survey.on_the_way { @has(source) })
+    and (every source, _ in survey.links { @has(source) or @explains(source) })
+    and (every _, omission in survey.left_out { @omissions.has(omission) })
+}
+
+pub spec fn Plan.has(self, source: [Text]) -> Bool {
+  any entry in @entries { entry.source == source }
+}
+
+pub spec fn Plan.explains(self, source: [Text]) -> Bool {
+  any omission in @omissions { omission.source == source }
+}
+
+// Whether an entry is in its place, and is just what the survey saw at its source.
+pub spec fn is_right(entry: Entry, survey: Survey, layout: Layout) -> Bool {
+  entry.at == layout.place_of(entry.source)
+    and avoids_shelf(layout, entry.source)
+    and match entry.content {
+      :file | :hard_link(_) =>
+        survey.found.get(entry.source) == entry.metadata and entry.metadata.kind is :file
+      :link(text) => survey.links.get(entry.source) is some(link)
+        and link.metadata == entry.metadata
+        and leads(text, parent_of(entry.at), layout.place_of(link.target))
+      :folder => if survey.found.get(entry.source) is some(metadata) {
+        metadata == entry.metadata and metadata.kind is :folder
+      } else if entry.source.is_empty() {
+        survey.found.get(survey.trench) == entry.metadata
+      } else {
+        survey.on_the_way.get(entry.source) == entry.metadata
+      }
+    }
+}
+
+pub spec fn has_distinct_names(entries: [Entry]) -> Bool {
+  every i in 0..entries.size {
+    every j in 0..i { entries[i].at != entries[j].at }
+  }
+}
+
+pub spec fn is_top_down(entries: [Entry]) -> Bool {
+  entries.size > 0 and is_folder_at(entries[0], []) and every i in 1..entries.size {
+    any j in 0..i { is_folder_at(entries[j], parent_of(entries[i].at)) }
+  }
+}
+
+pub spec fn is_folder_at(entry: Entry, at: [Text]) -> Bool {
+  entry.content is :folder and entry.at == at
+}
+
+pub spec fn Plan.links_lead_to_targets(self, survey: Survey) -> Bool {
+  every entry in @entries {
+    if entry.content is :link(text) {
+      any target in @entries {
+        survey.links.get(entry.source) is some(link)
+          and link.target == target.source
+          and target.content is not :link(_)
+          and leads(text, parent_of(entry.at), target.at)
+      }
+    }
+  }
+}
+
+// If a file changed between the looks at two of its names, it does get two entries. Then the older
+// look no longer matches the file, and `Archive.with_file` fails the run.
+pub spec fn copies_each_file_once(entries: [Entry]) -> Bool {
+  every i, entry in entries {
+    every j in 0..i {
+      if entry.content is :file and entries[j].content is :file {
+        not is_unchanged(entry.metadata, entries[j].metadata)
+      }
+    }
+  }
+}
+
+pub spec fn shares_rightly(entries: [Entry], i: Int) -> Bool {
+  0 <= i < entries.size
+    and if entries[i].content is :hard_link(first) {
+      any j in 0..i {
+        entries[j].at == first
+          and entries[j].content is :file
+          and is_unchanged(entries[j].metadata, entries[i].metadata)
+      }
+    }
 }

@@ -7,6 +7,8 @@ import ./paths { Names, holds }
 import ./resolver { DeadEnd, Resolver }
 import ./rules
 
+part proofs/survey
+
 // Why something isn't in the copy.
 pub type Reason =
   | unreadable
@@ -50,92 +52,6 @@ pub type Survey {
   claim every path, omission in @left_out { omission.source == path }
   claim every link in @unfollowed { @may_hold_link(link.source) }
   claim every waiting in @to_ancestors { @may_hold_link(waiting.0.source) }
-
-// What's in the trench is below one of `top_names`. What's outside it is never a folder above it,
-// so no run of links can drag in the whole dig.
-pub spec fn Survey.may_hold(self, path: [Text]) -> Bool {
-  if holds(@trench, path) {
-    path.size == @trench.size or (@found.has(@trench) and @top_names.has(path[@trench.size]))
-  } else {
-    not holds(path, @trench)
-  }
-}
-
-pub spec fn Survey.may_hold_link(self, path: [Text]) -> Bool {
-  @may_hold(path) and @is_in_found_folder(path)
-}
-
-pub spec fn Survey.is_in_found_folder(self, path: [Text]) -> Bool {
-  path.size > 0 and @found.get(path[..path.size - 1])?.kind == :folder
-}
-
-// Whether the copy will have the folders that lead down to `path` when it's borrowed.
-pub spec fn Survey.has_way_down(self, path: [Text]) -> Bool {
-  path.size == 1 or (path.size > 1 and @on_the_way.has(path[..path.size - 1]))
-}
-
-pub spec fn Survey.has_parent(self, path: [Text]) -> Bool {
-  path == @trench or @is_in_found_folder(path) or (not holds(@trench, path) and @has_way_down(path))
-}
-
-// What a plan relies on, besides the type's claims, which also hold while the survey is under way.
-pub spec fn Survey.is_finished(self) -> Bool {
-  @found.get(@trench)?.kind == :folder
-    and (every path, _ in @found { @has_parent(path) })
-    and @has_one_kind_each()
-}
-
-pub spec fn Survey.has_one_kind_each(self) -> Bool {
-  (every path, _ in @links { not @found.has(path) and not @on_the_way.has(path) })
-    and (every path, _ in @on_the_way { @found.get(path)?.kind != :file })
-}
-
-// Whether `path` is to be copied, or has a reason why not.
-pub spec fn Survey.accounts_for(self, path: [Text]) -> Bool {
-  @found.has(path) or @links.has(path) or @left_out.has(path)
-}
-
-// The same, or it's a link that's waiting its turn.
-spec fn Survey.has_seen(self, path: [Text]) -> Bool {
-  @accounts_for(path)
-    or (any link in @unfollowed { link.source == path })
-    or (any waiting in @to_ancestors { waiting.0.source == path })
-}
-
-// What has been found is never dropped or changed, a folder is only found by listing it, and the
-// trench is only listed once.
-spec fn Survey.extends(self, earlier: Survey) -> Bool {
-  @trench == earlier.trench
-    and (every path, _ in earlier.on_the_way { @on_the_way.has(path) })
-    and (every path, metadata in earlier.found { @found.get(path) == metadata })
-    and (every path, metadata in @found {
-      earlier.found.has(path) or metadata.kind is :file or was_read(path)
-    })
-    and (not earlier.found.has(@trench) or @top_names == earlier.top_names)
-}
-
-spec fn was_read(folder: [Text]) -> Bool {
-  any Archive.list(_, asked) returned names { asked == folder and names is not none }
-}
-
-// Whether `path` was among the names that a folder's listing gave.
-spec fn was_listed(path: [Text]) -> Bool {
-  any Archive.list(_, folder) returned names {
-    names is some(listed) and is_among(path, folder, listed)
-  }
-}
-
-// Whether `path` is directly in `folder`, and has one of these names.
-spec fn is_among(path: [Text], folder: [Text], names: [Text]) -> Bool {
-  path.size == folder.size + 1 and path[..folder.size] == folder and names.has(path[folder.size])
-}
-
-// Whether the resolver said that `link` finally leads to `target`, which is in the archive.
-spec fn was_resolved(source: Archive, link: [Text], target: [Text]) -> Bool {
-  any Resolver.follow(_, asked) returned outcome {
-    asked == source.place + link and outcome is :reached(end) and end.path == source.place + target
-  }
-}
 
 pub fn Survey.of(source: Archive, trench: [Text]) -> Survey {
   // A kept link's target is where it led.
@@ -375,4 +291,73 @@ fn fail_if_disk_failed(dead_end: DeadEnd, source: Archive) {
 // Whether `folder` is one of those that are copied.
 pub fn Survey.includes(self, folder: Metadata) -> Bool {
   @found.any((_, metadata) => metadata.is_same_file(folder))
+}
+
+// The rest defines the terms in the claims above.
+
+// What's in the trench is below one of `top_names`. What's outside it is never a folder above it,
+// so no run of links can drag in the whole dig.
+pub spec fn Survey.may_hold(self, path: [Text]) -> Bool {
+  if holds(@trench, path) {
+    path.size == @trench.size or (@found.has(@trench) and @top_names.has(path[@trench.size]))
+  } else {
+    not holds(path, @trench)
+  }
+}
+
+pub spec fn Survey.may_hold_link(self, path: [Text]) -> Bool {
+  @may_hold(path) and @is_in_found_folder(path)
+}
+
+pub spec fn Survey.is_in_found_folder(self, path: [Text]) -> Bool {
+  path.size > 0 and @found.get(path[..path.size - 1])?.kind == :folder
+}
+
+// Whether the copy will have the folders that lead down to `path` when it's borrowed.
+pub spec fn Survey.has_way_down(self, path: [Text]) -> Bool {
+  path.size == 1 or (path.size > 1 and @on_the_way.has(path[..path.size - 1]))
+}
+
+// What a plan relies on, besides the type's claims, which also hold while the survey is under way.
+pub spec fn Survey.is_finished(self) -> Bool {
+  @found.get(@trench)?.kind == :folder
+    and (every path, _ in @found { @has_parent(path) })
+    and @has_one_kind_each()
+}
+
+pub spec fn Survey.has_parent(self, path: [Text]) -> Bool {
+  path == @trench or @is_in_found_folder(path) or (not holds(@trench, path) and @has_way_down(path))
+}
+
+pub spec fn Survey.has_one_kind_each(self) -> Bool {
+  (every path, _ in @links { not @found.has(path) and not @on_the_way.has(path) })
+    and (every path, _ in @on_the_way { @found.get(path)?.kind != :file })
+}
+
+// Whether `path` is to be copied, or has a reason why not.
+pub spec fn Survey.accounts_for(self, path: [Text]) -> Bool {
+  @found.has(path) or @links.has(path) or @left_out.has(path)
+}
+
+spec fn was_read(folder: [Text]) -> Bool {
+  any Archive.list(_, asked) returned names { asked == folder and names is not none }
+}
+
+// Whether `path` was among the names that a folder's listing gave.
+spec fn was_listed(path: [Text]) -> Bool {
+  any Archive.list(_, folder) returned names {
+    names is some(listed) and is_among(path, folder, listed)
+  }
+}
+
+// Whether `path` is directly in `folder`, and has one of these names.
+spec fn is_among(path: [Text], folder: [Text], names: [Text]) -> Bool {
+  path.size == folder.size + 1 and path[..folder.size] == folder and names.has(path[folder.size])
+}
+
+// Whether the resolver said that `link` finally leads to `target`, which is in the archive.
+spec fn was_resolved(source: Archive, link: [Text], target: [Text]) -> Bool {
+  any Resolver.follow(_, asked) returned outcome {
+    asked == source.place + link and outcome is :reached(end) and end.path == source.place + target
+  }
 }
