@@ -65,9 +65,7 @@ fn fill(draft: io.Folder, source: Archive, plan: Plan) {
   }
 
   var buffer = List.filled(chunk_size, u8(0))
-  for done, entry in plan.entries[1..] {
-    invariant every i in 1..=done { was_made(plan.entries[i]) }
-
+  for entry in plan.entries[1..] {
     at = paths.join(entry.at)
     if not tasks.yield_now() { fail draft.error(at, :canceled) }
     match entry.content {

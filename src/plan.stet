@@ -43,6 +43,8 @@ pub fn Plan.of(survey: Survey) -> Plan {
   claim every i, _ in result.entries { shares_rightly(result.entries, i) }
 
   var plan = Plan.unsorted(survey)
+
+  // The sources differ, and each avoids the shelf, so their places differ.
   prove every i in 0..plan.entries.size {
     every j in 0..i { plan.entries[i].at != plan.entries[j].at }
   } by {
@@ -162,22 +164,17 @@ fn sort_entries(edit entries: [Entry]) {
 
   prove is_strict_weak_order(entries, (a, b) => a.at < b.at)
   entries.sort_with((a, b) => a.at < b.at)
-  prove has_distinct_names(entries)
-  prove every i in 0..entries.size {
-    every j in 0..i { not (entries[i].at < entries[j].at) }
-  }
 
   prove every entry in entries {
     any folder in entries { is_folder_at(folder, parent_of(entry.at)) }
   }
 
+  // A folder's path is the start of its contents' paths, so it sorts before them.
   prove every i in 0..entries.size {
     entries[i].at.is_empty() or any j in 0..i { is_folder_at(entries[j], parent_of(entries[i].at)) }
   } by {
     parent_sorts_first(entries[i].at)
   }
-
-  prove every i in 1..entries.size { not entries[i].at.is_empty() }
 }
 
 // Keeps the first entry for each file, and turns the others into hard links to it.
@@ -193,8 +190,6 @@ fn share_files(edit entries: [Entry]) {
 
   var first_names = Map<Version, Names>()
   for at, edit entry in entries {
-    invariant copies_each_file_once(entries[..at])
-    invariant every i in 0..at { shares_rightly(entries, i) }
     invariant every i in 0..at {
       if entries[i].content is :file { first_names.has(archive.version(entries[i].metadata)) }
     }

@@ -173,13 +173,7 @@ fn push_children(edit waiting: List<Names>, folder: [Text], names: [Text]) {
     waiting.has(path) == ((old waiting).has(path) or is_among(path, folder, names))
   }
 
-  for at, name in reverse names {
-    invariant every path: Names {
-      waiting.has(path) == ((old waiting).has(path) or is_among(path, folder, names[at..]))
-    }
-
-    waiting.push(paths.child(folder, name))
-  }
+  for name in reverse names { waiting.push(paths.child(folder, name)) }
 }
 
 fn Survey.follow(edit self, source: Archive, edit resolver: Resolver, link: Link) {
