@@ -30,6 +30,11 @@ pub fn Archive.link_text(self, path: [Text]) -> Text {
 
 // Returns the sorted names in a folder, or none if this user may not list and enter it.
 pub fn Archive.list(self, path: [Text]) -> List<Text>? {
+  // No name is dropped, so what the survey claims of a listing is true of the system's.
+  claim if succeeds and result is some(listed) {
+    any io.Folder.list_names(_, asked) returned all { asked == path.join("/") and all == listed }
+  }
+
   {
     names = @top.list_names(paths.join(path))
     if names.first() is some(name) { _ = @metadata(paths.child(path, name)) }
