@@ -31,7 +31,8 @@
 - If the destination's disk can't hold the copy as it is, because it has no links or takes two names
   for one, the copy fails.
 - A file that changes or is replaced between the survey and the end of its copying fails the whole
-  run. A link or a folder's listing is taken as it was when the survey read it.
+  run, and so does a name that the survey sees as two kinds of thing. Otherwise a link or a folder's
+  listing is taken as it was when the survey read it.
 - A link that passes through /proc can't be followed, so it's left out, and explained.
 - The destination may be in the archive, but not in a folder that's being copied.
 - The report writes a backslash, a control character or a byte that isn't UTF-8 as `\xNN`.

@@ -59,32 +59,52 @@ about 1 GB a second. It gets very slow in folders that are nested some 2,000 dee
 
 ## How far it's checked
 
-**Proved**
-- Given where a link ends, its target is only marked for borrowing if it's in the archive, and isn't
-  the whole archive or a folder above the trench or the link. Finding where it ends is only tested.
-- The route that's worked out for a rewritten link reaches its target's place, and never climbs out
-  of the copy. Spelling it as a link is only tested.
-- `_borrowed` gets a name that isn't among those it's told are taken. So long as the trench doesn't
-  have that name, no two paths get the same place in the copy. Listing the names is only tested.
-- The search for holes only skips zeros. Writing the rest in the right place is only tested.
-- The mode that's chosen for a file is the original's, less a set-ID bit if it's told that the owner
-  or group differs. Setting it is only tested.
-- The copy is renamed at most once, after the steps that fill it and sync it have both succeeded.
-- A preview makes no call that changes a file.
+**Proved,** whatever the disk answers. Each item also says where its proof stops.
+- **Nothing goes missing silently.** Each folder that's copied whole was listed, and every name in
+  a listing is in the plan or in the list of what's left out. No entry of that plan is skipped, and
+  exit code 0 needs that list to be empty. That a thing is only left out for a good reason, and the
+  report's wording, are only tested.
+- **Every link that's kept leads to its target.** The target is the one that the resolver gave, is
+  in the archive, and is a file or a folder of the plan. The link's text spells a route to it that
+  never climbs out of the copy, and fits in 4,095 bytes. That the resolver finds where a link really
+  ends, and that Linux reads the text as that route, are only tested.
+- **The whole dig is never dragged in.** No folder above the trench is copied whole, however the
+  links are chained, and no link borrows a folder that it's in. This compares paths. That the survey
+  ends, and borrows no more than the links need, is only tested.
+- **No file is copied twice.** Two names become hard links just when their disk, inode, size,
+  modified time and change time are all the same. Making the same bytes is only tested.
+- **Names never clash.** `_borrowed` gets a name that the trench doesn't have, even ignoring ASCII
+  case. No two entries of the plan have the same name, and each comes after the folder that it's in.
+- **The mode** that's chosen for a file is the original's, less set-user-ID just when the owner
+  differs, and less set-group-ID just when the group does. Setting modes and times is only tested.
+- **The search for holes** only skips zeros. Writing the rest in the right place is only tested.
+- **The draft** and its folders are made with mode 0700, and its files with 0600. It's renamed at
+  most once, after the steps that fill it and sync it have both succeeded.
+- **A preview** makes no call that changes a file.
 
 **Checked on every run**
 - Files are opened from the archive's own handle, with no link followed, so a swapped link can't
-  lead beyond it. A file that's replaced or changed while it's being copied fails the run.
+  lead beyond it.
+- A file that's replaced or changed while it's being copied fails the run, as does a name that the
+  survey sees as two kinds of thing. A change is known by the file's size and times, so one that
+  leaves even its change time as it was goes unnoticed.
+- A name that already exists in the draft, as on a disk that ignores case, fails the run.
 - Nothing can be written outside DESTINATION.
 
 **Only tested**
-- On a simulated disk: hard links, modes, times and the explanations; and a swapped link, a second
-  run, Ctrl-C, a kill, a power cut or a disk error at each file operation of a small copy.
+- On a simulated disk: hard links, modes, owners, times and the explanations; look-alike files on
+  different disks; a destination that ignores case or has no links; and a swapped link, a replaced
+  name, a second run, a look at the draft, Ctrl-C, a kill, a power cut or a disk error at each file
+  operation of a small copy.
 - On a real disk: holes, 200 random archives against a model in which the kernel resolves the links,
-  a chain of 10,000 links, and paths over 4,096 bytes.
+  a chain of 10,000 links, paths over 4,096 bytes, the longest link, SIGTERM and SIGHUP.
+- Real mounts aren't tested.
 
 ## The code
 
 src/survey.stet finds what belongs in the copy, with src/resolver.stet to follow links and
 src/rules.stet to judge them. src/plan.stet turns that into a list, which src/build.stet makes and
 src/report.stet prints. All contents are read through src/archive.stet.
+
+The main claims are on `Survey.of` and `Plan.of`. Their terms are defined at the ends of those files,
+and their lemmas are in src/proofs.
