@@ -59,7 +59,8 @@ about 1 GB a second. It gets very slow in folders that are nested some 2,000 dee
 
 ## How far it's checked
 
-**Proved,** whatever the disk answers. Each item also says where its proof stops.
+**Proved,** whatever the disk answers. Each item also says where its proof stops. A program that
+failed every run would keep these rules too, so that a good run succeeds is only tested.
 - **Nothing goes missing silently.** Each folder that's copied whole was listed, and every name in
   a listing is in the plan or in the list of what's left out. No entry of that plan is skipped, and
   exit code 0 needs that list to be empty. That a thing is only left out for a good reason, and the
