@@ -42,3 +42,18 @@ test "things on two disks aren't taken for one, however alike they are" {
     expect plan.content_at("l") == Content.link("_borrowed/p")
   }
 }
+
+test "a link that leaves a second mount of the trench leads where it does for the system" {
+  mount = trees.SecondMount("dig/t", "dig/2024/t", ["f: one"])
+  trees.make([
+    "dig/site: this year's",
+    "dig/2024/site: last year's",
+    "dig/t/in -> ../2024/t/f",
+    "dig/t/out -> ../2024/t/../site",
+  ])
+  with FileInfo = mount {
+    plan = Plan.of(Survey.of(Archive.open("dig"), ["t"]))
+    expect plan.content_at("in") == Content.link("f")
+    expect plan.content_at("out") == Content.link("_borrowed/2024/site")
+  }
+}
