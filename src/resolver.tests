@@ -54,6 +54,7 @@ table Word | text: Str {
   up       | ".."
   same     | "."
   absent   | "x"
+  mount    | "e/m"
 }
 
 data LinkText { is_absolute: Bool, first: Word, second: Word?, third: Word? }
@@ -76,6 +77,23 @@ test "agrees with the system, whatever it has followed before" (texts: [LinkText
     match resolver.follow(paths.split("here/{link}")) {
       :reached(place) => expect real == "/{paths.join(place.path)}"
       :dead_end(_) => expect real is none
+    }
+  }
+}
+
+test "agrees with the system when the trench is mounted in a second place" (texts: [LinkText; 4]) {
+  in_trench: List<Text> = ["f: two", "p -> {texts[0].text()}", "q -> {texts[1].text()}"]
+  mount = trees.SecondMount("d", "e/m", in_trench)
+  trees.make(["f: one", "e/f: three", "p -> {texts[2].text()}", "q -> {texts[3].text()}"])
+  with FileInfo = mount {
+    var resolver = Resolver(paths.split("here/d"))
+    for link in ["p", "q", "d/p", "d/q"] {
+      real: Text? = io.real_path(system.any_path(link)) catch _ { none }
+      match resolver.follow(paths.split("here/{link}")) {
+        :reached(place) =>
+          expect real?.replace("/here/e/m", "/here/d") == "/{paths.join(place.path)}"
+        :dead_end(_) => expect real is none
+      }
     }
   }
 }
