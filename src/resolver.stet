@@ -1,9 +1,13 @@
 // Works out where a symbolic link finally leads, one name at a time as the kernel does, but with no
 // limit on hops. Paths here are absolute. A link may pass anywhere on its way, so this looks beyond
 // the archive, but only at metadata and the text of links.
+//
+// Even without links, a thing may have several paths. The answer is its *own* path, which is the
+// one that the survey knows it by.
 import file_details
 import io
 import system { FileKind, FsError }
+import unix { Metadata }
 import ./paths { Names }
 
 // No name in `path` is a link.
@@ -22,6 +26,9 @@ pub type Resolver {
   // The trench and the folders above it, by device and inode. They're recognized under any other
   // spelling, such as through a bind mount or on a disk that ignores case.
   landmarks: Map<(Int, Int), Names>,
+  // The own path of each thing that was reached by another. A walk keeps to the path that it took,
+  // since `..` goes up from there.
+  own_paths: Map<Names, Names> = Map(),
   // Each link is followed once, or a few links that name each other twice could take forever.
   outcomes: Map<Names, Outcome> = Map(),
 }
@@ -43,12 +50,16 @@ pub fn Resolver.follow(edit self, link: [Text]) -> Outcome {
   claim never uses files except [file_details.metadata_in, file_details.link_target_in]
 
   var hops = List<Hop>()
-  :reached(@walk(link, edit hops) catch DeadEnd(dead_end) {
+  end = @walk(link, edit hops) catch DeadEnd(dead_end) {
     // Every link that was waiting on this one ends here too.
     for hop in hops { @outcomes[hop.link] = :dead_end(dead_end) }
     return :dead_end(dead_end)
-  })
+  }
+
+  :reached(Place { ..end, path: @own_path(end.path) })
 }
+
+fn Resolver.own_path(self, walked: Names) -> Names { @own_paths.get(walked) else walked }
 
 fn Resolver.walk(edit self, link: [Text], edit hops: List<Hop>) -> Place {
   var here = Place { path: link, kind: :link }
@@ -74,7 +85,7 @@ fn Resolver.enter(edit self, link: [Text], edit hops: List<Hop>) -> Place {
 
   bytes = file_details.link_target_in(@root, paths.join(link)) catch e {
     if e.reason is :invalid | :missing | :link { fail io.Error { ..e, reason: :changed } }
-    fail DeadEnd { obstacle: :blocked(e.reason), at: link }
+    fail DeadEnd { obstacle: :blocked(e.reason), at: @own_path(link) }
   }
 
   text = system.decode_file_name(bytes)
@@ -85,7 +96,7 @@ fn Resolver.enter(edit self, link: [Text], edit hops: List<Hop>) -> Place {
   Place { path: if text.starts_with("/") { [] } else { paths.parent(link) }, kind: :folder }
 }
 
-fn Resolver.step(self, take here: Place, name: Str) -> Place {
+fn Resolver.step(edit self, take here: Place, name: Str) -> Place {
   if here.kind is not :folder { fail DeadEnd { obstacle: :not_folder, at: here.path } }
   if name is "" | "." { return here }
   if name == ".." {
@@ -93,11 +104,24 @@ fn Resolver.step(self, take here: Place, name: Str) -> Place {
   }
 
   path = paths.child(here.path, name)
+  in_own_folder = paths.child(@own_path(here.path), name)
   found = file_details.metadata_in(@root, paths.join(path)) catch e {
     if e.reason is :link { fail io.Error { ..e, reason: :changed } }
-    fail DeadEnd { obstacle: :blocked(e.reason), at: path }
+    fail DeadEnd { obstacle: :blocked(e.reason), at: in_own_folder }
   }
 
   metadata = found else fail DeadEnd { obstacle: :missing, at: path }
-  Place { path: @landmarks.get((metadata.device, metadata.inode)) else path, kind: metadata.kind }
+  own = @landmarks.get((metadata.device, metadata.inode)) else in_own_folder
+  if own != path and @is_at(own, metadata) { @own_paths[path] = own }
+  Place { path, kind: metadata.kind }
+}
+
+// Two mounts of a folder may differ further down, where something else is mounted in just one.
+fn Resolver.is_at(self, path: [Text], thing: Metadata) -> Bool {
+  found = file_details.metadata_in(@root, paths.join(path)) catch e {
+    if e.reason is :denied | :link | :not_folder { return false }
+    fail e
+  }
+
+  found is some(there) and there.is_same_file(thing)
 }

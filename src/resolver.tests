@@ -97,3 +97,12 @@ test "agrees with the system when the trench is mounted in a second place" (text
     }
   }
 }
+
+test "what's only in a second mount of the trench isn't taken for the trench's" {
+  mount = trees.SecondMount("d", "e/m", ["f: one"])
+  trees.make(["d/sub/f: two", "e/m/sub/f: three", "l -> e/m/sub/f"])
+  with FileInfo = mount {
+    var resolver = Resolver(paths.split("here/d"))
+    expect resolver.follow(paths.split("here/l")) == reached("here/e/m/sub/f", :file)
+  }
+}
