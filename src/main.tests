@@ -340,6 +340,37 @@ test "a link up to a folder that's borrowed anyway is kept, in either order" wit
   })
 }
 
+test "on a disk that ignores case, a link works however it spells its target" with scenarios {
+  lines: List<Text> = [
+    "dig/t/finds/17.jpg: photo",
+    "dig/t/a -> Finds/17.JPG",
+    "dig/t/b -> ../Plans/Site",
+    "dig/t/c -> ../plans/site",
+    "dig/t/d -> ../maps/new",
+    "dig/plans/site: plan",
+    "dig/maps/new/up -> /here/dig/MAPS",
+    "dig/maps/unwanted: no",
+  ]
+  with_tree(lines, () => {
+    main_host().edit_disk(disk => disk.ignores_case = true)
+    run = run_command(copy_trench)
+    expect run.stderr == "" and run.exit_code == 1
+    expect run.stdout.starts_with(
+      "left out  maps/new/up -> /here/dig/MAPS: refused, it leads back up to maps\nMade"
+    )
+
+    expect tree("out/t") == [
+      "_borrowed/maps/new/",
+      "_borrowed/plans/site: plan",
+      "a -> finds/17.jpg",
+      "b -> _borrowed/plans/site",
+      "c -> _borrowed/plans/site",
+      "d -> _borrowed/maps/new",
+      "finds/17.jpg: photo",
+    ]
+  })
+}
+
 test "the trench keeps its own names, and the borrowed files make way" with scenarios {
   with_tree(["dig/t/_Borrowed/f: mine", "dig/t/_borrowed-2 -> ../f", "dig/f: theirs"], () => {
     expect run_command(copy_trench).exit_code == 0
