@@ -1,6 +1,8 @@
+import io
 import system { At, FakeDisk, FileTime }
 import unix { FileInfo }
 import ./archive { Archive }
+import ./survey { Reason }
 import ./trees
 
 with Fs, Disk, FileInfo, FileControl = FakeDisk.new()
@@ -56,4 +58,60 @@ test "a link that leaves a second mount of the trench leads where it does for th
     expect plan.content_at("in") == Content.link("f")
     expect plan.content_at("out") == Content.link("_borrowed/2024/site")
   }
+}
+
+table Target | path: Str {
+  trench     | "t"
+  folder     | "t/café"
+  file       | "t/café/f"
+  hard_link  | "t/café/g"
+  plans      | "p"
+  year       | "p/17"
+  accent     | "p/17/é"
+  plan       | "p/17/f"
+  same_plan  | "p/17/g"
+}
+
+// The ways to write a name that a disk may take for the same.
+type Spelling = exact | upper_case | other_accent
+
+fn Spelling.of(self, name: Str) -> Text {
+  match self {
+    :exact => name
+    :upper_case => name.upper_ascii().replace("é", "É")
+    :other_accent => name.replace("é", "e\u{301}")
+  }
+}
+
+data SpelledLink { target: Target, spellings: [Spelling; 4] }
+
+fn SpelledLink.text(self) -> Text {
+  names = paths.split("dig/{@target.path}")
+  "/here/{paths.join(List.filled_by(names.size, n => @spellings[n].of(names[n])))}"
+}
+
+// What would be made and what would be left out, if the links had these texts.
+fn plan_with_links(texts: [Text]) -> (List<(Names, Content)>, List<(Names, Reason)>) {
+  top = io.Folder.open_to_edit(".")
+  for n, link in ["dig/t/a", "dig/t/b", "dig/p/17/c"] {
+    top.remove(link)
+    trees.make(["{link} -> {texts[n]}"])
+  }
+
+  plan = Plan.of(Survey.of(Archive.open("dig"), ["t"]))
+  made = plan.entries.map(entry => (entry.at, entry.content))
+  (made, plan.omissions.map(omission => (omission.source, omission.reason)))
+}
+
+test "how the links spell their targets makes no difference" (links: [SpelledLink; 3]) {
+  Fs.ignores_case = true
+  trees.make([
+    "dig/t/café/f: one",
+    "dig/t/café/g = dig/t/café/f",
+    "dig/p/17/é: two",
+    "dig/p/17/f: three",
+    "dig/p/17/g = dig/p/17/f",
+  ])
+  expect plan_with_links(links.map(link => link.text()))
+    == plan_with_links(links.map(link => "/here/dig/{link.target.path}"))
 }
