@@ -24,6 +24,9 @@
 - A file is sparse if it takes up less room than its size. In its copy, every block of zeros is a
   hole. Holes are found by reading, so a sparse file takes time in proportion to its full size.
 - A rewritten link goes straight to its final target, and not through other links.
+- If the archive's disk ignores case or how accents are encoded, a link's target goes by the name
+  that its folder lists. In a folder that you may not list, it goes by the link's spelling.
+- A link into a second mount of the trench, or of a folder above it, counts as leading to the first.
 - A link to a folder above it within the trench is kept, since it's internal.
 - A link whose new text would be over Linux's 4,095 bytes is left out, and explained.
 - The folders on the way down to a borrowed file keep their modes and times. `_borrowed` itself gets

@@ -94,12 +94,12 @@ failed every run would keep these rules too, so that a good run succeeds is only
 
 **Only tested**
 - On a simulated disk: hard links, modes, owners, times and the explanations; look-alike files on
-  different disks; a destination that ignores case or has no links; and a swapped link, a replaced
-  name, a second run, a look at the draft, Ctrl-C, a kill, a power cut or a disk error at each file
-  operation of a small copy.
+  different disks; a second mount of the trench; an archive that ignores case; a destination that
+  ignores case or has no links; and a swapped link, a replaced name, a second run, a look at the
+  draft, Ctrl-C, a kill, a power cut or a disk error at each file operation of a small copy.
 - On a real disk: holes, 200 random archives against a model in which the kernel resolves the links,
   a chain of 10,000 links, paths over 4,096 bytes, the longest link, SIGTERM and SIGHUP.
-- Real mounts aren't tested.
+- Real mounts, and real disks that ignore case, aren't tested.
 
 ## The code
 

@@ -100,7 +100,7 @@ pub proof fn versions_tell_files_apart(a: Metadata, b: Metadata) {
 }
 
 // For a name that was just seen, these failures mean that someone has removed or replaced it.
-fn as_change(failure: io.Error) -> io.Error {
+pub fn as_change(failure: io.Error) -> io.Error {
   is_swap = failure.reason is :missing | :link | :not_folder | :is_folder | :not_file
   if is_swap { io.Error { ..failure, reason: :changed } } else { failure }
 }

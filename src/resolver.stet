@@ -1,14 +1,16 @@
 // Works out where a symbolic link finally leads, one name at a time as the kernel does, but with no
 // limit on hops. Paths here are absolute. A link may pass anywhere on its way, so this looks beyond
-// the archive, but only at metadata and the text of links.
+// the archive, but there only at metadata and the text of links.
 //
 // Even without links, a thing may have several paths. The answer is its *own* path, which is the
 // one that the survey knows it by.
 import file_details
 import io
 import system { FileKind, FsError }
+import unicode
 import unix { Metadata }
-import ./paths { Names }
+import ./archive { as_change }
+import ./paths { Names, holds }
 
 // No name in `path` is a link.
 pub data Place { path: Names, kind: FileKind }
@@ -23,17 +25,20 @@ type Hop { link: Names, remaining: List<Text> }
 
 pub type Resolver {
   root: io.Folder,
+  archive: Names,
   // The trench and the folders above it, by device and inode. They're recognized under any other
   // spelling, such as through a bind mount or on a disk that ignores case.
   landmarks: Map<(Int, Int), Names>,
   // The own path of each thing that was reached by another. A walk keeps to the path that it took,
   // since `..` goes up from there.
   own_paths: Map<Names, Names> = Map(),
+  // The names in each folder that had to be listed, by `unicode.name_key`.
+  listings: Map<Names, Map<Text, List<Text>>> = Map(),
   // Each link is followed once, or a few links that name each other twice could take forever.
   outcomes: Map<Names, Outcome> = Map(),
 }
 
-pub fn Resolver.new(trench: [Text]) -> Resolver {
+pub fn Resolver.new(archive: [Text], trench: [Text]) -> Resolver {
   root = io.Folder.open_to_read("/")
   var landmarks = Map<(Int, Int), Names>()
   for depth in 1..=trench.size {
@@ -42,12 +47,16 @@ pub fn Resolver.new(trench: [Text]) -> Resolver {
     landmarks[(folder.device, folder.inode)] = trench[..depth]
   }
 
-  Resolver { root, landmarks }
+  Resolver { root, archive, landmarks }
 }
 
 pub fn Resolver.follow(edit self, link: [Text]) -> Outcome {
-  // No file is opened, and no folder is listed.
-  claim never uses files except [file_details.metadata_in, file_details.link_target_in]
+  // No file is opened, and no folder beyond the archive is listed.
+  claim never uses files except [
+    file_details.metadata_in,
+    file_details.link_target_in,
+    Resolver.list,
+  ]
 
   var hops = List<Hop>()
   end = @walk(link, edit hops) catch DeadEnd(dead_end) {
@@ -104,22 +113,65 @@ fn Resolver.step(edit self, take here: Place, name: Str) -> Place {
   }
 
   path = paths.child(here.path, name)
-  in_own_folder = paths.child(@own_path(here.path), name)
+  folder = @own_path(here.path)
   found = file_details.metadata_in(@root, paths.join(path)) catch e {
     if e.reason is :link { fail io.Error { ..e, reason: :changed } }
-    fail DeadEnd { obstacle: :blocked(e.reason), at: in_own_folder }
+    fail DeadEnd { obstacle: :blocked(e.reason), at: paths.child(folder, name) }
   }
 
   metadata = found else fail DeadEnd { obstacle: :missing, at: path }
-  own = @landmarks.get((metadata.device, metadata.inode)) else in_own_folder
+  own = @landmarks.get((metadata.device, metadata.inode))
+    else paths.child(folder, @listed_name(folder, name, metadata))
+
+  // Two mounts of a folder may differ further down, where something else is mounted in just one.
   if own != path and @is_at(own, metadata) { @own_paths[path] = own }
   Place { path, kind: metadata.kind }
 }
 
-// Two mounts of a folder may differ further down, where something else is mounted in just one.
+// Returns the name that `folder` lists for `thing`, which was found there as `name`. They can
+// differ on a disk that ignores case, or how accents are encoded.
+fn Resolver.listed_name(edit self, folder: Names, name: Str, thing: Metadata) -> Text {
+  if thing.kind is :link or not paths.is_within(folder, @archive) { return name }
+
+  // A listing is slow and changes the folder's access time, and most disks need none.
+  if not other_spellings(name).any(other => @is_at(paths.child(folder, other), thing)) {
+    return name
+  }
+
+  if not @listings.has(folder) { @listings[folder] = @list(folder) }
+  alike = @listings.get(folder)?.get(unicode.name_key(name)) else return name
+  if alike.has(name) { return name }
+  alike.first_where(other => @is_at(paths.child(folder, other), thing)) else name
+}
+
+fn other_spellings(name: Str) -> List<Text> {
+  var spellings = Set.of([
+    name.upper_ascii(),
+    unicode.upper(name),
+    unicode.lower(name),
+    unicode.nfc(name),
+    unicode.nfd(name),
+  ])
+  _ = spellings.swap_remove(name)
+  spellings.keys()
+}
+
+// A folder that this user may not list seems empty.
+fn Resolver.list(self, folder: [Text]) -> Map<Text, List<Text>> {
+  proved require holds(@archive, folder)
+  claim never uses files except [io.Folder.list_names]
+
+  names = @root.list_names(paths.join(folder)) catch e {
+    if e.reason is :denied { return Map() }
+    fail as_change(e)
+  }
+
+  names.group_by(name => unicode.name_key(name))
+}
+
 fn Resolver.is_at(self, path: [Text], thing: Metadata) -> Bool {
   found = file_details.metadata_in(@root, paths.join(path)) catch e {
-    if e.reason is :denied | :link | :not_folder { return false }
+    if e.reason is :denied | :invalid | :link | :not_folder { return false }
     fail e
   }
 

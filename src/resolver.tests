@@ -4,7 +4,7 @@ import ./trees
 with Fs, Disk, FileInfo, FileControl = FakeDisk.new()
 
 fn outcome_of(link: Str) -> Outcome {
-  var resolver = Resolver(paths.split("here"))
+  var resolver = Resolver(["here"], paths.split("here"))
   resolver.follow(paths.split("here/{link}"))
 }
 
@@ -71,7 +71,7 @@ fn LinkText.text(self) -> Text {
 test "agrees with the system, whatever it has followed before" (texts: [LinkText; 4]) {
   links: List<Text> = ["p", "q", "d/p", "d/q"]
   trees.make(["f: one", "d/f: two"] + List.filled_by(4, n => "{links[n]} -> {texts[n].text()}"))
-  var resolver = Resolver(paths.split("here"))
+  var resolver = Resolver(["here"], paths.split("here"))
   for link in links {
     real: Text? = io.real_path(system.any_path(link)) catch _ { none }
     match resolver.follow(paths.split("here/{link}")) {
@@ -86,7 +86,7 @@ test "agrees with the system when the trench is mounted in a second place" (text
   mount = trees.SecondMount("d", "e/m", in_trench)
   trees.make(["f: one", "e/f: three", "p -> {texts[2].text()}", "q -> {texts[3].text()}"])
   with FileInfo = mount {
-    var resolver = Resolver(paths.split("here/d"))
+    var resolver = Resolver(["here"], paths.split("here/d"))
     for link in ["p", "q", "d/p", "d/q"] {
       real: Text? = io.real_path(system.any_path(link)) catch _ { none }
       match resolver.follow(paths.split("here/{link}")) {
@@ -102,7 +102,22 @@ test "what's only in a second mount of the trench isn't taken for the trench's" 
   mount = trees.SecondMount("d", "e/m", ["f: one"])
   trees.make(["d/sub/f: two", "e/m/sub/f: three", "l -> e/m/sub/f"])
   with FileInfo = mount {
-    var resolver = Resolver(paths.split("here/d"))
+    var resolver = Resolver(["here"], paths.split("here/d"))
     expect resolver.follow(paths.split("here/l")) == reached("here/e/m/sub/f", :file)
   }
+}
+
+test "a disk that tells spellings apart keeps them apart, and has no folder listed" {
+  trees.make(["Café/f: one", "café/f: two", "l -> Café/f", "m -> CAFÉ/f"])
+  var resolver = Resolver(["here"], ["here"])
+  expect resolver.follow(["here", "l"]) == reached("here/Café/f", :file)
+  expect resolver.follow(["here", "m"]) == dead_end(:missing, "here/CAFÉ")
+  expect resolver.listings.is_empty()
+}
+
+test "a name in a folder that can't be listed stays as the link spells it" {
+  Fs.ignores_case = true
+  trees.make(["d/f: one", "l -> D/F"])
+  file_details.chmod("d", 0o100)
+  expect outcome_of("l") == reached("here/d/F", :file)
 }

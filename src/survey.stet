@@ -75,7 +75,7 @@ pub fn Survey.of(source: Archive, trench: [Text]) -> Survey {
     }
   }
 
-  var survey = Survey { trench }, resolver = Resolver(source.place + trench)
+  var survey = Survey { trench }, resolver = Resolver(source.place, source.place + trench)
   survey.add_tree(source, trench)
   if survey.left_out.has(trench) { fail source.error(trench, :denied) }
   if survey.found.get(trench)?.kind != :folder { fail source.error(trench, :changed) }
