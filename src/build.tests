@@ -40,3 +40,11 @@ test "what has taken the copy's name since the survey is left alone" {
   expect build(plan) fails io.Error { reason: :exists, .. }
   expect trees.describe("out") == [taken]
 }
+
+test "a read that comes up short fails the copy, even if the file seems unchanged" {
+  trees.make(["out/", "dig/t/a: one"])
+  plan = plan_of_trench()
+  Disk.read_at_yielding.answer_next(:ok(0))
+  expect build(plan) fails io.Error { reason: :changed, .. }
+  expect trees.describe("out").is_empty()
+}
