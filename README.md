@@ -51,11 +51,13 @@ left out and the totals.
 | 2 | No copy was made. If a file changed midway, run it again. |
 | 3 | The work was done, but the report couldn't be printed or the copy's name couldn't be synced. |
 
+A preview doesn't check that DESTINATION can be written, or that it has room.
+
 A failure or Ctrl-C removes the unfinished copy. A kill or a power cut leaves it as a hidden
 `.standalone-unfinished-…` folder, which the next run points out.
 
 It takes about 1 KB of memory for each name, and 330,000 names took 10 seconds. Holes are read, at
-about 1 GB a second. It gets very slow in folders that are nested some 2,000 deep.
+about 1 GB a second. It gets very slow where paths are over 4,095 bytes long.
 
 ## How far it's checked
 
@@ -77,8 +79,11 @@ failed every run would keep these rules too, so that a good run succeeds is only
 - **Names never clash.** `_borrowed` gets a name that the trench doesn't have, even ignoring ASCII
   case. No two entries of the plan have the same name, and each comes after the folder that it's in.
 - **The mode** that's chosen for a file is the original's, less set-user-ID just when the owner
-  differs, and less set-group-ID just when the group does. Setting modes and times is only tested.
-- **The search for holes** only skips zeros. Writing the rest in the right place is only tested.
+  differs, and less set-group-ID just when the group does. Setting modes and times is only tested,
+  and a disk that can't keep them goes unnoticed. Groups and ACLs aren't copied, so the same mode
+  may let other people in.
+- **The search for holes** only skips zeros. That it finds the holes, and that the rest is written
+  in the right place, are only tested.
 - **The draft** and its folders are made with mode 0700, and its files with 0600. It's renamed at
   most once, after the steps that fill it and sync it have both succeeded.
 - **A preview** makes no call that changes a file.
@@ -88,7 +93,7 @@ failed every run would keep these rules too, so that a good run succeeds is only
   lead beyond it.
 - A file that's replaced or changed while it's being copied fails the run, as does a name that the
   survey sees as two kinds of thing. A change is known by the file's size and times, so one that
-  leaves even its change time as it was goes unnoticed.
+  leaves even its change time as it was, as a write through a memory mapping can, goes unnoticed.
 - A name that already exists in the draft, as on a disk that ignores case, fails the run.
 - Nothing can be written outside DESTINATION.
 

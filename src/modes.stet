@@ -14,7 +14,7 @@ pub fn for_file(original: Metadata, made: Metadata) -> u16 {
   claim ((result & 0o2000) != 0) == ((original.mode & 0o2000) != 0 and made.group == original.group)
   claim if made.user == original.user and made.group == original.group { result == original.mode }
 
-  // The copy never grants what the original didn't.
+  // No bit is ever added.
   claim (result & ~u16(original.mode)) == 0
 
   var kept = u16(original.mode)
