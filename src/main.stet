@@ -1,6 +1,8 @@
 // standalone FOLDER --archive ARCHIVE --into DESTINATION [--name NAME] [--preview]
 //
 // A run surveys the folder, turns the survey into a plan, builds the plan and reports on it.
+must only panic explicitly
+
 import cli
 import file_details
 import io
