@@ -87,6 +87,7 @@ failed every run would keep these rules too, so that a good run succeeds is only
 - **The draft** and its folders are made with mode 0700, and its files with 0600. It's renamed at
   most once, after the steps that fill it and sync it have both succeeded.
 - **A preview** makes no call that changes a file.
+- **No index, size or offset** in the program's own code can go out of range and crash it.
 
 **Checked on every run**
 - Files are opened from the archive's own handle, with no link followed, so a swapped link can't

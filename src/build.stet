@@ -13,11 +13,14 @@ import ./plan { Entry, Plan }
 
 const draft_prefix = ".standalone-unfinished-"
 const chunk_size = 1 << 20
+const max_file_size = 1 << 62  // This limit comes from `io.File`.
 
 // The copy has its name, but the name may not survive a power cut.
 pub data NotDurable { cause: io.Error }
 
 pub fn make_copy(source: Archive, plan: Plan, into: io.Folder, name: Str) -> NotDurable? {
+  require plan.entries.size > 0
+
   // The copy only gets its name once it's complete and synced, by a rename that replaces nothing.
   claim before io.Folder.rename_new(_, _, _, _, _) {
     last fill returned _ and last io.Folder.sync_tree returned _
@@ -59,6 +62,8 @@ pub fn other_drafts(into: io.Folder) -> List<Text> {
 }
 
 fn fill(draft: io.Folder, source: Archive, plan: Plan) {
+  require plan.entries.size > 0
+
   // No entry is skipped, apart from the top, which is the draft itself. No failure is ignored.
   claim if succeeds {
     every i in 1..plan.entries.size { was_made(plan.entries[i]) }
@@ -83,7 +88,7 @@ fn fill(draft: io.Folder, source: Archive, plan: Plan) {
   // may not let us in.
   for entry in reverse plan.entries {
     if entry.content is :folder {
-      stamp(draft, paths.join(entry.at), entry.metadata, entry.metadata.mode)
+      stamp(draft, paths.join(entry.at), entry.metadata, modes.of(entry.metadata))
     }
   }
 }
@@ -109,6 +114,8 @@ fn make_new_folder(draft: io.Folder, at: Str) {
 }
 
 fn copy_file(draft: io.Folder, source: Archive, entry: Entry, edit buffer: [u8]) {
+  require buffer.size == chunk_size
+
   to = draft.create_new(paths.join(entry.at), replacing: none, mode: 0o600)
   original = entry.metadata
   source.with_file(entry.source, original, from => copy_bytes(from, to, original, edit buffer))
@@ -117,6 +124,9 @@ fn copy_file(draft: io.Folder, source: Archive, entry: Entry, edit buffer: [u8])
 }
 
 fn copy_bytes(from: io.File, to: io.File, original: Metadata, edit buffer: [u8]) {
+  require buffer.size == chunk_size
+
+  if not (0 <= original.size <= max_file_size) { fail from.error(:too_large) }
   is_sparse = holes.is_sparse(original.size, original.blocks)
   if is_sparse { to.resize(original.size) }  // It's one big hole until data is written.
 
@@ -128,6 +138,8 @@ fn copy_bytes(from: io.File, to: io.File, original: Metadata, edit buffer: [u8])
 }
 
 fn write_around_holes(to: io.File, at: Int, chunk: [u8]) {
+  require 0 <= at <= max_file_size - chunk.size
+
   var done: Size = 0
   while holes.next_data(chunk, done) is some(data) {
     to.write_at(at + data.start, chunk[data.start..data.end])
@@ -136,7 +148,7 @@ fn write_around_holes(to: io.File, at: Int, chunk: [u8]) {
 }
 
 // Gives what's at `path` this mode, and the times of `original`.
-fn stamp(opened: any file_details.Opened, path: Str, original: Metadata, mode: Int?) {
+fn stamp(opened: any file_details.Opened, path: Str, original: Metadata, mode: modes.Mode?) {
   file_details.set_metadata(opened, path, mode, original.modified, original.accessed)
 }
 

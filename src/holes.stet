@@ -33,6 +33,8 @@ pub fn next_data(chunk: [u8], from: Size) -> Span? {
 fn block_end(chunk: [u8], start: Size) -> Size { min(start + block_size, chunk.size) }
 
 fn is_blank(chunk: [u8], start: Size) -> Bool {
+  require start <= chunk.size
+
   block = chunk[start..block_end(chunk, start)]
   block == zeros[..block.size]
 }

@@ -7,11 +7,15 @@ import ./survey { Omission }
 
 // Explains each thing that's left out, and ends with the totals.
 pub fn outcome(plan: Plan, destination: Str) -> Text {
+  require plan.entries.size > 0
+
   "{explanations(plan)}Made {printable(destination)}: {totals(plan)}.\n"
 }
 
 // Lists every name that the copy would have, and then says what `outcome` would.
 pub fn preview(plan: Plan, destination: Str) -> Text {
+  require plan.entries.size > 0
+
   listing = plan.entries[1..].map(entry => "{entry_line(plan, entry)}\n").join("")
   "{listing}{explanations(plan)}Would make {printable(destination)}: {totals(plan)}.\n"
 }
@@ -59,6 +63,8 @@ fn dead_end_text(dead_end: DeadEnd) -> Text {
 }
 
 fn totals(plan: Plan) -> Text {
+  require plan.entries.size > 0
+
   var folders = 0, files = 0, hard_links = 0, links = 0, bytes: i128 = 0
   for entry in plan.entries[1..] {
     match entry.content {
