@@ -1,12 +1,6 @@
 # Notes
 
 ## Open questions about the spec
-- **Should one bad link stop the copy?** The spec only asks that it's explained. The copy is made
-  without it, and the exit code says that something was left out.
-- **Is a link to an outside folder an "outside target"?** Taken as yes. The whole folder is
-  borrowed, and its own links are treated like the trench's.
-- **May a link pass beyond the archive on its way?** Taken as yes, since only where it finally
-  resolves counts. So names and links beyond the archive are looked at, but no file there is opened.
 - **Should a copy be narrowed when its group or ACL is lost?** Today it gets the same mode, which
   can let more people in. A 0640 file becomes readable by the copier's group, and one whose ACL lets
   a single colleague write becomes writable by the whole group. The alternative is to keep the group
@@ -14,16 +8,6 @@
 - **What if the destination can't keep a mode or a time?** Today the run succeeds and says nothing.
   On a disk with fixed modes, such as exFAT, a 0600 file can become 0777, and ext4 turns the year
   2500 into 2446. It could warn, or fail, which would rule out most USB sticks.
-- **Must holes be exact, and quick?** Stet's library can't ask where they are. So a terabyte of
-  holes takes minutes, and a file that takes up as much room as its size, through preallocation or
-  large attributes, has its holes filled. Asking would take a helper in C, which is experimental in
-  Stet.
-- **Should each file be read twice?** A program that writes through a memory mapping can leave a
-  file's times as they were, and the copy may then mix old and new bytes with no warning. Comparing
-  the two afterward would catch most of that, at twice the reading.
-- **Do paths over 4,095 bytes have to be quick?** Each is looked up a name at a time from the top,
-  so 500 nested folders of 20 letters take over a minute. Keeping folders open would be quick, but
-  one that was moved out of the archive midway would still be read.
 
 ## Rules that must always hold
 1. Nothing from beyond the archive I named ends up in the copy, even if someone swaps a link midway.
@@ -38,8 +22,9 @@
   keeps its set-user-ID bit only if its owner stays the same, and likewise for its group.
 - A file that has a name in the archive is in the archive, whatever other hard links it has. So is a
   disk that's mounted inside the archive.
-- A file is sparse if it takes up less room than its size. In its copy, every block of zeros is a
-  hole. Holes are found by reading, so a sparse file takes time in proportion to its full size.
+- A link may pass beyond the archive on its way. So names and links there are looked at, but no file
+  there is opened.
+- In the copy of a sparse file, every block of zeros is a hole.
 - A file of over 4 EiB fails the copy, as too large.
 - A rewritten link goes straight to its final target, and not through other links.
 - If the archive's disk ignores case or how accents are encoded, a link's target goes by the name

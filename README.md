@@ -56,8 +56,16 @@ A preview doesn't check that DESTINATION can be written, or that it has room.
 A failure or Ctrl-C removes the unfinished copy. A kill or a power cut leaves it as a hidden
 `.standalone-unfinished-…` folder, which the next run points out.
 
-It takes about 1 KB of memory for each name, and 330,000 names took 10 seconds. Holes are read, at
-about 1 GB a second. It gets very slow where paths are over 4,095 bytes long.
+It takes about 1 KB of memory for each name, and 330,000 names took 10 seconds.
+
+## Limits
+
+- **Holes are found by reading,** at about 1 GB a second, and only in a file that takes up less room
+  than its size. One that takes as much, through preallocation or large attributes, has its holes
+  filled.
+- **Each file is read once.** A program that writes through a memory mapping can leave a file's
+  times as they were, and the copy may then mix old and new bytes with no warning.
+- **Paths over 4,095 bytes are very slow.** 500 nested folders of 20 letters take over a minute.
 
 ## How far it's checked
 
