@@ -115,3 +115,24 @@ test "how the links spell their targets makes no difference" (links: [SpelledLin
   expect plan_with_links(links.map(link => link.text()))
     == plan_with_links(links.map(link => "/here/dig/{link.target.path}"))
 }
+
+test "a file is borrowed even if another spelling of its name is too long for the disk" {
+  name = "{"\u{e9}".repeat(100)}.pdf"  // 204 bytes, or 304 with the accents apart.
+  trees.make(["dig/plans/{name}: plan", "dig/t/plan.pdf -> ../plans/{name}"])
+  plan = Plan.of(Survey.of(Archive.open("dig"), ["t"]))
+  expect plan.content_at("plan.pdf") == Content.link("_borrowed/plans/{name}")
+  expect plan.content_at("_borrowed/plans/{name}") == Content.file
+}
+
+test "of two hard links that differ only in case, the one that the link names is borrowed" {
+  (named, other) = each(("site.pdf", "SITE.PDF"), ("SITE.PDF", "site.pdf"))
+  trees.make([
+    "dig/plans/site.pdf: plan",
+    "dig/plans/SITE.PDF = dig/plans/site.pdf",
+    "dig/t/plan.pdf -> ../plans/{named}",
+  ])
+  plan = Plan.of(Survey.of(Archive.open("dig"), ["t"]))
+  expect plan.content_at("plan.pdf") == Content.link("_borrowed/plans/{named}")
+  expect plan.content_at("_borrowed/plans/{named}") == Content.file
+  expect plan.content_at("_borrowed/plans/{other}") is none
+}
