@@ -25,6 +25,13 @@ fn set_mode(path: Path, mode: Int) {
   main_host().run_function(() => file_details.chmod(path, mode))
 }
 
+fn set_owner(path: Path, user: Int, group: Int) {
+  main_host().run_function(() => file_details.chown(path, user, group))
+}
+
+// From here on the program isn't root, so it can only give a file to its own group, which is 0.
+fn give_up_root() { main_host().edit_disk(disk => disk.user = 1000) }
+
 fn metadata(path: Path) -> Metadata {
   main_host().run_function(() => file_details.metadata(path, false)) else panic("it's missing")
 }
@@ -147,6 +154,19 @@ test "someone else's set-ID program doesn't become mine" with scenarios {
     expect metadata("dig/t/run").mode == 0o6755
     expect run_command(copy_trench).exit_code == 0
     expect metadata("out/t/run").mode == mode
+  })
+}
+
+test "a file keeps its group, or else its group and others get what both had" with scenarios {
+  may_keep = each(true, false)
+  (mode, narrowed) = each((0o640, 0o600), (0o604, 0o600), (0o664, 0o644), (0o755, 0o755))
+  with_tree(["dig/t/burials.csv: one"], () => {
+    set_owner("dig/t/burials.csv", 1000, 50)
+    set_mode("dig/t/burials.csv", mode)
+    if not may_keep { give_up_root() }
+    expect run_command(copy_trench).exit_code == 0
+    made = metadata("out/t/burials.csv")
+    expect (made.group, made.mode) == if may_keep { (50, mode) } else { (0, narrowed) }
   })
 }
 

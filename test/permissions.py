@@ -1,0 +1,114 @@
+#!/usr/bin/env python3
+"""Checks the groups and ACLs of copies on a real disk, since the simulated one has no ACLs."""
+import ctypes
+import errno
+import os
+import stat
+import struct
+import subprocess
+import sys
+
+ACCESS, DEFAULT = "system.posix_acl_access", "system.posix_acl_default"
+OWNER, USER, OWNING_GROUP, GROUP, MASK, OTHERS = 1, 2, 4, 8, 16, 32
+NO_ID = 0xFFFFFFFF
+COLLEAGUE, STRANGER, DIGGERS = 5001, 5002, 6001
+
+
+def acl(mode, owning_group, named):
+    """Encodes an ACL as Linux does. The mode's group bits are the mask."""
+    entries = named + [
+        (OWNER, NO_ID, mode >> 6 & 7),
+        (OWNING_GROUP, NO_ID, owning_group),
+        (MASK, NO_ID, mode >> 3 & 7),
+        (OTHERS, NO_ID, mode & 7),
+    ]
+    packed = [struct.pack("<HHI", tag, rights, who) for tag, who, rights in sorted(entries)]
+    return struct.pack("<I", 2) + b"".join(packed)
+
+
+def acl_of(path, name=ACCESS):
+    return os.getxattr(path, name) if name in os.listxattr(path) else None
+
+
+def permissions(path):
+    seen = os.stat(path)
+    return stat.S_IMODE(seen.st_mode), seen.st_gid, acl_of(path)
+
+
+def make(path, mode, group=0, access=None):
+    if path.endswith("/"):
+        os.makedirs(path)
+    else:
+        with open(path, "w") as file:
+            file.write("data")
+    os.chown(path, -1, group)
+    if access:
+        os.setxattr(path, ACCESS, access)
+    os.chmod(path, mode)
+
+
+def give_up_chown():
+    """Leaves the program like anyone else's, which can only give a file to a group that it's in."""
+    PR_CAPBSET_DROP, CAP_CHOWN = 24, 0
+    assert ctypes.CDLL(None).prctl(PR_CAPBSET_DROP, CAP_CHOWN, 0, 0, 0) == 0
+
+
+def copy(may_chown=True):
+    command = [os.environ["PROGRAM"], "dig/t", "--archive", "dig", "--into", "out"]
+    run = subprocess.run(
+        command, capture_output=True, text=True, preexec_fn=None if may_chown else give_up_chown
+    )
+    assert run.returncode == 0, run
+    return run.stderr
+
+
+def burials_and_diary(diary_group):
+    make("dig/t/", 0o755)
+    make("dig/t/burials.csv", 0o640, DIGGERS)
+    make("dig/t/diary.txt", 0o660, diary_group, acl(0o660, 0, [(USER, COLLEAGUE, 6)]))
+    os.setxattr("out", DEFAULT, acl(0o775, 5, [(USER, STRANGER, 7)]))
+
+
+def all_can_be_kept():
+    burials_and_diary(diary_group=0)
+    assert copy() == ""
+    for name in [".", "burials.csv", "diary.txt"]:
+        assert permissions(f"out/t/{name}") == permissions(f"dig/t/{name}"), name
+    assert acl_of("out/t", DEFAULT) is None
+
+
+def the_group_cannot_be_kept():
+    burials_and_diary(diary_group=DIGGERS)
+    copy(may_chown=False)
+    assert permissions("out/t/burials.csv") == (0o600, 0, None)
+    assert permissions("out/t/diary.txt") == (0o600, 0, None)
+
+
+def skip(why):
+    with open(os.environ["SKIP_FILE"], "w") as file:
+        file.write(why)
+    sys.exit(0)
+
+
+def in_new_folder(name, case):
+    os.makedirs(f"{name}/out")
+    os.chdir(name)
+    try:
+        case()
+    except Exception:
+        print(f"failed in {name}")
+        raise
+    os.chdir("..")
+
+
+if (os.geteuid(), os.getegid()) != (0, 0):
+    skip("it takes root to make files of other groups")
+try:
+    os.setxattr(".", DEFAULT, b"")
+except OSError as error:
+    if error.errno != errno.EOPNOTSUPP:
+        raise
+    skip("this disk has no ACLs")
+
+for case in [all_can_be_kept, the_group_cannot_be_kept]:
+    in_new_folder(case.__name__, case)
