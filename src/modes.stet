@@ -18,6 +18,15 @@ pub fn for_file(original: Metadata, made: Metadata) -> u16 {
   claim ((result & 0o2000) != 0) == ((original.mode & 0o2000) != 0 and made.group == original.group)
   claim if made.user == original.user and made.group == original.group { result == original.mode }
 
+  // Nobody new gets in, whichever of the two groups they're in.
+  claim every was_member: Bool {
+    every is_member: Bool {
+      if made.group != original.group or is_member == was_member {
+        (rights(result, is_member) & ~rights(u16(original.mode), was_member)) == 0
+      }
+    }
+  }
+
   // No bit is ever added.
   claim (result & ~u16(original.mode)) == 0
 
@@ -25,4 +34,9 @@ pub fn for_file(original: Metadata, made: Metadata) -> u16 {
   if made.user != original.user { kept &= ~set_user_id }
   if made.group != original.group { kept &= ~set_group_id }
   kept
+}
+
+// What a mode with no ACL allows someone other than the owner, who is or isn't in the file's group.
+spec fn rights(mode: u16, is_member: Bool) -> u16 {
+  (if is_member { mode >> 3 } else { mode }) & 7
 }

@@ -2,7 +2,9 @@
 """Checks the groups and ACLs of copies on a real disk, since the simulated one has no ACLs."""
 import ctypes
 import errno
+import itertools
 import os
+import random
 import stat
 import struct
 import subprocess
@@ -84,6 +86,60 @@ def the_group_cannot_be_kept():
     assert permissions("out/t/diary.txt") == (0o600, 0, None)
 
 
+def may(path, user, groups, wanted):
+    """Linux's check, for someone who isn't the owner."""
+    mode, group, access = permissions(path)
+    if not access or not mode & 0o070:
+        return wanted & ~(mode >> 3 if group in groups else mode) == 0
+    entries = list(struct.iter_unpack("<HHI", access[4:]))
+    mine = [rights for tag, rights, who in entries if tag == USER and who == user] or [
+        rights
+        for tag, rights, who in entries
+        if (tag == OWNING_GROUP and group in groups) or (tag == GROUP and who in groups)
+    ]
+    return any(wanted & ~rights == 0 for rights in [r & mode >> 3 for r in mine] or [mode])
+
+
+def random_permissions(rng):
+    groups = [0, DIGGERS, DIGGERS + 1]
+
+    def random_acl():
+        names = [(USER, COLLEAGUE), (USER, STRANGER)] + [(GROUP, group) for group in groups]
+        named = [(tag, who, rng.randrange(8)) for tag, who in rng.sample(names, rng.randrange(3))]
+        return acl(0o700 | rng.randrange(0o100), rng.randrange(8), named)
+
+    sources = {
+        "": "t/",
+        "file": "t/file",
+        "sub": "t/sub/",
+        "sub/file": "t/sub/file",
+        "_borrowed/plans": "plans/",
+        "_borrowed/plans/site": "plans/site",
+    }
+    for source in sources.values():
+        access = rng.choice([None, random_acl()])
+        make(f"dig/{source}", rng.randrange(0o10000), rng.choice(groups), access)
+    os.symlink("../plans/site", "dig/t/plan")
+    sources["_borrowed"] = "t/"
+    os.chown("out", -1, rng.choice(groups))
+    os.chmod("out", rng.choice([0o755, 0o2755]))
+    for folder in ["out", "dig/t", "dig/t/sub"]:
+        if rng.random() < 0.5:
+            os.setxattr(folder, DEFAULT, random_acl())
+
+    may_chown = rng.random() < 0.5
+    copy(may_chown)
+
+    memberships = [chosen for size in range(4) for chosen in itertools.combinations(groups, size)]
+    for name, source in sources.items():
+        original, made = f"dig/{source}", f"out/t/{name}"
+        for attempt in itertools.product([COLLEAGUE, STRANGER, 5003], memberships, range(1, 8)):
+            assert may(original, *attempt) or not may(made, *attempt), (made, attempt)
+        if may_chown or os.stat(original).st_gid in [0, os.stat(made).st_gid]:
+            assert permissions(made) == permissions(original), made
+        assert acl_of(made, DEFAULT) is None, made
+
+
 def skip(why):
     with open(os.environ["SKIP_FILE"], "w") as file:
         file.write(why)
@@ -112,3 +168,5 @@ except OSError as error:
 
 for case in [all_can_be_kept, the_group_cannot_be_kept]:
     in_new_folder(case.__name__, case)
+for seed in range(200):
+    in_new_folder(f"seed-{seed}", lambda: random_permissions(random.Random(seed)))
