@@ -1,10 +1,9 @@
 # Notes
 
 ## Open questions about the spec
-- **Should a copy be narrowed when its group or ACL is lost?** Today it gets the same mode, which
-  can let more people in. A 0640 file becomes readable by the copier's group, and one whose ACL lets
-  a single colleague write becomes writable by the whole group. The alternative is to keep the group
-  and ACL where possible, and otherwise clear the group's bits.
+- **Do only POSIX ACLs count?** Taken as yes. A disk that doesn't offer them is taken to have no
+  ACLs, so those of NFSv4 and SMB are neither copied nor removed. To treat such a disk as "can't
+  tell" would make every copy from a USB stick private.
 - **What if the destination can't keep a mode or a time?** Today the run succeeds and says nothing.
   On a disk with fixed modes, such as exFAT, a 0600 file can become 0777, and ext4 turns the year
   2500 into 2446. It could warn, or fail, which would rule out most USB sticks.
@@ -16,10 +15,17 @@
 4. Nothing goes missing silently: all is either copied, or named with the reason why not.
 5. Each file is copied once, with its bytes, mode, times and holes, and its hard links stay shared.
 6. The copy appears whole or not at all, and nothing that I already have is changed.
+7. On a disk that keeps modes, nobody but me and the original's owner can do more with a file or
+   folder of the copy than the original's own permissions allowed.
 
 ## Other rules
-- The copy belongs to whoever makes it. Owners, ACLs and extended attributes aren't copied. A file
+- Extended attributes other than the ACL aren't copied, and nor is a symbolic link's group. A file
   keeps its set-user-ID bit only if its owner stays the same, and likewise for its group.
+- A group or an ACL that the destination refuses, for whatever reason, counts as one that can't be
+  kept, and doesn't fail the run. If it hands down an ACL that can't be removed, the group and
+  others get no rights.
+- There's no telling whether a folder has an ACL if you may enter it but not list it, or if it's
+  moved, replaced or given another mode or group between the survey and the making of its copy.
 - A file that has a name in the archive is in the archive, whatever other hard links it has. So is a
   disk that's mounted inside the archive.
 - A link may pass beyond the archive on its way. So names and links there are looked at, but no file
@@ -32,8 +38,8 @@
 - A link into a second mount of the trench, or of a folder above it, counts as leading to the first.
 - A link to a folder above it within the trench is kept, since it's internal.
 - A link whose new text would be over Linux's 4,095 bytes is left out, and explained.
-- The folders on the way down to a borrowed file keep their modes and times. `_borrowed` itself gets
-  the trench's.
+- The folders on the way down to a borrowed file keep their permissions and times. `_borrowed`
+  itself gets the trench's.
 - If the destination's disk can't hold the copy as it is, because it has no links or takes two names
   for one, the copy fails.
 - A file that changes or is replaced between the survey and the end of its copying fails the whole

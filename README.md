@@ -18,6 +18,19 @@ depends on where it finally leads, after any number of hops:
 Pipes, sockets, devices and what you may not read are left out and explained too. If FOLDER has its
 own `_borrowed`, the new one is `_borrowed-2`, and so on.
 
+## Permissions
+
+The copy belongs to you. Each file and folder keeps its group and ACL, if you may set them and the
+disk can hold them. Otherwise its permissions are narrowed, so that nobody new gets in:
+
+| The original | In the copy, the group and others get |
+|-|-|
+| has no ACL, and its group can't be kept | only the rights that both had, so 0640 and 0604 become 0600, 0664 becomes 0644, and 0755 stays |
+| has an ACL, and the ACL or the group can't be kept | no rights |
+| may or may not have an ACL | no rights |
+
+Default ACLs aren't copied, and the copy doesn't take on the destination's.
+
 ## Try it
 
 `stet build` writes the program to tmp/main. With that on your PATH as `standalone`:
@@ -88,8 +101,7 @@ failed every run would keep these rules too, so that a good run succeeds is only
   case. No two entries of the plan have the same name, and each comes after the folder that it's in.
 - **The mode** that's chosen for a file is the original's, less set-user-ID just when the owner
   differs, and less set-group-ID just when the group does. Setting modes and times is only tested,
-  and a disk that can't keep them goes unnoticed. Groups and ACLs aren't copied, so the same mode
-  may let other people in.
+  and a disk that can't keep them goes unnoticed.
 - **The search for holes** only skips zeros. That it finds the holes, and that the rest is written
   in the right place, are only tested.
 - **The draft** and its folders are made with mode 0700, and its files with 0600. It's renamed at

@@ -8,4 +8,4 @@ limits src/main.stet
 
   // A file is only opened to read through the archive's own handle.
   only src/archive may use io.Folder.open
-  only src/archive, src/resolver, src/build, src/main may use files
+  only src/archive, src/resolver, src/permissions, src/build, src/main may use files

@@ -6,6 +6,7 @@ import io
 import system { FileTime, FsError }
 import unix { Metadata }
 import ./paths { Names }
+import ./permissions { Acl }
 
 // `place` is the archive's absolute path, with links resolved.
 pub type Archive { top: io.Folder, pub readonly place: Names }
@@ -65,6 +66,25 @@ pub fn Archive.with_file(self, path: [Text], seen: Metadata, use: fn(io.File) fa
   if version(file_details.metadata_of(file)) != version(seen) { fail @error(path, :changed) }
   use(file)
   if version(file_details.metadata_of(file)) != version(seen) { fail @error(path, :changed) }
+}
+
+// Returns the ACL that goes with the mode and the group that a folder was `seen` to have. It's
+// unknown if the folder can't be opened, as when it may be entered but not listed, or if it has
+// since been replaced or given another mode or group.
+pub fn Archive.folder_acl(self, path: [Text], seen: Metadata) -> Acl {
+  if path.is_empty() { return acl_if_as_seen(@top, seen) }
+  folder = @top.subfolder(paths.join(path)) catch _ { return :unknown }
+  acl_if_as_seen(folder, seen)
+}
+
+fn acl_if_as_seen(folder: io.Folder, seen: Metadata) -> Acl {
+  acl = permissions.acl_of(folder.handle)
+  now = file_details.metadata_of(folder)
+  if now.is_same_file(seen) and now.mode == seen.mode and now.group == seen.group {
+    acl
+  } else {
+    :unknown
+  }
 }
 
 pub fn Archive.error(self, path: [Text], reason: FsError) -> io.Error {

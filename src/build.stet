@@ -3,12 +3,14 @@
 import codec
 import file_details
 import io
+import system { OpenFile }
 import tasks
 import unix { Metadata }
 import ./archive { Archive }
 import ./holes
 import ./modes
 import ./paths
+import ./permissions { Acl, Permissions }
 import ./plan { Entry, Plan }
 
 const draft_prefix = ".standalone-unfinished-"
@@ -42,6 +44,7 @@ pub fn make_copy(source: Archive, plan: Plan, into: io.Folder, name: Str) -> Not
   {
     into.make_folders(draft_name, mode: 0o700, durable: false)
     draft = into.subfolder(draft_name)
+    permissions.remove_default_acl(draft)
     fill(draft, source, plan)
     draft.sync_tree()
     into.rename_new(draft_name, name, durable: false)
@@ -70,11 +73,15 @@ fn fill(draft: io.Folder, source: Archive, plan: Plan) {
   }
 
   var buffer = List.filled(chunk_size, u8(0))
+  var folders: List<NewFolder> = [NewFolder(source, plan, plan.entries[0])]
   for entry in plan.entries[1..] {
     at = paths.join(entry.at)
     if not tasks.yield_now() { fail draft.error(at, :canceled) }
     match entry.content {
-      :folder => make_new_folder(draft, at)
+      :folder => {
+        make_new_folder(draft, at)
+        folders.push(NewFolder(source, plan, entry))
+      }
       :file => copy_file(draft, source, entry, edit buffer)
       :hard_link(first) => file_details.make_hard_link_in(draft, paths.join(first), at)
       :link(text) => {
@@ -86,11 +93,25 @@ fn fill(draft: io.Folder, source: Archive, plan: Plan) {
 
   // Folders come last, from the bottom up. Adding a name changes a folder's time, and its own mode
   // may not let us in.
-  for entry in reverse plan.entries {
-    if entry.content is :folder {
-      stamp(draft, paths.join(entry.at), entry.metadata, modes.of(entry.metadata))
+  for folder in reverse folders {
+    at = paths.join(folder.entry.at)
+    original = Permissions { metadata: folder.entry.metadata, acl: folder.acl }
+    if at.is_empty() {
+      finish(draft, at, draft.handle, original)
+    } else {
+      finish(draft, at, draft.subfolder(at).handle, original)
     }
   }
+}
+
+// A folder of the copy that's still private. Its original's ACL is read when it's made, since the
+// original may well have been moved by the end of a long run.
+type NewFolder { entry: read Entry, acl: Acl }
+
+fn NewFolder.new(source: Archive, plan: Plan, entry: Entry) -> NewFolder {
+  // The shelf stands for the top of the archive, but takes after the trench.
+  original = if entry.source.is_empty() { plan.layout.trench } else { entry.source }
+  NewFolder { entry, acl: source.folder_acl(original, entry.metadata) }
 }
 
 spec fn was_made(entry: Entry) -> Bool {
@@ -116,10 +137,16 @@ fn make_new_folder(draft: io.Folder, at: Str) {
 fn copy_file(draft: io.Folder, source: Archive, entry: Entry, edit buffer: [u8]) {
   require buffer.size == chunk_size
 
-  to = draft.create_new(paths.join(entry.at), replacing: none, mode: 0o600)
+  at = paths.join(entry.at)
+  to = draft.create_new(at, replacing: none, mode: 0o600)
   original = entry.metadata
-  source.with_file(entry.source, original, from => copy_bytes(from, to, original, edit buffer))
-  stamp(to, "", original, modes.for_file(original, file_details.metadata_of(to)))
+  var acl = Acl.unknown
+  source.with_file(entry.source, original, from => {
+    acl = permissions.acl_of(from.handle)
+    copy_bytes(from, to, original, edit buffer)
+  })
+
+  finish(draft, at, to.handle, Permissions { metadata: original, acl })
   to.close()
 }
 
@@ -145,6 +172,23 @@ fn write_around_holes(to: io.File, at: Int, chunk: [u8]) {
     to.write_at(at + data.start, chunk[data.start..data.end])
     done = data.end
   }
+}
+
+// Gives the file or folder that was `made` its original's times, and as much of its permissions as
+// is safe.
+fn finish(draft: io.Folder, at: Str, made: OpenFile, original: Permissions) {
+  {
+    kept = permissions.pass_on(original, made)
+    whole = if original.metadata.kind is :folder {
+      u16(modes.of(original.metadata))
+    } else {
+      modes.for_file(original.metadata, kept.metadata)
+    }
+
+    stamp(made, "", original.metadata, modes.narrow(whole, original, kept))
+  } catch e {
+    fail draft.error(at, e.reason)
+  }  // A bare handle's failures have no path.
 }
 
 // Gives what's at `path` this mode, and the times of `original`.

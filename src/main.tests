@@ -147,13 +147,24 @@ test "modes and times carry over, even for read-only folders" with scenarios {
 
 test "someone else's set-ID program doesn't become mine" with scenarios {
   (user, group, mode) =
-    each((1000, 1000, 0o755), (1000, 0, 0o2755), (0, 1000, 0o4755), (0, 0, 0o6755))
+    each((2000, 50, 0o755), (2000, 0, 0o2755), (1000, 50, 0o4755), (1000, 0, 0o6755))
   with_tree(["dig/t/run: code"], () => {
-    main_host().run_function(() => file_details.chown("dig/t/run", user, group))
+    set_owner("dig/t/run", user, group)
     set_mode("dig/t/run", 0o6755)
     expect metadata("dig/t/run").mode == 0o6755
+    give_up_root()
     expect run_command(copy_trench).exit_code == 0
     expect metadata("out/t/run").mode == mode
+  })
+}
+
+test "a program that keeps its group keeps its set-group-ID bit" with scenarios {
+  with_tree(["dig/t/run: code"], () => {
+    set_owner("dig/t/run", 2000, 50)
+    set_mode("dig/t/run", 0o6755)
+    expect run_command(copy_trench).exit_code == 0
+    made = metadata("out/t/run")
+    expect (made.user, made.group, made.mode) == (0, 50, 0o2755)
   })
 }
 

@@ -1,5 +1,6 @@
 // Which mode a copy gets.
 import unix { Metadata }
+import ./permissions { Permissions }
 
 const set_user_id: u16 = 0o4000
 const set_group_id: u16 = 0o2000
@@ -18,15 +19,6 @@ pub fn for_file(original: Metadata, made: Metadata) -> u16 {
   claim ((result & 0o2000) != 0) == ((original.mode & 0o2000) != 0 and made.group == original.group)
   claim if made.user == original.user and made.group == original.group { result == original.mode }
 
-  // Nobody new gets in, whichever of the two groups they're in.
-  claim every was_member: Bool {
-    every is_member: Bool {
-      if made.group != original.group or is_member == was_member {
-        (rights(result, is_member) & ~rights(u16(original.mode), was_member)) == 0
-      }
-    }
-  }
-
   // No bit is ever added.
   claim (result & ~u16(original.mode)) == 0
 
@@ -34,6 +26,42 @@ pub fn for_file(original: Metadata, made: Metadata) -> u16 {
   if made.user != original.user { kept &= ~set_user_id }
   if made.group != original.group { kept &= ~set_group_id }
   kept
+}
+
+// Returns as much of the original's `mode` as is safe with the group and the ACL that the copy has.
+pub fn narrow(mode: u16, original: Permissions, made: Permissions) -> u16 {
+  spec has_same_group = made.metadata.group == original.metadata.group
+  spec has_no_acls = original.acl is :absent and made.acl is :absent
+  spec has_same_acl = original.acl is :present(_) and made.acl == original.acl
+
+  // Nobody new gets in, whichever of the two groups they're in.
+  claim every was_member: Bool {
+    every is_member: Bool {
+      if has_no_acls and (not has_same_group or is_member == was_member) {
+        (rights(result, is_member) & ~rights(mode, was_member)) == 0
+      }
+    }
+  }
+
+  // An ACL gives nobody more than the mode's group bits, so with none of those it gives nothing.
+  claim has_no_acls or (has_same_acl and has_same_group) or (result & 0o077) == 0
+
+  // No bit is added, and no more are taken than have to be.
+  claim (result & ~mode) == 0 and (result & ~0o077) == (mode & ~0o077)
+  claim if has_same_group and (has_no_acls or has_same_acl) { result == mode }
+  claim every is_member: Bool {
+    if has_no_acls {
+      (rights(mode, true) & rights(mode, false) & ~rights(result, is_member)) == 0
+    }
+  }
+
+  owner_only = mode & ~0o077
+  if original.acl is :unknown or made.acl != original.acl { return owner_only }
+  if made.metadata.group == original.metadata.group { return mode }
+  if original.acl is :present(_) { return owner_only }
+
+  both = mode & (mode >> 3) & 0o007
+  owner_only | (both << 3) | both
 }
 
 // What a mode with no ACL allows someone other than the owner, who is or isn't in the file's group.

@@ -1,0 +1,54 @@
+// Reads and sets the group and the POSIX ACL, which decide whom a mode lets in.
+import file_details
+import io
+import system { OpenFile }
+import unix { FileControl, FileInfo, Metadata }
+
+// Linux keeps each ACL in an extended attribute, and removes one that's set to nothing.
+const access_acl = "system.posix_acl_access"
+const default_acl = "system.posix_acl_default"
+
+const sticky = 0o1000
+
+pub type Acl = absent | present(List<u8>) | unknown
+
+pub data Permissions { metadata: Metadata, acl: Acl }
+
+pub fn acl_of(file: OpenFile) -> Acl {
+  match FileInfo.get_attribute(file, access_acl) {
+    :ok(bytes) => :present(bytes)
+    :failed(:missing | :unsupported) => :absent
+    :failed(_) => :unknown
+  }
+}
+
+// Stops a new folder from handing down the ACL that it inherited. If that fails, `pass_on` still
+// finds the ACL on each thing that it's handed to.
+pub fn remove_default_acl(folder: io.Folder) {
+  _ = FileControl.set_attribute(folder.handle, default_acl, [])
+}
+
+// Tries to give `made` the original's group and ACL, and returns what it then has. Disks refuse in
+// many ways, and some only pretend to agree, so this goes by looking and not by their answers.
+pub fn pass_on(original: Permissions, made: OpenFile) -> Permissions {
+  var metadata = file_details.metadata_of(made)
+  if metadata.group != original.metadata.group {
+    file_details.set_metadata(made, group: original.metadata.group) catch _ {}
+    metadata = file_details.metadata_of(made)
+  }
+
+  // An ACL takes effect at once, so it mustn't go to another group, or come before a sticky bit.
+  if metadata.group == original.metadata.group and original.acl is :present(bytes) {
+    if (original.metadata.mode & sticky) != 0 {
+      file_details.set_metadata(made, mode: sticky | 0o700)
+    }
+
+    _ = FileControl.set_attribute(made, access_acl, bytes)
+  } else if acl_of(made) is :absent {
+    return Permissions { metadata, acl: :absent }
+  } else {
+    _ = FileControl.set_attribute(made, access_acl, [])
+  }
+
+  Permissions { metadata, acl: acl_of(made) }
+}
