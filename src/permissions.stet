@@ -10,6 +10,8 @@ const default_acl = "system.posix_acl_default"
 
 const sticky = 0o1000
 
+type GroupId = Int where 0 <= it < 0xffff_ffff
+
 pub type Acl = absent | present(List<u8>) | unknown
 
 pub data Permissions { metadata: Metadata, acl: Acl }
@@ -31,13 +33,25 @@ pub fn remove_default_acl(folder: io.Folder) {
 // Tries to give `made` the original's group and ACL, and returns what it then has. Disks refuse in
 // many ways, and some only pretend to agree, so this goes by looking and not by their answers.
 pub fn pass_on(original: Permissions, made: OpenFile) -> Permissions {
+  // An ACL takes effect at once, so it mustn't go to another group, or come before a sticky bit.
+  claim before FileControl.set_attribute(_, _, bytes) {
+    bytes.is_empty()
+      or (last file_details.metadata_of returned now and now.group == original.metadata.group)
+  }
+
+  claim before FileControl.set_attribute(_, _, bytes) {
+    bytes.is_empty()
+      or (original.metadata.mode & 0o1000) == 0
+      or any file_details.set_metadata(_, _, mode, _, _, _, _) returned _ { mode == 0o1700 }
+  }
+
   var metadata = file_details.metadata_of(made)
   if metadata.group != original.metadata.group {
-    file_details.set_metadata(made, group: original.metadata.group) catch _ {}
+    group = GroupId.of(original.metadata.group) else panic("the system only gives valid groups")
+    file_details.set_metadata(made, group: group) catch _ {}
     metadata = file_details.metadata_of(made)
   }
 
-  // An ACL takes effect at once, so it mustn't go to another group, or come before a sticky bit.
   if metadata.group == original.metadata.group and original.acl is :present(bytes) {
     if (original.metadata.mode & sticky) != 0 {
       file_details.set_metadata(made, mode: sticky | 0o700)
