@@ -1,9 +1,9 @@
 // These tests run the real main on a simulated machine, whose working folder is /here.
 import file_details
 import sim
-import system { FileTime }
+import system { FileTime, OpenFile }
 import tasks
-import unix { Metadata }
+import unix { FileControl, Metadata }
 import server/scenarios { CommandResult, main_host, power_loss, run_command, start_command }
 import ./trees
 
@@ -695,6 +695,81 @@ test "a file that's rewritten midway is never copied half and half" with scenari
     } else {
       expect run == refusal(`"dig/t/f": it has changed since it was read`)
       expect tree("out").is_empty()
+    }
+  })
+}
+
+// A disk that keeps the nearest time that it can, and says nothing, as ext4 does.
+type Ext4Times {}
+
+const earliest = -2_147_483_648  // In 1901.
+const latest = 15_032_385_535    // In 2446.
+
+Ext4Times is FileControl {
+  fn set_times_in(
+    self,
+    at: OpenFile,
+    name: [u8],
+    modified: FileTime,
+    accessed: FileTime,
+  ) -> FileControl.set_times_in {
+    kept = if earliest <= modified.seconds < latest {
+      modified
+    } else {
+      FileTime.from_seconds(modified.seconds.clamp(earliest, latest))
+    }
+
+    FileControl.set_times_in(at, name, kept, accessed)
+  }
+
+  forward reopen, check_write_access_in, open_append, append, set_crash_log, set_crash_file
+  forward make_pipe_in, remove_in, remove_folder_in, rename_new_in, swap_in, link_in, symlink_in
+  forward any_link_in, chmod_in, chown_in, flock, sync_filesystem, send_to_drive, set_attribute
+  forward clone_file
+}
+
+fn main_on_ext4() -> u8 {
+  with FileControl = Ext4Times {} { main() }
+}
+
+fn with_tree_on_ext4(lines: [Text], scene: fn()) {
+  scenarios.run(main_on_ext4, autostart: false, () => {
+    make(["out/"])
+    make(lines)
+    scene()
+  })
+}
+
+fn set_time(path: Path, time: FileTime) {
+  main_host().run_function(() => file_details.set_times(path, time, time))
+}
+
+const year_2500 = FileTime.from_seconds(16_725_225_600)
+
+test "what was narrowed or not kept is told, in order, but only for a copy" with scenarios {
+  with_tree_on_ext4(["dig/t/burials.csv: one", "dig/t/diary.txt: two"], () => {
+    set_owner("dig/t/burials.csv", 1000, 50)
+    set_mode("dig/t/burials.csv", 0o751)
+    set_mode("dig/t/diary.txt", 0o600)
+    set_mode("dig/t", 0o711)
+    set_time("dig/t/diary.txt", year_2500)
+    set_time("dig/t", year_2500)
+    give_up_root()
+    main_host().edit_disk(disk => disk.fixed_mode = 0o711)
+
+    expect run_command("{copy_trench} --preview").stderr == ""
+    main_host().edit_disk(disk => disk.failing_syncs = 1)
+    failure = run_command(copy_trench)
+    expect failure.exit_code == 2 and failure.stderr.lines().size == 1
+
+    expect run_command(copy_trench) == CommandResult {
+      stdout: "Made out/t: 2 files (6 bytes).\n",
+      stderr: """
+        standalone: narrowed the permissions of 1 item, first burials.csv
+        standalone: the disk didn't keep the mode of 1 item, first diary.txt
+        standalone: the disk didn't keep the time of 2 items, first .
+
+        """,
     }
   })
 }

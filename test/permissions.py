@@ -81,7 +81,9 @@ def all_can_be_kept():
 
 def the_group_cannot_be_kept():
     burials_and_diary(diary_group=DIGGERS)
-    copy(may_chown=False)
+    assert copy(may_chown=False) == (
+        "standalone: narrowed the permissions of 2 items, first burials.csv\n"
+    )
     assert permissions("out/t/burials.csv") == (0o600, 0, None)
     assert permissions("out/t/diary.txt") == (0o600, 0, None)
 
