@@ -773,3 +773,83 @@ test "what was narrowed or not kept is told, in order, but only for a copy" with
     }
   })
 }
+
+table Age     | time: FileTime                                   | is_kept: Bool {
+  recent      | FileTime.from_seconds(1_000_000_000, 5)          | true
+  two_s_late  | FileTime.from_seconds(latest + 2)                | true
+  more_late   | FileTime.from_seconds(latest + 2, 1)             | false
+  two_s_early | FileTime.from_seconds(earliest - 2)              | true
+  more_early  | FileTime.from_seconds(earliest - 3, 999_999_999) | false
+}
+
+type Rights = Int where 0 <= it <= 7
+
+data Original { group: Rights, others: Rights, is_in_my_group: Bool, age: Age }
+
+// Each item of a copy of `told_dig` in the preview's order, and which original it takes after.
+const told_items: List<(Text, Int)> = [
+  (".", 0),
+  ("_borrowed", 0),
+  ("_borrowed/p", 1),
+  ("_borrowed/p/f", 2),
+  ("a", 3),
+  (`a/x\x0ay`, 4),
+  ("a-link", 5),
+]
+
+const told_originals: List<Text> = ["t", "p", "p/f", "t/a", "t/a/x\ny", "t/a-link"]
+
+const told_dig: List<Text> = [
+  "dig/p/f: one",
+  "dig/t/a/x\ny: two",
+  "dig/t/a-link -> ../p/f",
+  "dig/t/b = dig/p/f",
+]
+
+fn line_about(what: Str, items: [Text]) -> Text {
+  first = items.first() else return ""
+  "standalone: {what} of {items.size} item{if items.size > 1 { "s" } else { "" }}, first {first}\n"
+}
+
+test "I'm told of just what was narrowed or not kept" (
+  originals: [Original; 6],
+  has_fixed_modes: Bool,
+) with scenarios {
+  with_tree_on_ext4(told_dig, () => {
+    for n, original in originals {
+      path = system.any_path("dig/{told_originals[n]}")
+      set_time(path, original.age.time)
+      set_owner(path, 1000, if original.is_in_my_group { 0 } else { 50 })
+      if metadata(path).kind is not :link {
+        set_mode(path, 0o700 + 8 * original.group + original.others)
+      }
+    }
+
+    var narrowed = List<Text>(), modes = List<Text>(), times = List<Text>()
+    for (name, n) in told_items {
+      original = originals[n]
+      if not original.age.is_kept { times.push(name) }
+      if name == "a-link" { continue }
+      is_narrowed = not original.is_in_my_group and original.group != original.others
+      if is_narrowed { narrowed.push(name) }
+
+      // The fixed mode is 0700, which is right if the group and others are to have no rights.
+      left = if is_narrowed {
+        original.group & original.others
+      } else {
+        original.group | original.others
+      }
+
+      if has_fixed_modes and left != 0 { modes.push(name) }
+    }
+
+    give_up_root()
+    if has_fixed_modes { main_host().edit_disk(disk => disk.fixed_mode = 0o700) }
+    expect run_command(copy_trench) == CommandResult {
+      stdout: "Made out/t: 2 files (6 bytes), 3 folders, 1 hard link, 1 symbolic link, 1 borrowed in _borrowed.\n",
+      stderr: line_about("narrowed the permissions", narrowed)
+        + line_about("the disk didn't keep the mode", modes)
+        + line_about("the disk didn't keep the time", times),
+    }
+  })
+}
