@@ -4,9 +4,6 @@
 - **Do only POSIX ACLs count?** Taken as yes. A disk that doesn't offer them is taken to have no
   ACLs, so those of NFSv4 and SMB are neither copied nor removed. To treat such a disk as "can't
   tell" would make every copy from a USB stick private.
-- **What if the destination can't keep a mode or a time?** Today the run succeeds and says nothing.
-  On a disk with fixed modes, such as exFAT, a 0600 file can become 0777, and ext4 turns the year
-  2500 into 2446. It could warn, or fail, which would rule out most USB sticks.
 
 ## Rules that must always hold
 1. Nothing from beyond the archive I named ends up in the copy, even if someone swaps a link midway.
@@ -17,6 +14,8 @@
 6. The copy appears whole or not at all, and nothing that I already have is changed.
 7. On a disk that keeps modes, nobody but me and the original's owner can do more with a file or
    folder of the copy than the original's own permissions allowed.
+8. If permissions were narrowed, or the disk didn't keep a mode or a time, I'm told. Where all can
+   be kept, nothing new is printed.
 
 ## Other rules
 - Extended attributes other than the ACL aren't copied, and nor is a symbolic link's group. A file
@@ -24,6 +23,10 @@
 - A group or an ACL that the destination refuses, for whatever reason, counts as one that can't be
   kept, and doesn't fail the run. If it hands down an ACL that can't be removed, the group and
   others get no rights.
+- An item counts as narrowed if its mode lost a bit for the group or others. A lost set-ID bit, or a
+  lost group or ACL that takes no such bit, isn't mentioned.
+- The warnings about what wasn't kept are printed whenever a copy was made, even with exit code 3.
+- A disk that refuses to set a mode or a time, and doesn't just fail to keep it, fails the copy.
 - There's no telling whether a folder has an ACL if you may enter it but not list it, or if it's
   moved, replaced or given another mode or group between the survey and the making of its copy.
 - A file that has a name in the archive is in the archive, whatever other hard links it has. So is a

@@ -31,6 +31,19 @@ disk can hold them. Otherwise its permissions are narrowed, so that nobody new g
 
 Default ACLs aren't copied, and the copy doesn't take on the destination's.
 
+## What wasn't kept
+
+If permissions were narrowed, or the disk didn't keep a mode or a time, the copy is still made, with
+the same report and exit code. Each of these lines that applies then follows on standard error:
+
+    standalone: narrowed the permissions of 3 items, first burials.csv
+    standalone: the disk didn't keep the mode of 1 item, first diary.txt
+    standalone: the disk didn't keep the time of 1,204 items, first .
+
+An item is a file, a folder or a symbolic link, and hard links count once. "First" goes by the
+preview's order, after the top, which is `.`. A modified time counts if it's off by more than two
+seconds. On a disk that doesn't keep modes, such as exFAT, anyone may be able to read the copy.
+
 ## Try it
 
 `stet build` writes the program to tmp/main. With that on your PATH as `standalone`:
@@ -64,7 +77,7 @@ left out and the totals.
 | 2 | No copy was made. If a file changed midway, run it again. |
 | 3 | The work was done, but the report couldn't be printed or the copy's name couldn't be synced. |
 
-A preview doesn't check that DESTINATION can be written, or that it has room.
+A preview doesn't check that DESTINATION can be written, that it has room, or what it can keep.
 
 A failure or Ctrl-C removes the unfinished copy. A kill or a power cut leaves it as a hidden
 `.standalone-unfinished-…` folder, which the next run points out.
@@ -100,8 +113,7 @@ failed every run would keep these rules too, so that a good run succeeds is only
 - **Names never clash.** `_borrowed` gets a name that the trench doesn't have, even ignoring ASCII
   case. No two entries of the plan have the same name, and each comes after the folder that it's in.
 - **The mode** that's chosen for a file is the original's, less set-user-ID just when the owner
-  differs, and less set-group-ID just when the group does. Setting modes and times is only tested,
-  and a disk that can't keep them goes unnoticed.
+  differs, and less set-group-ID just when the group does. Setting modes and times is only tested.
 - **The search for holes** only skips zeros. That it finds the holes, and that the rest is written
   in the right place, are only tested.
 - **The draft** and its folders are made with mode 0700, and its files with 0600. It's renamed at

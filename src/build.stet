@@ -8,6 +8,7 @@ import tasks
 import unix { Metadata }
 import ./archive { Archive }
 import ./holes
+import ./losses { Losses, SetMode }
 import ./modes
 import ./paths
 import ./permissions { Acl, Permissions }
@@ -17,10 +18,10 @@ const draft_prefix = ".standalone-unfinished-"
 const chunk_size = 1 << 20
 const max_file_size = 1 << 62  // This limit comes from `io.File`.
 
-// The copy has its name, but the name may not survive a power cut.
-pub data NotDurable { cause: io.Error }
+// A copy that has its name. If there's a `sync_failure`, the name may not survive a power cut.
+pub data Made { losses: Losses, sync_failure: io.Error? }
 
-pub fn make_copy(source: Archive, plan: Plan, into: io.Folder, name: Str) -> NotDurable? {
+pub fn make_copy(source: Archive, plan: Plan, into: io.Folder, name: Str) -> Made {
   require plan.entries.size > 0
 
   // The copy only gets its name once it's complete and synced, by a rename that replaces nothing.
@@ -41,11 +42,12 @@ pub fn make_copy(source: Archive, plan: Plan, into: io.Folder, name: Str) -> Not
   claim before io.Folder.remove_tree(_, path, _) { path.starts_with(draft_prefix) }
 
   draft_name = draft_prefix + codec.hex(Random.bytes(16))
+  var lost = Losses {}
   {
     into.make_folders(draft_name, mode: 0o700, durable: false)
     draft = into.subfolder(draft_name)
     permissions.remove_default_acl(draft)
-    fill(draft, source, plan)
+    lost = fill(draft, source, plan)
     draft.sync_tree()
     into.rename_new(draft_name, name, durable: false)
   } catch e {
@@ -53,8 +55,8 @@ pub fn make_copy(source: Archive, plan: Plan, into: io.Folder, name: Str) -> Not
     fail e
   }
 
-  as_cleanup(() => into.sync()) catch cause { return NotDurable { cause } }
-  none
+  as_cleanup(() => into.sync()) catch e { return Made { losses: lost, sync_failure: e } }
+  Made { losses: lost, sync_failure: none }
 }
 
 // Returns the names of other runs' drafts. Those runs were killed, or are still going. They aren't
@@ -64,7 +66,7 @@ pub fn other_drafts(into: io.Folder) -> List<Text> {
   names.filter(name => name.starts_with(draft_prefix))
 }
 
-fn fill(draft: io.Folder, source: Archive, plan: Plan) {
+fn fill(draft: io.Folder, source: Archive, plan: Plan) -> Losses {
   require plan.entries.size > 0
 
   // No entry is skipped, apart from the top, which is the draft itself. No failure is ignored.
@@ -72,7 +74,7 @@ fn fill(draft: io.Folder, source: Archive, plan: Plan) {
     every i in 1..plan.entries.size { was_made(plan.entries[i]) }
   }
 
-  var buffer = List.filled(chunk_size, u8(0))
+  var buffer = List.filled(chunk_size, u8(0)), lost = Losses {}
   var folders: List<NewFolder> = [NewFolder(source, plan, plan.entries[0])]
   for entry in plan.entries[1..] {
     at = paths.join(entry.at)
@@ -82,11 +84,15 @@ fn fill(draft: io.Folder, source: Archive, plan: Plan) {
         make_new_folder(draft, at)
         folders.push(NewFolder(source, plan, entry))
       }
-      :file => copy_file(draft, source, entry, edit buffer)
+      :file => {
+        mode = copy_file(draft, source, entry, edit buffer)
+        inspect(draft, entry, mode, edit lost)
+      }
       :hard_link(first) => file_details.make_hard_link_in(draft, paths.join(first), at)
       :link(text) => {
         file_details.make_symlink_below(draft, at, text)
         stamp(draft, at, entry.metadata, none)
+        inspect(draft, entry, none, edit lost)
       }
     }
   }
@@ -96,12 +102,16 @@ fn fill(draft: io.Folder, source: Archive, plan: Plan) {
   for folder in reverse folders {
     at = paths.join(folder.entry.at)
     original = Permissions { metadata: folder.entry.metadata, acl: folder.acl }
-    if at.is_empty() {
+    mode = if at.is_empty() {
       finish(draft, at, draft.handle, original)
     } else {
       finish(draft, at, draft.subfolder(at).handle, original)
     }
+
+    inspect(draft, folder.entry, mode, edit lost)
   }
+
+  lost
 }
 
 // A folder of the copy that's still private. Its original's ACL is read when it's made, since the
@@ -134,7 +144,7 @@ fn make_new_folder(draft: io.Folder, at: Str) {
   draft.make_folders(at, mode: 0o700, durable: false)
 }
 
-fn copy_file(draft: io.Folder, source: Archive, entry: Entry, edit buffer: [u8]) {
+fn copy_file(draft: io.Folder, source: Archive, entry: Entry, edit buffer: [u8]) -> SetMode {
   require buffer.size == chunk_size
 
   at = paths.join(entry.at)
@@ -146,8 +156,9 @@ fn copy_file(draft: io.Folder, source: Archive, entry: Entry, edit buffer: [u8])
     copy_bytes(from, to, original, edit buffer)
   })
 
-  finish(draft, at, to.handle, Permissions { metadata: original, acl })
+  mode = finish(draft, at, to.handle, Permissions { metadata: original, acl })
   to.close()
+  mode
 }
 
 fn copy_bytes(from: io.File, to: io.File, original: Metadata, edit buffer: [u8]) {
@@ -176,7 +187,7 @@ fn write_around_holes(to: io.File, at: Int, chunk: [u8]) {
 
 // Gives the file or folder that was `made` its original's times, and as much of its permissions as
 // is safe.
-fn finish(draft: io.Folder, at: Str, made: OpenFile, original: Permissions) {
+fn finish(draft: io.Folder, at: Str, made: OpenFile, original: Permissions) -> SetMode {
   {
     kept = permissions.pass_on(original, made)
     whole = if original.metadata.kind is :folder {
@@ -185,7 +196,9 @@ fn finish(draft: io.Folder, at: Str, made: OpenFile, original: Permissions) {
       modes.for_file(original.metadata, kept.metadata)
     }
 
-    stamp(made, "", original.metadata, modes.narrow(whole, original, kept))
+    bits = modes.narrow(whole, original, kept)
+    stamp(made, "", original.metadata, bits)
+    SetMode { bits, is_narrowed: bits != whole }
   } catch e {
     fail draft.error(at, e.reason)
   }  // A bare handle's failures have no path.
@@ -194,6 +207,14 @@ fn finish(draft: io.Folder, at: Str, made: OpenFile, original: Permissions) {
 // Gives what's at `path` this mode, and the times of `original`.
 fn stamp(opened: any file_details.Opened, path: Str, original: Metadata, mode: modes.Mode?) {
   file_details.set_metadata(opened, path, mode, original.modified, original.accessed)
+}
+
+// A disk that can't keep a mode or a time reports no error, so this looks at what it did keep. A
+// file has to be closed first, since some disks only write it then.
+fn inspect(draft: io.Folder, entry: Entry, mode: SetMode?, edit lost: Losses) {
+  at = paths.join(entry.at)
+  arrived = file_details.metadata_in(draft, at) else fail draft.error(at, :changed)
+  lost.note(entry.at, entry.metadata, mode, arrived)
 }
 
 fn discard(into: io.Folder, draft_name: Str, plan: Plan) {

@@ -8,8 +8,8 @@ with Fs, Disk, FileInfo, FileControl = FakeDisk.new()
 fn plan_of_trench() -> Plan { Plan.of(Survey.of(Archive.open("dig"), ["t"])) }
 
 fn build(plan: Plan) {
-  not_durable = make_copy(Archive.open("dig"), plan, io.Folder.open_to_edit("out"), "t")
-  expect not_durable is none
+  made = make_copy(Archive.open("dig"), plan, io.Folder.open_to_edit("out"), "t")
+  expect made.sync_failure is none
 }
 
 test "two names that the destination takes for one are never merged" {

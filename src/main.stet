@@ -63,7 +63,7 @@ fn run(options: Options) -> u8 {
 
   // Success is only reported for a copy that has its name, with nothing left out.
   claim if succeeds and result == 0 {
-    (options.preview or build.make_copy returned none)
+    (options.preview or any build.make_copy(_, _, _, _) returned made { made.sync_failure is none })
       and any Plan.of(_) returned planned { planned.omissions.is_empty() }
   }
 
@@ -95,15 +95,16 @@ fn run(options: Options) -> u8 {
   }
 
   // A signal cancels the work, which then removes its draft.
-  (not_durable, received) = sockets.until_signal([:int, :term, :hup], cleanup_time, () => {
+  (made, received) = sockets.until_signal([:int, :term, :hup], cleanup_time, () => {
     build.make_copy(source, plan, into, name)
   })
 
   if received is some(signal) { Signals.exit_with_signal(signal) }
 
   code = finish(report.outcome(plan, into.name_of(name)), plan)
-  problem = not_durable else return code
-  io.report(unconfirmed, "standalone: the copy may not survive a power cut: {problem.cause}")
+  for line in report.warnings(made.losses) { io.print_error("standalone: {line}") }
+  problem = made.sync_failure else return code
+  io.report(unconfirmed, "standalone: the copy may not survive a power cut: {problem}")
 }
 
 // Prints the report, and returns the exit code.

@@ -1,5 +1,6 @@
-// What the user is told about a plan.
+// What the user is told about a plan, and about its copy.
 import system
+import ./losses { Losses, Tally }
 import ./paths
 import ./plan { Entry, Plan }
 import ./resolver { DeadEnd }
@@ -18,6 +19,18 @@ pub fn preview(plan: Plan, destination: Str) -> Text {
 
   listing = plan.entries[1..].map(entry => "{entry_line(plan, entry)}\n").join("")
   "{listing}{explanations(plan)}Would make {printable(destination)}: {totals(plan)}.\n"
+}
+
+// Has a line for each kind of loss that there was.
+pub fn warnings(lost: Losses) -> List<Text> {
+  warning("narrowed the permissions", lost.narrowed)
+    + warning("the disk didn't keep the mode", lost.mode)
+    + warning("the disk didn't keep the time", lost.time)
+}
+
+fn warning(what: Str, tally: Tally?) -> List<Text> {
+  items = tally else return []
+  ["{what} of {items.count.with_noun("item", "items")}, first {shown(items.first)}"]
 }
 
 fn entry_line(plan: Plan, entry: Entry) -> Text {
@@ -119,6 +132,9 @@ fn printable(name: Str) -> Text {
 
   text
 }
+
+expect warnings(Losses { time: Tally { count: 1204, first: [] } })
+  == ["the disk didn't keep the time of 1,204 items, first ."]
 
 expect printable("café plan") == "café plan"
 expect printable(system.decode_file_name([0xe9, '\n', '\t', 27, '\\'])) == `\xe9\x0a\x09\x1b\x5c`
