@@ -55,8 +55,8 @@ def give_up_chown():
     assert ctypes.CDLL(None).prctl(PR_CAPBSET_DROP, CAP_CHOWN, 0, 0, 0) == 0
 
 
-def copy(may_chown=True):
-    command = [os.environ["PROGRAM"], "dig/t", "--archive", "dig", "--into", "out"]
+def copy(may_chown=True, archive="dig"):
+    command = [os.environ["PROGRAM"], "dig/t", "--archive", archive, "--into", "out"]
     run = subprocess.run(
         command, capture_output=True, text=True, preexec_fn=None if may_chown else give_up_chown
     )
@@ -86,6 +86,12 @@ def the_group_cannot_be_kept():
     )
     assert permissions("out/t/burials.csv") == (0o600, 0, None)
     assert permissions("out/t/diary.txt") == (0o600, 0, None)
+
+
+def the_trench_is_the_whole_archive():
+    make("dig/t/", 0o770, DIGGERS, acl(0o770, 0, [(USER, COLLEAGUE, 7)]))
+    assert copy(archive="dig/t") == ""
+    assert permissions("out/t") == permissions("dig/t")
 
 
 def may(path, user, groups, wanted):
@@ -130,7 +136,8 @@ def random_permissions(rng):
             os.setxattr(folder, DEFAULT, random_acl())
 
     may_chown = rng.random() < 0.5
-    copy(may_chown)
+    warnings = copy(may_chown)
+    assert not (may_chown and warnings), warnings
 
     memberships = [chosen for size in range(4) for chosen in itertools.combinations(groups, size)]
     for name, source in sources.items():
@@ -168,7 +175,7 @@ except OSError as error:
         raise
     skip("this disk has no ACLs")
 
-for case in [all_can_be_kept, the_group_cannot_be_kept]:
+for case in [all_can_be_kept, the_group_cannot_be_kept, the_trench_is_the_whole_archive]:
     in_new_folder(case.__name__, case)
 for seed in range(200):
     in_new_folder(f"seed-{seed}", lambda: random_permissions(random.Random(seed)))
