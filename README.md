@@ -42,7 +42,8 @@ the same report and exit code. Each of these lines that applies then follows on 
 
 An item is a file, a folder or a symbolic link, and hard links count once. "First" goes by the
 preview's order, after the top, which is `.`. A modified time counts if it's off by more than two
-seconds. On a disk that doesn't keep modes, such as exFAT, anyone may be able to read the copy.
+seconds. On a disk that doesn't keep modes, such as exFAT, anyone may be able to read the copy, and
+Stet's runtime adds a warning of its own.
 
 ## Try it
 
@@ -82,7 +83,7 @@ A preview doesn't check that DESTINATION can be written, that it has room, or wh
 A failure or Ctrl-C removes the unfinished copy. A kill or a power cut leaves it as a hidden
 `.standalone-unfinished-…` folder, which the next run points out.
 
-It takes about 1 KB of memory for each name, and 330,000 names took 10 seconds.
+It takes about 1 KB of memory for each name, and 330,000 names took under 20 seconds.
 
 ## Limits
 
@@ -112,8 +113,10 @@ failed every run would keep these rules too, so that a good run succeeds is only
   modified time and change time are all the same. Making the same bytes is only tested.
 - **Names never clash.** `_borrowed` gets a name that the trench doesn't have, even ignoring ASCII
   case. No two entries of the plan have the same name, and each comes after the folder that it's in.
-- **The mode** that's chosen for a file is the original's, less set-user-ID just when the owner
-  differs, and less set-group-ID just when the group does. Setting modes and times is only tested.
+- **The mode that's chosen lets nobody new in,** given the groups and ACLs that were read from the
+  original and its copy. It's narrowed only if one of those differs or can't be read. A file also
+  loses set-user-ID just when the owner differs, and set-group-ID just when the group does. Reading
+  and setting groups, ACLs, modes and times, and the warnings about them, are only tested.
 - **The search for holes** only skips zeros. That it finds the holes, and that the rest is written
   in the right place, are only tested.
 - **The draft** and its folders are made with mode 0700, and its files with 0600. It's renamed at
@@ -128,6 +131,8 @@ failed every run would keep these rules too, so that a good run succeeds is only
   survey sees as two kinds of thing. A change is known by the file's size and times, so one that
   leaves even its change time as it was, as a write through a memory mapping can, goes unnoticed.
 - A name that already exists in the draft, as on a disk that ignores case, fails the run.
+- Each item's group, ACL, mode and modified time are read back from the destination. A disk that
+  reports one thing and stores another goes unnoticed.
 - Nothing can be written outside DESTINATION.
 
 **Only tested**
@@ -135,6 +140,11 @@ failed every run would keep these rules too, so that a good run succeeds is only
   different disks; a second mount of the trench; an archive that ignores case; a destination that
   ignores case or has no links; and a swapped link, a replaced name, a second run, a look at the
   draft, Ctrl-C, a kill, a power cut or a disk error at each file operation of a small copy.
+- On a simulated disk too: the warnings, against a model, with fixed modes and ext4's range of
+  times; a disk that refuses a group or an ACL, or only pretends to set it; and ACLs that can't be
+  read.
+- On a real disk, when run as root: 200 random sets of groups, ACLs and default ACLs, against a
+  model of what Linux lets each person do.
 - On a real disk: holes, 200 random archives against a model in which the kernel resolves the links,
   a chain of 10,000 links, paths over 4,096 bytes, the longest link, SIGTERM and SIGHUP.
 - Real mounts, and real disks that ignore case, aren't tested.
@@ -143,7 +153,8 @@ failed every run would keep these rules too, so that a good run succeeds is only
 
 src/survey.stet finds what belongs in the copy, with src/resolver.stet to follow links and
 src/rules.stet to judge them. src/plan.stet turns that into a list, which src/build.stet makes and
-src/report.stet prints. All contents are read through src/archive.stet.
+src/report.stet prints. All contents are read through src/archive.stet. src/permissions.stet passes
+on groups and ACLs, src/modes.stet chooses each mode, and src/losses.stet counts what wasn't kept.
 
 The main claims are on `Survey.of` and `Plan.of`. Their terms are defined at the ends of those files,
 and their lemmas are in src/proofs.

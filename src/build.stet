@@ -200,8 +200,8 @@ fn finish(draft: io.Folder, at: Str, made: OpenFile, original: Permissions) -> S
     stamp(made, "", original.metadata, bits)
     SetMode { bits, is_narrowed: bits != whole }
   } catch e {
-    fail draft.error(at, e.reason)
-  }  // A bare handle's failures have no path.
+    fail draft.error(at, e.reason)  // A bare handle's failures have no path.
+  }
 }
 
 // Gives what's at `path` this mode, and the times of `original`.
