@@ -56,6 +56,34 @@ test "the copy can have another name, and can be of the whole archive" with scen
   })
 }
 
+test "a preview, a copy and a copy of that print nothing more when all is kept" with scenarios {
+  lines: List<Text> = [
+    "dig/t/burials.csv: grave,age\n1,40\n",
+    "dig/t/finds/17.jpg: photo\n",
+    "dig/plans/site.pdf: plan\n",
+    "out/.keep: ",
+  ]
+  with_tree(lines, () => {
+    expect run_command("{copy_trench} --preview") == CommandResult {
+      stdout: """
+        copy      burials.csv (15 bytes)
+        copy      finds/
+        copy      finds/17.jpg (6 bytes)
+        Would make out/t: 2 files (21 bytes), 1 folder.
+
+        """,
+    }
+
+    expect run_command("dig/t --archive dig/plans --into out")
+      == refusal("the folder to copy isn't in the archive")
+    expect run_command(copy_trench)
+      == CommandResult { stdout: "Made out/t: 2 files (21 bytes), 1 folder.\n" }
+    expect run_command(copy_trench) == refusal(`"out/t": it already exists`)
+    expect run_command("out/t --archive out --into dig/plans --name again")
+      == CommandResult { stdout: "Made dig/plans/again: 2 files (21 bytes), 1 folder.\n" }
+  })
+}
+
 test "what can't be copied is explained" with scenarios {
   with_tree(
     ["dig/t/a: one", "dig/t/b: two", "dig/t/c/d: three", "dig/t/e/f: 4", "dig/t/p|"],
