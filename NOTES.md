@@ -10,7 +10,8 @@
 2. Every link in the copy leads to what it led to before, wherever the copy is moved.
 3. A link back to an ancestor never causes a loop, and never drags in the whole dig.
 4. Nothing goes missing silently: all is either copied, or named with the reason why not.
-5. Each file is copied once, with its bytes, mode, times and holes, and its hard links stay shared.
+5. Each file is copied once, with its bytes and holes, and its hard links stay shared. Its group,
+   ACL, mode and times carry over too, as far as the disk and rule 7 allow.
 6. The copy appears whole or not at all, and nothing that I already have is changed.
 7. On a disk that keeps modes, nobody but me and the original's owner can do more with a file or
    folder of the copy than the original's own permissions allowed.

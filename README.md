@@ -153,8 +153,9 @@ failed every run would keep these rules too, so that a good run succeeds is only
 
 src/survey.stet finds what belongs in the copy, with src/resolver.stet to follow links and
 src/rules.stet to judge them. src/plan.stet turns that into a list, which src/build.stet makes and
-src/report.stet prints. All contents are read through src/archive.stet. src/permissions.stet passes
-on groups and ACLs, src/modes.stet chooses each mode, and src/losses.stet counts what wasn't kept.
+src/report.stet prints. All contents are read through src/archive.stet.
+src/permissions.stet passes on groups and ACLs, src/modes.stet chooses each mode, and
+src/losses.stet counts what wasn't kept.
 
 The main claims are on `Survey.of` and `Plan.of`. Their terms are defined at the ends of those files,
 and their lemmas are in src/proofs.
