@@ -1,15 +1,16 @@
 # Notes
 
 ## Open questions about the spec
-- **Do only POSIX ACLs count?** Taken as yes. A disk that doesn't offer them is taken to have no
-  ACLs, so those of NFSv4 and SMB are neither copied nor removed. To treat such a disk as "can't
-  tell" would make every copy from a USB stick private.
+- **Is a hard link to a held symbolic link held?** Taken as no. It's a separate link, as it is
+  everywhere else here, so it's dropped only if it leads to something held. A hard link to a held
+  pipe, socket or device is held.
 
 ## Rules that must always hold
 1. Nothing from beyond the archive I named ends up in the copy, even if someone swaps a link midway.
 2. Every link in the copy leads to what it led to before, wherever the copy is moved.
 3. A link back to an ancestor never causes a loop, and never drags in the whole dig.
-4. Nothing goes missing silently: all is either copied, or named with the reason why not.
+4. Nothing goes missing silently: all is either copied, or named with the reason why not. A held
+   folder is named once, for all that's in it.
 5. Each file is copied once, with its bytes and holes, and its hard links stay shared. Its group,
    ACL, mode and times carry over too, as far as the disk and rule 7 allow.
 6. The copy appears whole or not at all, and nothing that I already have is changed.
@@ -17,6 +18,11 @@
    folder of the copy than the original's own permissions allowed.
 8. If permissions were narrowed, or the disk didn't keep a mode or a time, I'm told. Where all can
    be kept, nothing new is printed.
+9. Nothing that I hold is in the copy, under any name or through any link, even if a link is swapped
+   midway.
+10. Holding takes out only what's held, the links that lead to it, and what then has no link to
+    borrow it.
+11. `--why` only adds its own lines. A run without `--hold` or `--why` does no work for them.
 
 ## Other rules
 - Extended attributes other than the ACL aren't copied, and nor is a symbolic link's group. A file
@@ -56,3 +62,13 @@
 - The destination may be in the archive, but not in a folder that's being copied.
 - A Ctrl-C that comes after the rename leaves the finished copy, and the report is still printed.
 - The report writes a backslash, a control character or a byte that isn't UTF-8 as `\xNN`.
+- What's held is read once, before the survey. It stays held if it's then moved or renamed, and so
+  is whatever then appears at or below a PATH.
+- A held folder that you may list but not enter counts as one that can't be listed. If several PATHs
+  are refused, the message gives the first.
+- A second mount of something held is held too. So a PATH that has a second mount of the trench below
+  it is refused, like one that leads to the trench.
+- A link to a held file's hard link beyond the archive is left out, like any link that leads there.
+- A `_borrowed` of the trench's own keeps its name from being used, even if it's held.
+- For `--why`, a link to a folder that it's in borrows nothing, even if it's kept. A link that's left
+  out because its new text would be too long has still borrowed its target, and may be named.

@@ -92,6 +92,8 @@ It takes about 1 KB of memory for each name, and 330,000 names took under 20 sec
   filled.
 - **Each file is read once.** A program that writes through a memory mapping can leave a file's
   times as they were, and the copy may then mix old and new bytes with no warning.
+- **Only POSIX ACLs count.** A disk that doesn't offer them is taken to have no ACLs. Those of NFSv4
+  and SMB are neither copied nor removed, so there a copy could let more people in.
 - **Paths over 4,095 bytes are very slow.** 500 nested folders of 20 letters take over a minute.
 
 ## How far it's checked
