@@ -58,8 +58,27 @@ pub fn Resolver.follow(edit self, link: [Text]) -> Outcome {
     Resolver.list,
   ]
 
+  @resolve(Place { path: link, kind: :link }, [])
+}
+
+// Works out where an absolute path leads, following every link in it, even the last.
+pub fn Resolver.find(edit self, path: Str) -> Outcome {
+  claim never uses files except [
+    file_details.metadata_in,
+    file_details.link_target_in,
+    Resolver.list,
+  ]
+
+  @resolve(Place { path: [], kind: :folder }, path.split('/').list())
+}
+
+fn Resolver.resolve(edit self, take start: Place, names: [Str]) -> Outcome {
   var hops = List<Hop>()
-  end = @walk(link, edit hops) catch DeadEnd(dead_end) {
+  end = {
+    var here = @walk(start, edit hops)
+    for name in names { here = @walk(@step(here, name), edit hops) }
+    here
+  } catch DeadEnd(dead_end) {
     // Every link that was waiting on this one ends here too.
     for hop in hops { @outcomes[hop.link] = :dead_end(dead_end) }
     return :dead_end(dead_end)
@@ -70,8 +89,9 @@ pub fn Resolver.follow(edit self, link: [Text]) -> Outcome {
 
 fn Resolver.own_path(self, walked: Names) -> Names { @own_paths.get(walked) else walked }
 
-fn Resolver.walk(edit self, link: [Text], edit hops: List<Hop>) -> Place {
-  var here = Place { path: link, kind: :link }
+// Returns where `start` leads, which is itself unless it's a link.
+fn Resolver.walk(edit self, take start: Place, edit hops: List<Hop>) -> Place {
+  var here = start
   loop {
     if here.kind is :link { here = @enter(here.path, edit hops) }
     if hops.is_empty() { return here }

@@ -81,6 +81,28 @@ test "agrees with the system, whatever it has followed before" (texts: [LinkText
   }
 }
 
+test "finds a path where the system does" (texts: [LinkText; 4], asked: [LinkText; 2]) {
+  links: List<Text> = ["p", "q", "d/p", "d/q"]
+  trees.make(["f: one", "d/f: two"] + List.filled_by(4, n => "{links[n]} -> {texts[n].text()}"))
+  var resolver = Resolver(["here"], paths.split("here"))
+  for way in asked {
+    path = LinkText { ..way, is_absolute: true }.text()
+    real: Text? = io.real_path(system.any_path(path)) catch _ { none }
+    match resolver.find(path) {
+      :reached(place) => expect real == "/{paths.join(place.path)}"
+      :dead_end(_) => expect real is none
+    }
+  }
+}
+
+test "a path's last link is followed, and a slash after a file leads nowhere" {
+  trees.make(["d/f: one", "l -> d", "d/m -> f"])
+  var resolver = Resolver(["here"], ["here"])
+  expect resolver.find("/here/l/m") == reached("here/d/f", :file)
+  expect resolver.find("/here//l/") == reached("here/d", :folder)
+  expect resolver.find("/here/l/m/") == dead_end(:not_folder, "here/d/f")
+}
+
 test "agrees with the system when the trench is mounted in a second place" (texts: [LinkText; 4]) {
   in_trench: List<Text> = ["f: two", "p -> {texts[0].text()}", "q -> {texts[1].text()}"]
   mount = trees.SecondMount("d", "e/m", in_trench)
