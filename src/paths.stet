@@ -14,6 +14,20 @@ pub fn child(folder: [Text], name: Str) -> Names {
   path
 }
 
+// They're pushed in reverse, so that they're popped in order.
+pub fn push_children(edit waiting: List<Names>, folder: [Text], names: [Text]) {
+  claim every path: Names {
+    waiting.has(path) == ((old waiting).has(path) or is_among(path, folder, names))
+  }
+
+  for name in reverse names { waiting.push(child(folder, name)) }
+}
+
+// Whether `path` is directly in `folder`, and has one of these names.
+pub spec fn is_among(path: [Text], folder: [Text], names: [Text]) -> Bool {
+  path.size == folder.size + 1 and path[..folder.size] == folder and names.has(path[folder.size])
+}
+
 // The top is its own parent, as `/..` is `/`.
 pub fn parent(path: [Text]) -> Names {
   claim result == parent_of(path)

@@ -3,7 +3,7 @@
 import io
 import unix { Metadata }
 import ./archive { Archive }
-import ./paths { Names, holds }
+import ./paths { Names, holds, is_among }
 import ./resolver { DeadEnd, Resolver }
 import ./rules
 
@@ -154,7 +154,7 @@ fn Survey.add_tree(edit self, source: Archive, top: [Text]) {
       :folder => if source.list(path) is some(names) {
         @found[path] = metadata
         if path == @trench { @top_names = names }
-        push_children(edit waiting, path, names)
+        paths.push_children(edit waiting, path, names)
       } else {
         @leave_out(Omission { source: path, reason: :unreadable })
       }
@@ -165,15 +165,6 @@ fn Survey.add_tree(edit self, source: Archive, top: [Text]) {
         @leave_out(Omission { source: path, reason: :special })
     }
   }
-}
-
-// They're pushed in reverse, so that they're popped in order.
-fn push_children(edit waiting: List<Names>, folder: [Text], names: [Text]) {
-  claim every path: Names {
-    waiting.has(path) == ((old waiting).has(path) or is_among(path, folder, names))
-  }
-
-  for name in reverse names { waiting.push(paths.child(folder, name)) }
 }
 
 fn Survey.follow(edit self, source: Archive, edit resolver: Resolver, link: Link) {
@@ -342,11 +333,6 @@ spec fn was_listed(path: [Text]) -> Bool {
   any Archive.list(_, folder) returned names {
     names is some(listed) and is_among(path, folder, listed)
   }
-}
-
-// Whether `path` is directly in `folder`, and has one of these names.
-spec fn is_among(path: [Text], folder: [Text], names: [Text]) -> Bool {
-  path.size == folder.size + 1 and path[..folder.size] == folder and names.has(path[folder.size])
 }
 
 // Whether the resolver said that `link` finally leads to `target`, which is in the archive.

@@ -1,0 +1,84 @@
+import file_details
+import io
+import system { FakeDisk }
+import ./trees
+
+with Fs, Disk, FileInfo, FileControl = FakeDisk.new()
+
+fn hold(written: [Text]) -> Held {
+  requests = written.map(path => Request { written: path, absolute: "/here/{path}" })
+  Held.of(Archive.open("dig"), ["all", "t"], requests)
+}
+
+fn metadata_at(path: Str) -> Metadata { Archive.open("dig").metadata(paths.split(path)) }
+
+fn Held.among(self, names: [Text]) -> List<Text> {
+  names.filter(name => @has(paths.split(name), metadata_at(name)))
+}
+
+test "what a PATH leads to is held, with what's below it and its hard links" {
+  trees.make([
+    "dig/graves/old/1: bones",
+    "dig/graves/plan -> ../plan",
+    "dig/graves-2/1: bones",
+    "dig/all/t/same = dig/graves/old/1",
+    "dig/plan: plan",
+    "dig/latest -> graves",
+  ])
+  held = hold([each("dig/graves", "dig/latest", "dig/all/../latest/")])
+  expected: List<Text> = ["graves", "graves/old", "graves/old/1", "graves/plan", "all/t/same"]
+  expect held.among(expected + ["", "all/t", "graves-2", "graves-2/1", "plan", "latest"])
+    == expected
+}
+
+test "a file's first name goes by folders, whichever PATH comes first" {
+  trees.make(["dig/all/t/", "dig/p/z: one", "dig/p-1 = dig/p/z", "dig/a = dig/p/z"])
+  (one, other) = each(("dig/p", "dig/p-1"), ("dig/p-1", "dig/p"))
+  expect hold([one, other]).first_name(metadata_at("a")) == paths.split("p/z")
+}
+
+test "a thing stays held when it's moved, and so is what takes its place" {
+  trees.make(["dig/all/t/", "dig/graves/1: bones"])
+  held = hold(["dig/graves"])
+  io.rename("dig/graves", "dig/moved")
+  trees.make(["dig/graves/2: more"])
+  names: List<Text> = ["moved", "moved/1", "graves", "graves/2"]
+  expect held.among(names) == names
+}
+
+test "a PATH goes by the names that its folders list, on a disk that ignores case" {
+  Fs.ignores_case = true
+  trees.make(["dig/all/t/graves/1: bones"])
+  expect hold(["DIG/All/T/GRAVES"]).has_path(paths.split("all/t/graves/1"))
+}
+
+test "a PATH that can't be held is refused" {
+  trees.make(["dig/all/t/f: one", "dig/p/q/f: two", "dig/exit -> ../dig2", "dig2/"])
+  file_details.chmod("dig/p/q", each(0o300, 0o600))
+  cases: List<(Text, Problem)> = [
+    ("dig/gone", :dead_end(DeadEnd { obstacle: :missing, at: ["here", "dig", "gone"] })),
+    ("dig/exit", :beyond(["here", "dig2"])),
+    ("dig/all/t", :has_trench),
+    ("dig/all", :has_trench),
+    ("dig", :has_trench),
+    ("dig/p", :unlisted(["p", "q"])),
+  ]
+  for (written, problem) in cases {
+    refusal: CannotHold? = {
+      _ = hold(["dig/all/t/f", written])
+      none
+    } catch CannotHold(e) {
+      e
+    }
+
+    expect refusal == CannotHold { written, problem }
+  }
+}
+
+test "a second mount of the trench counts as the trench" {
+  mount = trees.SecondMount("dig/all/t", "dig/2024/t", ["f: one"])
+  with FileInfo = mount {
+    expect hold(["dig/2024/t/f"]).has_path(paths.split("all/t/f"))
+    expect hold([each("dig/2024/t", "dig/2024")]) fails CannotHold { problem: :has_trench, .. }
+  }
+}
