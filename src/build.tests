@@ -1,11 +1,15 @@
 import system { At, FakeDisk, OpenFile }
 import unix { FileControl, FileInfo }
+import ./held { Held }
 import ./survey { Survey }
 import ./trees
 
 with Fs, Disk, FileInfo, FileControl = FakeDisk.new()
 
-fn plan_of_trench() -> Plan { Plan.of(Survey.of(Archive.open("dig"), ["t"])) }
+fn plan_of_trench() -> Plan {
+  source = Archive.open("dig")
+  Plan.of(Survey.of(source, ["t"], Held.of(source, ["t"], [])))
+}
 
 fn build(plan: Plan) {
   made = make_copy(Archive.open("dig"), plan, io.Folder.open_to_edit("out"), "t")

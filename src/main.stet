@@ -1,4 +1,4 @@
-// standalone FOLDER --archive ARCHIVE --into DESTINATION [--name NAME] [--preview]
+// standalone FOLDER --archive ARCHIVE --into DESTINATION [--name NAME] [--hold PATH]... [--preview]
 //
 // A run surveys the folder, turns the survey into a plan, builds the plan and reports on it.
 must only panic explicitly
@@ -7,8 +7,10 @@ import cli
 import file_details
 import io
 import sockets
+import system
 import ./archive { Archive }
 import ./build
+import ./held { CannotHold, Held, Request }
 import ./paths
 import ./plan { Plan }
 import ./report
@@ -16,11 +18,12 @@ import ./survey { Survey }
 
 // Copies one folder of an archive so that it stands alone.
 data Options {
-  folder: cli.File,   // the folder to copy
-  archive: cli.File,  // the archive that holds it; nothing beyond this is copied
-  into: cli.File,     // the existing folder in which the copy appears
-  name: Name?,        // what to call the copy, if not the same as FOLDER
-  preview: Bool,      // list what the copy would hold, and make nothing
+  folder: cli.File,      // the folder to copy
+  archive: cli.File,     // the archive that holds it; nothing beyond this is copied
+  into: cli.File,        // the existing folder in which the copy appears
+  name: Name?,           // what to call the copy, if not the same as FOLDER
+  hold: List<cli.File>,  // keep this out of the copy, under any name; may be given many times
+  preview: Bool,         // list what the copy would hold, and make nothing
 }
 
 type Name = Text
@@ -31,6 +34,7 @@ Options is cli.Cli {
   archive as "--archive ARCHIVE",
   into as "--into DESTINATION",
   name as "--name NAME",
+  hold as "--hold PATH",
   preview as "-n --preview"
 }
 
@@ -54,7 +58,7 @@ fn run(options: Options) -> u8 {
 
   // What's built is the plan for this run's survey, so their claims are about the real copy.
   claim before Plan.of(planned) {
-    any Survey.of(_, _) returned surveyed { identical(surveyed, planned) }
+    any Survey.of(_, _, _) returned surveyed { identical(surveyed, planned) }
   }
 
   claim before build.make_copy(_, built, _, _) {
@@ -80,7 +84,7 @@ fn run(options: Options) -> u8 {
 
   if file_details.metadata_in(into, name) is not none { fail into.error(name, :exists) }
 
-  survey = Survey.of(source, trench)
+  survey = Survey.of(source, trench, Held.of(source, trench, options.hold.map(request_for)))
   if survey.includes(file_details.metadata_of(into)) { fail Refusal.into_itself }
 
   plan = Plan.of(survey)
@@ -107,6 +111,17 @@ fn run(options: Options) -> u8 {
   io.report(unconfirmed, "standalone: the copy may not survive a power cut: {problem}")
 }
 
+// The system follows a PATH as it does FOLDER. If it can't, the resolver goes on past its limit on
+// hops, or else says why not.
+fn request_for(file: cli.File) -> Request {
+  written = file.text()
+  absolute = io.real_path(file.path()) catch _ {
+    if written.starts_with("/") { written } else { "{io.real_path(".")}/{written}" }
+  }
+
+  Request { written, absolute }
+}
+
 // Prints the report, and returns the exit code.
 fn finish(text: Str, plan: Plan) -> u8 {
   io.write_stdout(text) catch e {
@@ -121,6 +136,8 @@ fn main() -> u8 {
   run(options) catch e {
     match e {
       Refusal(refusal) => io.report(failed, "standalone: {refusal.message}")
+      CannotHold(refused) =>
+        io.report(failed, "standalone: {system.unquoted_line(report.refusal(refused))}")
       io.Error(failure) => io.report(failed, "standalone: {failure}")
     }
   }

@@ -881,3 +881,129 @@ test "I'm told of just what was narrowed or not kept" (
     }
   })
 }
+
+test "what's held is named and not copied, and nor are its hard links or links to it"
+    with scenarios {
+  lines: List<Text> = [
+    "dig/burials/register.csv: bones",
+    "dig/plans/drafts/a: draft",
+    "dig/plans/findspots.csv: spots",
+    "dig/plans/site.pdf: plan",
+    "dig/t/broken -> gone",
+    "dig/t/next -> ../t2",
+    "dig/t/people.csv = dig/burials/register.csv",
+    "dig/t/people.txt: bones",
+    "dig/t/plans -> ../plans",
+    "dig/t2/next -> ../t3",
+    "dig/t3/f: three",
+  ]
+  with_tree(lines, () => {
+    holds =
+      "--hold dig/t3 --hold dig/plans/findspots.csv --hold dig/burials --hold dig/plans/drafts"
+    explained = """
+      held      plans/drafts/
+      held      plans/findspots.csv
+      held      t/people.csv = burials/register.csv
+      held      t2/next -> ../t3
+      left out  t/broken -> gone: broken, /here/dig/t/gone doesn't exist
+
+      """
+    totals = "2 files (9 bytes), 3 folders, 2 symbolic links, 1 borrowed in _borrowed, 4 held back, 1 left out"
+    expect run_command("{copy_trench} {holds} --preview").stdout
+      .ends_with("copy      plans -> _borrowed/plans\n{explained}Would make out/t: {totals}.\n")
+    expect run_command("{copy_trench} {holds}")
+      == CommandResult { exit_code: 1, stdout: "{explained}Made out/t: {totals}.\n" }
+    expect tree("out/t") == [
+      "_borrowed/plans/site.pdf: plan",
+      "_borrowed/t2/",
+      "next -> _borrowed/t2",
+      "people.txt: bones",
+      "plans -> _borrowed/plans",
+    ]
+  })
+}
+
+test "nothing is made under _borrowed just for something held" with scenarios {
+  lines: List<Text> = [
+    "dig/p/q/graves/1: bones",
+    "dig/p/same = dig/p/q/graves/1",
+    "dig/p/locked/same = dig/p/q/graves/1",
+    "dig/t/a -> ../p/q/graves",
+    "dig/t/b -> a/1",
+    "dig/t/c -> ../p/same",
+    "dig/t/d -> ../p/locked/same",
+  ]
+  with_tree(lines, () => {
+    set_mode("dig/p/locked", 0o100)
+    expect run_command("{copy_trench} --hold dig/t/a") == CommandResult {
+      stdout: """
+        held      t/a -> ../p/q/graves
+        held      t/b -> a/1
+        held      t/c -> ../p/same
+        held      t/d -> ../p/locked/same
+        Made out/t: 0 files (0 bytes), 4 held back.
+
+        """,
+    }
+
+    expect tree("out") == ["t/"]
+  })
+}
+
+test "a held folder's links borrow and hold nothing, and others may pass through it"
+    with scenarios {
+  lines: List<Text> = [
+    "dig/map: map",
+    "dig/plan: plan",
+    "dig/t/drafts/map -> ../../map",
+    "dig/t/drafts/plan -> ../../plan",
+    "dig/t/f: one",
+    "dig/t/lost -> drafts/gone",
+    "dig/t/round -> drafts/../f",
+    "dig/t/through -> drafts/plan",
+  ]
+  with_tree(lines, () => {
+    expect run_command("{copy_trench} --hold dig/t/drafts").stdout.lines()[..2] == [
+      "held      t/drafts/",
+      "left out  t/lost -> drafts/gone: broken, /here/dig/t/drafts/gone doesn't exist",
+    ]
+    expect tree("out/t")
+      == ["_borrowed/plan: plan", "f: one", "round -> f", "through -> _borrowed/plan"]
+  })
+}
+
+// The simulated disk gives the wrong real path for a pipe, so test/hold.sh has one as a PATH.
+test "what's held isn't also left out, even if it couldn't have been copied" with scenarios {
+  with_tree(["dig/t/a\n: one", "dig/t/b = dig/t/a\n", "dig/t/l -> ../q/p\n", "dig/q/p\n|"], () => {
+    set_mode("dig/t/b", 0)
+    run = run_command("{copy_trench} --hold 'dig/t/a\n' --hold dig/q")
+    expect run.exit_code == 0
+    expect run.stdout.lines() == [
+      `held      t/a\x0a`,
+      `held      t/b = t/a\x0a`,
+      `held      t/l -> ../q/p\x0a`,
+      "Made out/t: 0 files (0 bytes), 3 held back.",
+    ]
+  })
+}
+
+test "a PATH that can't be held is given as it was written, with the reason" with scenarios {
+  with_tree(["dig/t/f: one", "dig/p/q/f: two", "dig/exit -> ../out", "dig/l -> l"], () => {
+    set_mode("dig/p/q", 0o300)
+    preview = each("", "--preview")
+    for (path, why) in [
+      (`./dig/a\b c`, `it leads nowhere (broken, /here/dig/a\x5cb c doesn't exist)`),
+      ("/here/dig/t/f/", "it leads nowhere (broken, /here/dig/t/f isn't a folder)"),
+      ("dig/l", "it leads nowhere (broken, it goes in a circle through /here/dig/l)"),
+      ("dig/exit", "it leads beyond the archive, to /here/out"),
+      ("dig/p/../t/", "it leads to the folder to copy, or to a folder above it"),
+      ("dig", "it leads to the folder to copy, or to a folder above it"),
+      ("dig//p", "you don't have permission to list p/q, so its hard links are unknown"),
+    ] {
+      expect run_command("{copy_trench} --hold '{path}' {preview}")
+        == refusal("can't hold {path}: {why}")
+    }
+
+    expect tree("out").is_empty()
+  })
+}

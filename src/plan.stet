@@ -4,7 +4,7 @@ import unix { Metadata }
 import ./archive { Version, is_unchanged }
 import ./layout { Layout, avoids_shelf }
 import ./paths { Names, holds, leads, parent_of }
-import ./survey { KeptLink, Omission, Survey }
+import ./survey { HeldBack, KeptLink, Omission, Survey }
 
 part proofs/plan
 
@@ -20,7 +20,12 @@ pub type Content =
 pub data Entry { at: Names, source: Names, metadata: Metadata, content: Content }
 
 // The entries are sorted, so the top comes first, and each folder comes before what's in it.
-pub data Plan { layout: Layout, entries: List<Entry>, omissions: List<Omission> }
+pub data Plan {
+  layout: Layout,
+  entries: List<Entry>,
+  held_back: List<HeldBack>,
+  omissions: List<Omission>,
+}
 
 pub fn Plan.of(survey: Survey) -> Plan {
   proved require survey.is_finished()
@@ -58,6 +63,7 @@ pub fn Plan.of(survey: Survey) -> Plan {
   }
 
   sort_entries(edit plan.entries)
+  plan.held_back.sort_with((a, b) => a.source < b.source)
   plan.omissions.sort_with((a, b) => a.source < b.source)
   share_files(edit plan.entries)
   proof targets_are_planned(plan, survey)
@@ -75,6 +81,7 @@ fn Plan.unsorted(survey: Survey) -> Plan {
   var plan = Plan {
     layout: Layout { trench: survey.trench, shelf },
     entries: [],
+    held_back: survey.held_back.values(),
     omissions: survey.left_out.values(),
   }
 
@@ -219,6 +226,7 @@ pub spec fn Plan.covers(self, survey: Survey) -> Bool {
     and (every source, _ in survey.on_the_way { @has(source) })
     and (every source, _ in survey.links { @has(source) or @explains(source) })
     and (every _, omission in survey.left_out { @omissions.has(omission) })
+    and (every _, name in survey.held_back { @held_back.has(name) })
 }
 
 pub spec fn Plan.has(self, source: [Text]) -> Bool {

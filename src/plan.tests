@@ -2,10 +2,13 @@ import io
 import system { At, FakeDisk, FileTime }
 import unix { FileInfo }
 import ./archive { Archive }
+import ./held { Held }
 import ./survey { Reason }
 import ./trees
 
 with Fs, Disk, FileInfo, FileControl = FakeDisk.new()
+
+fn survey_of(source: Archive) -> Survey { Survey.of(source, ["t"], Held.of(source, ["t"], [])) }
 
 fn Plan.content_at(self, path: Str) -> Content? {
   @entries.first_where(entry => entry.at == paths.split(path))?.content
@@ -34,7 +37,7 @@ test "things on two disks aren't taken for one, however alike they are" {
   ])
   with FileInfo = ManyDisks {} {
     source = Archive.open("dig")
-    survey = Survey.of(source, ["t"])
+    survey = survey_of(source)
     expect source.metadata(["t", "a"]).inode == source.metadata(["t", "b"]).inode
     expect not survey.includes(Archive.open(".").metadata(["out"]))
 
@@ -54,7 +57,7 @@ test "a link that leaves a second mount of the trench leads where it does for th
     "dig/t/out -> ../2024/t/../site",
   ])
   with FileInfo = mount {
-    plan = Plan.of(Survey.of(Archive.open("dig"), ["t"]))
+    plan = Plan.of(survey_of(Archive.open("dig")))
     expect plan.content_at("in") == Content.link("f")
     expect plan.content_at("out") == Content.link("_borrowed/2024/site")
   }
@@ -98,7 +101,7 @@ fn plan_with_links(texts: [Text]) -> (List<(Names, Content)>, List<(Names, Reaso
     trees.make(["{link} -> {texts[n]}"])
   }
 
-  plan = Plan.of(Survey.of(Archive.open("dig"), ["t"]))
+  plan = Plan.of(survey_of(Archive.open("dig")))
   made = plan.entries.map(entry => (entry.at, entry.content))
   (made, plan.omissions.map(omission => (omission.source, omission.reason)))
 }
@@ -119,7 +122,7 @@ test "how the links spell their targets makes no difference" (links: [SpelledLin
 test "a file is borrowed even if another spelling of its name is too long for the disk" {
   name = "{"\u{e9}".repeat(100)}.pdf"  // 204 bytes, or 304 with the accents apart.
   trees.make(["dig/plans/{name}: plan", "dig/t/plan.pdf -> ../plans/{name}"])
-  plan = Plan.of(Survey.of(Archive.open("dig"), ["t"]))
+  plan = Plan.of(survey_of(Archive.open("dig")))
   expect plan.content_at("plan.pdf") == Content.link("_borrowed/plans/{name}")
   expect plan.content_at("_borrowed/plans/{name}") == Content.file
 }
@@ -131,7 +134,7 @@ test "of two hard links that differ only in case, the one that the link names is
     "dig/plans/SITE.PDF = dig/plans/site.pdf",
     "dig/t/plan.pdf -> ../plans/{named}",
   ])
-  plan = Plan.of(Survey.of(Archive.open("dig"), ["t"]))
+  plan = Plan.of(survey_of(Archive.open("dig")))
   expect plan.content_at("plan.pdf") == Content.link("_borrowed/plans/{named}")
   expect plan.content_at("_borrowed/plans/{named}") == Content.file
   expect plan.content_at("_borrowed/plans/{other}") is none

@@ -1,12 +1,13 @@
 // What the user is told about a plan, and about its copy.
 import system
+import ./held { CannotHold }
 import ./losses { Losses, Tally }
 import ./paths
 import ./plan { Entry, Plan }
 import ./resolver { DeadEnd }
-import ./survey { Omission }
+import ./survey { HeldBack, Omission }
 
-// Explains each thing that's left out, and ends with the totals.
+// Explains each thing that's held back or left out, and ends with the totals.
 pub fn outcome(plan: Plan, destination: Str) -> Text {
   require plan.entries.size > 0
 
@@ -19,6 +20,18 @@ pub fn preview(plan: Plan, destination: Str) -> Text {
 
   listing = plan.entries[1..].map(entry => "{entry_line(plan, entry)}\n").join("")
   "{listing}{explanations(plan)}Would make {printable(destination)}: {totals(plan)}.\n"
+}
+
+pub fn refusal(refused: CannotHold) -> Text {
+  why = match refused.problem {
+    :dead_end(dead_end) => "it leads nowhere ({dead_end_text(dead_end)})"
+    :beyond(place) => "it leads beyond the archive, to {shown_absolute(place)}"
+    :has_trench => "it leads to the folder to copy, or to a folder above it"
+    :unlisted(folder) =>
+      "you don't have permission to list {shown(folder)}, so its hard links are unknown"
+  }
+
+  "can't hold {refused.written}: {why}"
 }
 
 // Has a line for each kind of loss that there was.
@@ -46,7 +59,19 @@ fn entry_line(plan: Plan, entry: Entry) -> Text {
 }
 
 fn explanations(plan: Plan) -> Text {
-  plan.omissions.map(omission => "left out  {explanation(omission)}\n").join("")
+  plan.held_back.map(name => "held      {held_text(name)}\n").join("")
+    + plan.omissions.map(omission => "left out  {explanation(omission)}\n").join("")
+}
+
+fn held_text(name: HeldBack) -> Text {
+  detail = match name.form {
+    :folder => "/"
+    :file => ""
+    :hard_link(first) => " = {shown(first)}"
+    :link(text) => " -> {printable(text)}"
+  }
+
+  "{shown(name.source)}{detail}"
 }
 
 fn explanation(omission: Omission) -> Text {
@@ -104,6 +129,7 @@ fn totals(plan: Plan) -> Text {
     parts.push("{borrowed.with_commas()} borrowed in {plan.layout.shelf}")
   }
 
+  if not plan.held_back.is_empty() { parts.push("{plan.held_back.size.with_commas()} held back") }
   if not plan.omissions.is_empty() { parts.push("{plan.omissions.size.with_commas()} left out") }
   parts.join(", ")
 }

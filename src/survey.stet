@@ -3,6 +3,7 @@
 import io
 import unix { Metadata }
 import ./archive { Archive }
+import ./held { Held }
 import ./paths { Names, holds, is_among }
 import ./resolver { DeadEnd, Resolver }
 import ./rules
@@ -22,6 +23,15 @@ pub type Reason =
 // `link_text` is what it said, if it's a symbolic link.
 pub data Omission { source: Names, link_text: Text? = none, reason: Reason }
 
+// A name that the copy would have had, but for `--hold`.
+pub data HeldBack { source: Names, form: Form }
+
+pub type Form =
+  | folder
+  | file
+  | hard_link(first: Names)  // It's only held as another name for this.
+  | link(text: Text)         // It leads to something held.
+
 // `target` is where it finally leads.
 pub data KeptLink { text: Text, metadata: Metadata, target: Names }
 
@@ -33,6 +43,7 @@ fn Link.omitted(self, reason: Reason) -> Omission {
 
 pub type Survey {
   pub readonly trench: Names,
+  pub readonly held: Held,
   pub readonly top_names: List<Text> = [],  // Those that are directly in the trench.
   // The files, and the folders whose contents are all copied.
   pub readonly found: Map<Names, Metadata> = Map(),
@@ -41,6 +52,7 @@ pub type Survey {
   // Each link that can be kept. Its target is in `found`.
   pub readonly links: Map<Names, KeptLink> = Map(),
   pub readonly left_out: Map<Names, Omission> = Map(),
+  pub readonly held_back: Map<Names, HeldBack> = Map(),
   unfollowed: List<Link> = [],
   to_ancestors: List<(Link, Names)> = [],
 }
@@ -53,7 +65,7 @@ pub type Survey {
   claim every link in @unfollowed { @may_hold_link(link.source) }
   claim every waiting in @to_ancestors { @may_hold_link(waiting.0.source) }
 
-pub fn Survey.of(source: Archive, trench: [Text]) -> Survey {
+pub fn Survey.of(source: Archive, trench: [Text], take held: Held) -> Survey {
   // A kept link's target is where it led.
   claim if succeeds {
     every path, link in result.links { was_resolved(source, path, link.target) }
@@ -75,7 +87,7 @@ pub fn Survey.of(source: Archive, trench: [Text]) -> Survey {
     }
   }
 
-  var survey = Survey { trench }, resolver = Resolver(source.place, source.place + trench)
+  var survey = Survey { trench, held }, resolver = Resolver(source.place, source.place + trench)
   survey.add_tree(source, trench)
   if survey.left_out.has(trench) { fail source.error(trench, :denied) }
   if survey.found.get(trench)?.kind != :folder { fail source.error(trench, :changed) }
@@ -115,7 +127,8 @@ pub fn Survey.of(source: Archive, trench: [Text]) -> Survey {
   survey
 }
 
-// Adds `top` and everything below it, without following any link. No path is added twice.
+// Adds `top` and everything below it that isn't held, without following any link. No path is added
+// twice.
 fn Survey.add_tree(edit self, source: Archive, top: [Text]) {
   proved require @may_hold(top)
   claim if succeeds {
@@ -148,6 +161,12 @@ fn Survey.add_tree(edit self, source: Archive, top: [Text]) {
 
     if @found.has(path) or @left_out.has(path) { continue }
     metadata = source.metadata(path)
+    if @held.has(path, metadata) {
+      if path == top { fail source.error(path, :changed) }  // It wasn't held a moment ago.
+      @hold_back(path, form_of(path, metadata, @held))
+      continue
+    }
+
     match metadata.kind {
       :file if source.can_read(path) => @found[path] = metadata
       :file => @leave_out(Omission { source: path, reason: :unreadable })
@@ -204,7 +223,12 @@ fn Survey.follow(edit self, source: Archive, edit resolver: Resolver, link: Link
     }
   }
 
-  match rules.judge(target, source.place, @trench, link.source) {
+  verdict = rules.judge(target, source.place, @trench, link.source)
+  if verdict is :inside(end) | :outside(end) | :ancestor(end) and @is_held(source, end) {
+    return @hold_back(link.source, :link(link.text))
+  }
+
+  match verdict {
     :inside(path) => @keep_if_found(link, path, :target_left_out(path))
     :outside(path) => {
       @borrow(source, path)
@@ -213,6 +237,12 @@ fn Survey.follow(edit self, source: Archive, edit resolver: Resolver, link: Link
     :ancestor(path) => @to_ancestors.push((link, path))
     :beyond => @leave_out(link.omitted(:beyond(target)))
   }
+}
+
+// Only looks at the disk if it has to.
+fn Survey.is_held(self, source: Archive, target: [Text]) -> Bool {
+  if @held.is_empty() or @found.has(target) { return false }
+  @held.has(target, source.metadata(target))
 }
 
 fn Survey.borrow(edit self, source: Archive, target: [Text]) {
@@ -237,7 +267,10 @@ fn Survey.borrow(edit self, source: Archive, target: [Text]) {
     folder = target[..depth]
     if @on_the_way.has(folder) { continue }
     metadata = source.metadata(folder)
-    if metadata.kind is not :folder { fail source.error(folder, :changed) }
+    if metadata.kind is not :folder or @held.has(folder, metadata) {
+      fail source.error(folder, :changed)
+    }
+
     @on_the_way[folder] = metadata
   }
 }
@@ -251,6 +284,19 @@ fn Survey.keep_if_found(edit self, link: Link, target: [Text], otherwise: Reason
 
 fn Survey.leave_out(edit self, omission: Omission) { @left_out[omission.source] = omission }
 
+fn Survey.hold_back(edit self, path: [Text], take form: Form) {
+  @held_back[path] = HeldBack { source: path, form }
+}
+
+fn form_of(path: [Text], metadata: Metadata, held: Held) -> Form {
+  if metadata.kind is :folder { return :folder }
+  if held.first_name(metadata) is some(first) and not held.has_path(path) {
+    :hard_link(first)
+  } else {
+    :file
+  }
+}
+
 // A name may be looked at twice: in its folder's listing, and on the way to some link's target. If
 // it was replaced in between, no copy could hold both of the things that were seen.
 fn Survey.fail_if_seen_as_two_kinds(self, source: Archive) {
@@ -262,6 +308,12 @@ fn Survey.fail_if_seen_as_two_kinds(self, source: Archive) {
 
   for path, _ in @on_the_way {
     if @found.get(path)?.kind == :file { fail source.error(path, :changed) }
+  }
+
+  for path, _ in @held_back {
+    if @found.has(path) or @on_the_way.has(path) or @left_out.has(path) {
+      fail source.error(path, :changed)
+    }
   }
 }
 
@@ -317,11 +369,14 @@ pub spec fn Survey.has_parent(self, path: [Text]) -> Bool {
 pub spec fn Survey.has_one_kind_each(self) -> Bool {
   (every path, _ in @links { not @found.has(path) and not @on_the_way.has(path) })
     and (every path, _ in @on_the_way { @found.get(path)?.kind != :file })
+    and (every path, _ in @held_back {
+      not @found.has(path) and not @on_the_way.has(path) and not @left_out.has(path)
+    })
 }
 
 // Whether `path` is to be copied, or has a reason why not.
 pub spec fn Survey.accounts_for(self, path: [Text]) -> Bool {
-  @found.has(path) or @links.has(path) or @left_out.has(path)
+  @found.has(path) or @links.has(path) or @left_out.has(path) or @held_back.has(path)
 }
 
 spec fn was_read(folder: [Text]) -> Bool {
