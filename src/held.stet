@@ -85,13 +85,7 @@ pub fn Held.has(self, path: [Text], metadata: Metadata) -> Bool {
 }
 
 // Whether `path` is at or below a PATH.
-pub fn Held.has_path(self, path: [Text]) -> Bool {
-  for depth in 0..=path.size {
-    if @places.has(path[..depth]) { return true }
-  }
-
-  false
-}
+pub fn Held.has_path(self, path: [Text]) -> Bool { paths.is_within_any(path, @places) }
 
 pub fn Held.first_name(self, metadata: Metadata) -> read Names? {
   @first_names.get((metadata.device, metadata.inode))

@@ -1,4 +1,5 @@
-// standalone FOLDER --archive ARCHIVE --into DESTINATION [--name NAME] [--hold PATH]... [--preview]
+// standalone FOLDER --archive ARCHIVE --into DESTINATION [--name NAME] [--hold PATH]...
+//   [--why] [--preview]
 //
 // A run surveys the folder, turns the survey into a plan, builds the plan and reports on it.
 must only panic explicitly
@@ -11,6 +12,7 @@ import system
 import ./archive { Archive }
 import ./build
 import ./held { CannotHold, Held, Request }
+import ./loans { Loan }
 import ./paths
 import ./plan { Plan }
 import ./report
@@ -23,6 +25,7 @@ data Options {
   into: cli.File,        // the existing folder in which the copy appears
   name: Name?,           // what to call the copy, if not the same as FOLDER
   hold: List<cli.File>,  // keep this out of the copy, under any name; may be given many times
+  why: Bool,             // show which link each thing is borrowed for
   preview: Bool,         // list what the copy would hold, and make nothing
 }
 
@@ -88,6 +91,7 @@ fn run(options: Options) -> u8 {
   if survey.includes(file_details.metadata_of(into)) { fail Refusal.into_itself }
 
   plan = Plan.of(survey)
+  explained = if options.why { loans.list(survey, plan) } else { List<Loan>() }
   for draft in build.other_drafts(into) {
     Log.line(
       "standalone: {into.name_of(draft)} is unfinished; remove it unless a copy is under way"
@@ -95,7 +99,7 @@ fn run(options: Options) -> u8 {
   }
 
   if options.preview {
-    return finish(report.preview(plan, into.name_of(name)), plan)
+    return finish(report.preview(plan, explained, into.name_of(name)), plan)
   }
 
   // A signal cancels the work, which then removes its draft.
@@ -105,7 +109,7 @@ fn run(options: Options) -> u8 {
 
   if received is some(signal) { Signals.exit_with_signal(signal) }
 
-  code = finish(report.outcome(plan, into.name_of(name)), plan)
+  code = finish(report.outcome(plan, explained, into.name_of(name)), plan)
   for line in report.warnings(made.losses) { io.print_error("standalone: {line}") }
   problem = made.sync_failure else return code
   io.report(unconfirmed, "standalone: the copy may not survive a power cut: {problem}")

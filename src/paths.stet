@@ -47,6 +47,14 @@ pub fn is_within(path: [Text], folder: [Text]) -> Bool {
   folder.size <= path.size and path[..folder.size] == folder
 }
 
+pub fn is_within_any(path: [Text], folders: Set<Names>) -> Bool {
+  for depth in 0..=path.size {
+    if folders.has(path[..depth]) { return true }
+  }
+
+  false
+}
+
 // Returns the way down from `folder` to `path`, or none if `path` isn't within it.
 pub fn below(path: [Text], folder: [Text]) -> Names? {
   claim if result is some(rest) { folder + rest == path }

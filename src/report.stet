@@ -1,25 +1,26 @@
 // What the user is told about a plan, and about its copy.
 import system
 import ./held { CannotHold }
+import ./loans { Loan }
 import ./losses { Losses, Tally }
 import ./paths
 import ./plan { Entry, Plan }
 import ./resolver { DeadEnd }
 import ./survey { HeldBack, Omission }
 
-// Explains each thing that's held back or left out, and ends with the totals.
-pub fn outcome(plan: Plan, destination: Str) -> Text {
+// Explains each of `loans` and each thing that's held back or left out, and ends with the totals.
+pub fn outcome(plan: Plan, loans: [Loan], destination: Str) -> Text {
   require plan.entries.size > 0
 
-  "{explanations(plan)}Made {printable(destination)}: {totals(plan)}.\n"
+  "{explanations(plan, loans)}Made {printable(destination)}: {totals(plan)}.\n"
 }
 
 // Lists every name that the copy would have, and then says what `outcome` would.
-pub fn preview(plan: Plan, destination: Str) -> Text {
+pub fn preview(plan: Plan, loans: [Loan], destination: Str) -> Text {
   require plan.entries.size > 0
 
   listing = plan.entries[1..].map(entry => "{entry_line(plan, entry)}\n").join("")
-  "{listing}{explanations(plan)}Would make {printable(destination)}: {totals(plan)}.\n"
+  "{listing}{explanations(plan, loans)}Would make {printable(destination)}: {totals(plan)}.\n"
 }
 
 pub fn refusal(refused: CannotHold) -> Text {
@@ -58,9 +59,16 @@ fn entry_line(plan: Plan, entry: Entry) -> Text {
   "{action.pad_end(10)}{shown(entry.at)}{detail}"
 }
 
-fn explanations(plan: Plan) -> Text {
-  plan.held_back.map(name => "held      {held_text(name)}\n").join("")
+fn explanations(plan: Plan, loans: [Loan]) -> Text {
+  loans.map(loan => "why       {loan_text(loan)}\n").join("")
+    + plan.held_back.map(name => "held      {held_text(name)}\n").join("")
     + plan.omissions.map(omission => "left out  {explanation(omission)}\n").join("")
+}
+
+fn loan_text(loan: Loan) -> Text {
+  slash = if loan.is_folder { "/" } else { "" }
+  counts = "{loan.files.with_noun("file", "files")}, {bytes_text(loan.bytes)}"
+  "{shown(loan.target)}{slash} ({counts}) for {shown(loan.link)}"
 }
 
 fn held_text(name: HeldBack) -> Text {
