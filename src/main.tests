@@ -1128,3 +1128,48 @@ test "a copy of the whole archive borrows nothing" with scenarios {
       == CommandResult { stdout: "Made out/dig: 1 file (3 bytes), 1 folder, 1 symbolic link.\n" }
   })
 }
+
+const max_held_operations = 320  // The same as `max_operations`, with `small_graves` held.
+
+const small_graves: List<Text> = [
+  "dig/graves/f: secret",
+  "dig/graves/h: secret",
+  "dig/t/same = dig/graves/f",
+  "private -> dig/graves",
+]
+
+// Holds the graves, and has someone `meddle` at each file operation in turn.
+fn check_graves_stay_out(meddle: fn()) {
+  with_tree(small_dig + small_graves, () => {
+    operation = each(1..=max_held_operations)
+    (run, meddled) = sim.pause_at_file_operation(
+      operation,
+      1m,
+      () => run_command("{copy_trench} --hold dig/graves"),
+      _ => meddle(),
+    )
+
+    if operation == max_held_operations { expect meddled is none }
+    if meddled is none { expect run.exit_code == 0 and tree("out/t") == small_copy }
+    expect not tree("out").any(line => line.contains("secret") or line.contains("graves"))
+    if run.exit_code != 0 {
+      expect run.exit_code == 2 and tree("out").is_empty()
+      expect run.stderr.contains("changed") or run.stderr.contains("can't hold")
+    }
+  })
+}
+
+test "whenever a name is swapped for a link to something held, that isn't copied" with scenarios {
+  set_time_limit(120s)
+  swap = each(Swap.all)
+  check_graves_stay_out(() => swap.perform())
+}
+
+test "whenever a file is swapped for a hard link to a held one, that isn't copied" with scenarios {
+  set_time_limit(120s)
+  victim: Text = each("dig/t/a/f", "dig/t/l", "dig/p/h")
+  check_graves_stay_out(() => {
+    main_host().run_function(() => io.remove(system.any_path(victim)))
+    make(["{victim} = dig/graves/h"])
+  })
+}
