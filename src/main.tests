@@ -1173,3 +1173,95 @@ test "whenever a file is swapped for a hard link to a held one, that isn't copie
     make(["{victim} = dig/graves/h"])
   })
 }
+
+const holding_dig: List<Text> = [
+  "dig/plans/site.pdf: plan\n",
+  "dig/t/burials.csv: grave,age\n1,40\n",
+  "dig/t/burials.csv.bak: grave,age\n1,40\n",
+  "dig/t/finds/17.jpg: photo\n",
+  "dig/t/finds/drafts/a.txt: a\n",
+  "dig/t/finds/drafts/old/b.txt: bb\n",
+  "dig/t/finds-list.txt: 17\n",
+  "out/.keep: ",
+]
+
+test "a preview lists what's held, and a mistaken PATH makes nothing" with scenarios {
+  with_tree(holding_dig, () => {
+    hold_drafts = "{copy_trench} --hold dig/t/finds/drafts"
+    expect run_command("{hold_drafts} --hold dig/t/burials.csv --preview") == CommandResult {
+      stdout: """
+        copy      burials.csv.bak (15 bytes)
+        copy      finds/
+        copy      finds/17.jpg (6 bytes)
+        copy      finds-list.txt (3 bytes)
+        held      t/burials.csv
+        held      t/finds/drafts/
+        Would make out/t: 3 files (24 bytes), 1 folder, 2 held back.
+
+        """,
+    }
+
+    expect run_command("{hold_drafts} --hold dig/t/burial.csv") == refusal(
+      "can't hold dig/t/burial.csv: it leads nowhere (broken, /here/dig/t/burial.csv doesn't exist)"
+    )
+    expect run_command("{copy_trench} --hold dig/t/finds/.. --preview") == refusal(
+      "can't hold dig/t/finds/..: it leads to the folder to copy, or to a folder above it"
+    )
+    expect run_command("{copy_trench} --hold out/.keep")
+      == refusal("can't hold out/.keep: it leads beyond the archive, to /here/out/.keep")
+    expect tree("out") == [".keep: "]
+  })
+}
+
+test "PATHs may overlap, and those that the copy never meets get no line" with scenarios {
+  holds: List<Text> = [
+    "dig/t/finds-list.txt",
+    "dig/t/finds/drafts/a.txt",
+    "./dig/plans/../t/finds/drafts/",
+    "dig/t/finds/17.jpg",
+    "dig/t/finds/drafts",
+    "dig/plans",
+  ]
+  with_tree(holding_dig, () => {
+    expect run_command("{copy_trench} --hold {holds.join(" --hold ")} --why") == CommandResult {
+      stdout: """
+        held      t/finds/17.jpg
+        held      t/finds/drafts/
+        held      t/finds-list.txt
+        Made out/t: 2 files (30 bytes), 1 folder, 3 held back.
+
+        """,
+    }
+
+    expect run_command("out/t --archive out --into dig/plans --preview") == CommandResult {
+      stdout: """
+        copy      burials.csv (15 bytes)
+        copy      burials.csv.bak (15 bytes)
+        copy      finds/
+        Would make dig/plans/t: 2 files (30 bytes), 1 folder.
+
+        """,
+    }
+
+    expect run_command("{copy_trench} --name whole --why --hold dig/plans/site.pdf")
+      == CommandResult { stdout: "Made out/whole: 6 files (44 bytes), 3 folders.\n" }
+  })
+}
+
+test "the destination may be in a held folder" with scenarios {
+  with_tree(
+    ["dig/t/diary.txt: day\n", "dig/t/a\\b.txt: x\n", "dig/t/outbox/sent.txt: old\n"],
+    () => {
+      run = run_command(
+        `dig/t --archive dig --into dig/t/outbox --hold dig/t/outbox --hold 'dig/t/a\b.txt'`
+      )
+      expect run.exit_code == 0 and run.stderr == ""
+      expect run.stdout.lines() == [
+        `held      t/a\x5cb.txt`,
+        "held      t/outbox/",
+        "Made dig/t/outbox/t: 1 file (4 bytes), 2 held back.",
+      ]
+      expect tree("dig/t/outbox") == ["sent.txt: old\n", "t/diary.txt: day\n"]
+    },
+  )
+}
