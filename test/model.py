@@ -3,6 +3,7 @@
 the kernel resolves the links."""
 import os
 import random
+import shutil
 import stat
 import subprocess
 
@@ -38,6 +39,22 @@ def make_archive(rng):
         os.utime(path, ns=(0, rng.randrange(2 * 10**18)), follow_symlinks=False)
 
 
+def chain_trenches(rng):
+    """Adds nested folders that link to each other, so that borrowing takes several rounds."""
+    folders = [f"dig/t{n}{below}" for n in range(5) for below in ["", "/a", "/a/b", "/a-2"]]
+    files = [f"{folder}/f" for folder in folders]
+    for folder, path in zip(folders, files):
+        os.mkdir(folder)
+        with open(path, "w") as file:
+            file.write(path)
+    for number, parent in enumerate([TRENCH] * 2 + rng.choices(folders, k=30)):
+        target = rng.choice(folders * 2 + files)
+        if target in files and rng.random() < 0.5:
+            os.link(target, f"{parent}/l{number}")
+        else:
+            os.symlink(os.path.relpath(target, parent), f"{parent}/l{number}")
+
+
 def final_target(path):
     try:
         fd = os.open(path, os.O_PATH)
@@ -57,20 +74,77 @@ def tree(top):
     return {top, *below}
 
 
-def wanted():
-    """Returns all that the trench needs, and those of its links that can't be kept."""
-    paths = tree(TRENCH)
-    while True:
-        targets = {path: final_target(path) for path in paths if os.path.islink(path)}
-        more = set(paths)
-        for link, target in targets.items():
-            if target and within(target, "dig") and not within(TRENCH, target):
-                if not within(link, target):
-                    more |= tree(target)
-        if more == paths:
-            dropped = {link for link, target in targets.items() if target not in paths}
-            return paths - dropped, dropped
-        paths = more
+def in_order(paths):
+    return sorted(paths, key=lambda path: path.split("/"))
+
+
+def shown(path):
+    return path.replace(chr(0xDCE9), "\\xe9")
+
+
+def named(path):
+    return shown(path[len("dig/"):]) + ("/" if stat.S_ISDIR(os.lstat(path).st_mode) else "")
+
+
+def held_by(holds):
+    """Maps each held name to the one that it's held as a hard link to, if any."""
+    held = {path: None for hold in holds for path in tree(final_target(hold))}
+    files = [path for path in in_order(held) if is_file(path)]
+    for path in tree("dig") - set(held):
+        same = [file for file in files if is_file(path) and os.path.samefile(file, path)]
+        if same:
+            held[path] = same[0]
+    return held
+
+
+def is_file(path):
+    return stat.S_ISREG(os.lstat(path).st_mode)
+
+
+def rounds(held):
+    """Returns all that the trench needs, and for each round the first link to each target."""
+    paths, firsts = set(), []
+    new = tree(TRENCH) - set(held)
+    while new:
+        paths |= new
+        first = {}
+        for link in in_order(filter(os.path.islink, new)):
+            target = final_target(link)
+            if target and within(target, "dig") and target not in held:
+                if not (within(target, TRENCH) or within(TRENCH, target) or within(link, target)):
+                    first.setdefault(target, link)
+        firsts.append(first)
+        new = {path for target in first for path in tree(target)} - set(held) - paths
+    return paths, firsts
+
+
+def why_lines(firsts, kept):
+    lines, earlier = [], set()
+    for first in firsts:
+        for target in in_order(set(first) - earlier):
+            if not any(within(target, other) for other in (earlier | set(first)) - {target}):
+                files = [os.stat(path) for path in kept if within(path, target) and is_file(path)]
+                sizes = {file.st_ino: file.st_size for file in files}.values()
+                counts = f"{len(sizes)} file{'s' * (len(sizes) != 1)}, {sum(sizes):,} bytes"
+                lines.append(f"why       {named(target)} ({counts}) for {named(first[target])}")
+        earlier |= set(first)
+    return lines
+
+
+def held_lines(held, paths):
+    lines = {}
+    for path, first in held.items():
+        if os.path.dirname(path) in paths:
+            lines[path] = named(path) + (f" = {named(first)}" if first else "")
+    for link in filter(os.path.islink, paths):
+        if final_target(link) in held:
+            lines[link] = f"{named(link)} -> {shown(os.readlink(link))}"
+    return [f"held      {lines[path]}" for path in in_order(lines)]
+
+
+def is_refused(hold):
+    target = final_target(hold)
+    return not target or not within(target, "dig") or within(TRENCH, target)
 
 
 def in_copy(path):
@@ -79,16 +153,31 @@ def in_copy(path):
     return "moved/_borrowed" + path[len("dig"):]
 
 
-def check():
-    kept, dropped = wanted()
-    command = [os.environ["PROGRAM"], TRENCH, "--archive", "dig", "--into", "out"]
-    preview = subprocess.run(command + ["--preview"], capture_output=True, text=True)
-    run = subprocess.run(command, capture_output=True, text=True)
+def run_with(holds, *options):
+    command = [os.environ["PROGRAM"], TRENCH, "--archive", "dig", "--into", "out", *options]
+    command += [word for hold in holds for word in ["--hold", hold]]
+    return subprocess.run(command, capture_output=True, text=True)
+
+
+def check(holds):
+    held = held_by(holds)
+    paths, firsts = rounds(held)
+    targets = {link: final_target(link) for link in filter(os.path.islink, paths)}
+    kept = paths - {link for link, target in targets.items() if target not in paths}
+    dropped = {link for link in paths - kept if targets[link] not in held}
+    held_back = held_lines(held, paths)
+
+    preview = run_with(holds, "--preview")
+    with_why = run_with(holds, "--preview", "--why")
+    run = run_with(holds)
     assert run.returncode == preview.returncode == (1 if dropped else 0), run
     os.rename("out/t", "moved")
 
-    explained = {line[10:].split(" -> ")[0] for line in run.stdout.splitlines()[:-1]}
-    assert explained == {link[4:].replace(chr(0xDCE9), "\\xe9") for link in dropped}
+    *report, totals = run.stdout.splitlines()
+    assert report[:len(held_back)] == held_back
+    assert (f", {len(held_back)} held back" in totals) if held_back else ("held" not in totals)
+    explained = {line[10:].split(" -> ")[0] for line in report[len(held_back):]}
+    assert explained == set(map(named, dropped))
 
     names = {"moved"}
     for name in map(in_copy, kept):
@@ -96,7 +185,10 @@ def check():
             names.add(name)
             name = os.path.dirname(name)
     assert tree("moved") == names
-    assert len(preview.stdout.splitlines()) == len(names) + len(dropped)
+    listing = preview.stdout.splitlines()
+    assert len(listing) == len(names) + len(held_back) + len(dropped)
+    listing[len(names) - 1:len(names) - 1] = why_lines(firsts, kept)
+    assert with_why.stdout.splitlines() == listing
 
     inodes = set()
     for path in kept:
@@ -109,14 +201,32 @@ def check():
                 assert original.read() == copy.read(), path
             inodes.add((old.st_ino, new.st_ino))
     assert len(inodes) == len({old for old, _ in inodes}) == len({new for _, new in inodes})
+    shutil.rmtree("moved")
 
 
-for seed in range(200):
+def check_holds(rng):
+    holds = []
+    for hold in rng.sample(in_order(tree("dig")), rng.randrange(1, 5)):
+        if is_refused(hold):
+            run = run_with(holds + [hold])
+            assert run.returncode == 2 and not run.stdout and not os.listdir("out"), run
+            assert hold.replace(chr(0xDCE9), "\\x{e9}") in run.stderr, run
+        else:
+            holds.append(hold)
+    check(holds)
+
+
+for seed in range(300):
     os.mkdir(f"case-{seed}")
     os.chdir(f"case-{seed}")
     try:
-        make_archive(random.Random(seed))
-        check()
+        rng = random.Random(seed)
+        make_archive(rng)
+        if seed >= 200:
+            chain_trenches(rng)
+        check([])
+        for _ in range(2):
+            check_holds(rng)
     except Exception:
         print(f"failed with seed {seed}")
         raise
