@@ -5,7 +5,7 @@ import file_details
 import io
 import system { FileTime, FsError }
 import unix { Metadata }
-import ./paths { Names }
+import ./paths { Names, is_among }
 import ./permissions { Acl }
 
 // `place` is the archive's absolute path, with links resolved.
@@ -123,4 +123,17 @@ pub proof fn versions_tell_files_apart(a: Metadata, b: Metadata) {
 pub fn as_change(failure: io.Error) -> io.Error {
   is_swap = failure.reason is :missing | :link | :not_folder | :is_folder | :not_file
   if is_swap { io.Error { ..failure, reason: :changed } } else { failure }
+}
+
+// The rest defines terms for claims about listings.
+
+pub spec fn was_read(folder: [Text]) -> Bool {
+  any Archive.list(_, asked) returned names { asked == folder and names is not none }
+}
+
+// Whether `path` was among the names that a folder's listing gave.
+pub spec fn was_listed(path: [Text]) -> Bool {
+  any Archive.list(_, folder) returned names {
+    names is some(listed) and is_among(path, folder, listed)
+  }
 }

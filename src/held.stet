@@ -1,7 +1,7 @@
 // Finds what `--hold` keeps out of the copy. Paths here start at the top of the archive.
 import unix { Metadata }
-import ./archive { Archive }
-import ./paths { Names }
+import ./archive { Archive, was_listed, was_read }
+import ./paths { Names, holds }
 import ./resolver { DeadEnd, Resolver }
 
 // One PATH, as it was written and as an absolute path, which may still have links in it.
@@ -24,11 +24,43 @@ pub type Held {
 }
 
 pub fn Held.of(source: Archive, trench: [Text], requests: [Request]) -> Held {
+  // What's held by its place is just where the PATHs led.
+  claim if succeeds {
+    every request in requests {
+      any place in result.places { led_to(source, request, place) }
+    }
+  }
+
+  claim if succeeds {
+    every place in result.places {
+      any request in requests { led_to(source, request, place) }
+    }
+  }
+
+  // All that's there is known by what it is too, so that its other names are held.
+  claim if succeeds {
+    every path: Names {
+      result.has_noted(path) or not (result.places.has(path) or was_listed(path))
+    }
+  }
+
   var held = Held {}
   if requests.is_empty() { return held }
 
   var resolver = Resolver(source.place, source.place + trench)
-  for request in requests {
+  for done, request in requests {
+    invariant every earlier in requests[..done] {
+      any place in held.places { led_to(source, earlier, place) }
+    }
+
+    invariant every place in held.places {
+      any earlier in requests { led_to(source, earlier, place) }
+    }
+
+    invariant every path: Names {
+      held.has_noted(path) or not (held.places.has(path) or was_listed(path))
+    }
+
     {
       held.add_tree(source, place_of(request, source, trench, edit resolver), trench)
     } catch Problem(problem) {
@@ -53,10 +85,24 @@ fn place_of(request: Request, source: Archive, trench: [Text], edit resolver: Re
 
 // Holds `top` and everything below it, without following any link.
 fn Held.add_tree(edit self, source: Archive, top: [Text], trench: [Text]) {
+  claim every path: Names {
+    @places.has(path) == (path == top or (old @places).has(path))
+  }
+
+  claim every id, _ in old @first_names { @first_names.has(id) }
+  claim if succeeds {
+    every path: Names { @has_noted(path) or not (path == top or was_listed(path)) }
+  }
+
   @places.add(top)
   trench_itself = source.metadata(trench)
   var waiting: List<Names> = [top]
   while waiting.pop() is some(path) {
+    invariant every id, _ in old @first_names { @first_names.has(id) }
+    invariant every known: Names {
+      @has_noted(known) or waiting.has(known) or not (known == top or was_listed(known))
+    }
+
     metadata = source.metadata(path)
     if metadata.kind is :link {
       if path == top { fail source.error(path, :changed) }  // It wasn't one when it was resolved.
@@ -81,6 +127,8 @@ pub fn Held.is_empty(self) -> Bool { @places.is_empty() }
 
 // Whether the thing with this `metadata`, which was seen at `path`, is held.
 pub fn Held.has(self, path: [Text], metadata: Metadata) -> Bool {
+  claim result == @covers(path, metadata)
+
   not @is_empty() and (@first_name(metadata) is not none or @has_path(path))
 }
 
@@ -89,4 +137,28 @@ pub fn Held.has_path(self, path: [Text]) -> Bool { paths.is_within_any(path, @pl
 
 pub fn Held.first_name(self, metadata: Metadata) -> read Names? {
   @first_names.get((metadata.device, metadata.inode))
+}
+
+// The rest defines the terms in the claims above.
+
+pub spec fn Held.covers(self, path: [Text], metadata: Metadata) -> Bool {
+  (any place in @places { holds(place, path) })
+    or (not @places.is_empty() and @first_names.has((metadata.device, metadata.inode)))
+}
+
+// Whether the resolver said that `request` leads to `place`, which is in the archive.
+spec fn led_to(source: Archive, request: Request, place: [Text]) -> Bool {
+  any Resolver.find(_, asked) returned outcome {
+    asked == request.absolute and outcome is :reached(end) and end.path == source.place + place
+  }
+}
+
+// Whether `path` was looked at. If it's a folder, it was listed, and unless it's a symbolic link,
+// it's held under any name.
+spec fn Held.has_noted(self, path: [Text]) -> Bool {
+  any Archive.metadata(_, asked) returned seen {
+    asked == path
+      and (seen.kind is :link or @first_names.has((seen.device, seen.inode)))
+      and (seen.kind is not :folder or was_read(path))
+  }
 }

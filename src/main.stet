@@ -64,6 +64,12 @@ fn run(options: Options) -> u8 {
     any Survey.of(_, _, _) returned surveyed { identical(surveyed, planned) }
   }
 
+  claim before Survey.of(_, _, given) {
+    any Held.of(_, _, requests) returned found {
+      identical(found, given) and requests.size == options.hold.size
+    }
+  }
+
   claim before build.make_copy(_, built, _, _) {
     any Plan.of(_) returned planned { planned == built }
   }

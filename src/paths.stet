@@ -48,6 +48,8 @@ pub fn is_within(path: [Text], folder: [Text]) -> Bool {
 }
 
 pub fn is_within_any(path: [Text], folders: Set<Names>) -> Bool {
+  claim result == any folder in folders { holds(folder, path) }
+
   for depth in 0..=path.size {
     if folders.has(path[..depth]) { return true }
   }

@@ -34,6 +34,9 @@ pub fn Plan.of(survey: Survey) -> Plan {
   claim result.covers(survey)
   claim every entry in result.entries { is_right(entry, survey, result.layout) }
 
+  // Nothing that's held is in the plan.
+  claim every entry in result.entries { not survey.held.covers(entry.source, entry.metadata) }
+
   // No two entries have the same name.
   claim has_distinct_names(result.entries)
 

@@ -2,9 +2,9 @@
 // the archive. "The trench" is the folder that's being copied.
 import io
 import unix { Metadata }
-import ./archive { Archive }
+import ./archive { Archive, was_listed, was_read }
 import ./held { Held }
-import ./paths { Names, holds, is_among }
+import ./paths { Names, holds }
 import ./resolver { DeadEnd, Resolver }
 import ./rules
 
@@ -62,8 +62,13 @@ pub type Survey {
     path.size > 0 and not holds(@trench, path) and @has_way_down(path)
   }
   claim every path, omission in @left_out { omission.source == path }
-  claim every link in @unfollowed { @may_hold_link(link.source) }
-  claim every waiting in @to_ancestors { @may_hold_link(waiting.0.source) }
+  claim every path, name in @held_back { name.source == path }
+  claim every link in @unfollowed { @may_keep(link) }
+  claim every waiting in @to_ancestors { @may_keep(waiting.0) }
+  // Nothing that's held is to be copied.
+  claim every path, metadata in @found { not @held.covers(path, metadata) }
+  claim every path, metadata in @on_the_way { not @held.covers(path, metadata) }
+  claim every path, link in @links { not @held.covers(path, link.metadata) }
 
 pub fn Survey.of(source: Archive, trench: [Text], take held: Held) -> Survey {
   // A kept link's target is where it led.
@@ -72,9 +77,15 @@ pub fn Survey.of(source: Archive, trench: [Text], take held: Held) -> Survey {
   }
 
   claim if succeeds { result.trench == trench and result.is_finished() }
+  claim if succeeds { identical(result.held, old held) }
+
+  // Nothing is held back but what's held, and the links that lead to it.
+  claim if succeeds {
+    every path, _ in result.held_back { had_to_be_held(source, result.held, path) }
+  }
 
   // Nothing goes missing silently. Each folder that's copied was listed, and each name in a listing
-  // is copied or explained.
+  // is copied, held back or explained.
   claim if succeeds {
     every path, metadata in result.found {
       if metadata.kind is :folder { was_read(path) }
@@ -97,6 +108,8 @@ pub fn Survey.of(source: Archive, trench: [Text], take held: Held) -> Survey {
       if was_listed(path) { survey.has_seen(path) }
     }
 
+    invariant identical(survey.held, old held)
+    invariant every path, _ in survey.held_back { had_to_be_held(source, survey.held, path) }
     invariant every path, kept in survey.links { was_resolved(source, path, kept.target) }
     invariant every waiting in survey.to_ancestors {
       was_resolved(source, waiting.0.source, waiting.1)
@@ -115,6 +128,8 @@ pub fn Survey.of(source: Archive, trench: [Text], take held: Held) -> Survey {
       if was_listed(path) { survey.has_seen(path) }
     }
 
+    invariant identical(survey.held, old held)
+    invariant every path, _ in survey.held_back { had_to_be_held(source, survey.held, path) }
     invariant every path, kept in survey.links { was_resolved(source, path, kept.target) }
     invariant every waiting in survey.to_ancestors {
       was_resolved(source, waiting.0.source, waiting.1)
@@ -139,6 +154,10 @@ fn Survey.add_tree(edit self, source: Archive, top: [Text]) {
 
   claim if succeeds { @extends(old self) }
   claim if succeeds {
+    every path, _ in @held_back { (old @held_back).has(path) or was_seen_held(@held, path) }
+  }
+
+  claim if succeeds {
     every path: Names {
       if (old self).has_seen(path) or was_listed(path) { @has_seen(path) }
     }
@@ -147,6 +166,10 @@ fn Survey.add_tree(edit self, source: Archive, top: [Text]) {
   var waiting: List<Names> = [top]
   while waiting.pop() is some(path) {
     invariant @extends(old self)
+    invariant every known, _ in @held_back {
+      (old @held_back).has(known) or was_seen_held(@held, known)
+    }
+
     invariant every next in waiting {
       @may_hold(next) and (next == top or @is_in_found_folder(next))
     }
@@ -187,7 +210,7 @@ fn Survey.add_tree(edit self, source: Archive, top: [Text]) {
 }
 
 fn Survey.follow(edit self, source: Archive, edit resolver: Resolver, link: Link) {
-  proved require @may_hold_link(link.source)
+  proved require @may_keep(link)
 
   // A link never brings in a folder that it's in.
   claim before Survey.borrow(_, _, target) { not holds(target, link.source) }
@@ -197,6 +220,12 @@ fn Survey.follow(edit self, source: Archive, edit resolver: Resolver, link: Link
   }
 
   claim if succeeds { @extends(old self) }
+  claim if succeeds {
+    every path, _ in @held_back {
+      (old @held_back).has(path) or had_to_be_held(source, @held, path)
+    }
+  }
+
   claim if succeeds {
     every path, kept in @links {
       (old @links).get(path) == kept or was_resolved(source, path, kept.target)
@@ -253,6 +282,10 @@ fn Survey.borrow(edit self, source: Archive, target: [Text]) {
 
   claim if succeeds { @extends(old self) }
   claim if succeeds {
+    every path, _ in @held_back { (old @held_back).has(path) or was_seen_held(@held, path) }
+  }
+
+  claim if succeeds {
     every path: Names {
       if (old self).has_seen(path) or was_listed(path) { @has_seen(path) }
     }
@@ -276,7 +309,7 @@ fn Survey.borrow(edit self, source: Archive, target: [Text]) {
 }
 
 fn Survey.keep_if_found(edit self, link: Link, target: [Text], otherwise: Reason) {
-  proved require @may_hold_link(link.source)
+  proved require @may_keep(link)
 
   if not @found.has(target) { return @leave_out(link.omitted(otherwise)) }
   @links[link.source] = KeptLink { text: link.text, metadata: link.metadata, target }
@@ -346,6 +379,10 @@ pub spec fn Survey.may_hold_link(self, path: [Text]) -> Bool {
   @may_hold(path) and @is_in_found_folder(path)
 }
 
+spec fn Survey.may_keep(self, link: Link) -> Bool {
+  @may_hold_link(link.source) and not @held.covers(link.source, link.metadata)
+}
+
 pub spec fn Survey.is_in_found_folder(self, path: [Text]) -> Bool {
   path.size > 0 and @found.get(path[..path.size - 1])?.kind == :folder
 }
@@ -379,15 +416,15 @@ pub spec fn Survey.accounts_for(self, path: [Text]) -> Bool {
   @found.has(path) or @links.has(path) or @left_out.has(path) or @held_back.has(path)
 }
 
-spec fn was_read(folder: [Text]) -> Bool {
-  any Archive.list(_, asked) returned names { asked == folder and names is not none }
+// Whether `path` was seen to be held, or is a link to something that was.
+spec fn had_to_be_held(source: Archive, held: Held, path: [Text]) -> Bool {
+  was_seen_held(held, path) or any target: Names {
+    was_resolved(source, path, target) and was_seen_held(held, target)
+  }
 }
 
-// Whether `path` was among the names that a folder's listing gave.
-spec fn was_listed(path: [Text]) -> Bool {
-  any Archive.list(_, folder) returned names {
-    names is some(listed) and is_among(path, folder, listed)
-  }
+spec fn was_seen_held(held: Held, path: [Text]) -> Bool {
+  any Archive.metadata(_, asked) returned seen { asked == path and held.covers(path, seen) }
 }
 
 // Whether the resolver said that `link` finally leads to `target`, which is in the archive.

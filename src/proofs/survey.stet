@@ -12,6 +12,7 @@ spec fn Survey.has_seen(self, path: [Text]) -> Bool {
 // trench is only listed once.
 spec fn Survey.extends(self, earlier: Survey) -> Bool {
   @trench == earlier.trench
+    and identical(@held, earlier.held)
     and (every path, _ in earlier.on_the_way { @on_the_way.has(path) })
     and (every path, metadata in earlier.found { @found.get(path) == metadata })
     and (every path, metadata in @found {
