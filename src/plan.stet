@@ -182,8 +182,6 @@ fn sort_entries(edit entries: [Entry]) {
   // A folder's path is the start of its contents' paths, so it sorts before them.
   prove every i in 0..entries.size {
     entries[i].at.is_empty() or any j in 0..i { is_folder_at(entries[j], parent_of(entries[i].at)) }
-  } by {
-    parent_sorts_first(entries[i].at)
   }
 }
 

@@ -37,11 +37,6 @@ proof fn parent_is_planned(plan: Plan, survey: Survey, entry: Entry) {
   }
 }
 
-proof fn parent_sorts_first(path: Names) {
-  claim not (path < parent_of(path))
-  claim path.is_empty() or parent_of(path) < path
-}
-
 proof fn targets_are_planned(plan: Plan, survey: Survey) {
   require survey.is_finished(), plan.covers(survey)
   require every entry in plan.entries { is_right(entry, survey, plan.layout) }
