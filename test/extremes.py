@@ -10,8 +10,8 @@ def command(trench):
     return [os.environ["PROGRAM"], f"dig/{trench}", "--archive", "dig", "--into", "out"]
 
 
-def copy(trench, exit_code=0):
-    run = subprocess.run(command(trench), capture_output=True, text=True)
+def copy(trench, exit_code=0, options=()):
+    run = subprocess.run([*command(trench), *options], capture_output=True, text=True)
     assert run.returncode == exit_code, (run.returncode, run.stdout[-500:], run.stderr[-500:])
     return run.stdout
 
@@ -39,6 +39,25 @@ def many_files():
             os.link(f"dig/many/{layer}/{find}", f"dig/many/{layer}-{find}")
             os.symlink("../../plan", f"dig/many/{layer}/{find}.plan")
     assert "5,001 files (20,004 bytes), 51 folders, 5,000 hard links, 5,000 symbolic" in copy("many")
+
+
+def many_holds():
+    holds = [f"--hold=dig/many/{layer}-{find}" for layer in range(50) for find in range(100)]
+    report = copy("many", options=["--name", "held", "--hold", "dig/plan", *holds]).splitlines()
+    assert report[:2] == ["held      many/0/0 = many/0-0", "held      many/0/0.plan -> ../../plan"]
+    assert report[-1] == "Made out/held: 0 files (0 bytes), 50 folders, 15,000 held back."
+
+
+def many_rounds():
+    for number in range(2_000):
+        os.makedirs(f"dig/round-{number}")
+        os.symlink(f"../round-{number + 1}", f"dig/round-{number}/next")
+    os.rename("dig/many", "dig/round-2000")
+    assert copy("round-0", options=["--why", "--preview"]).splitlines()[-4:-1] == [
+        "why       round-1999/ (0 files, 0 bytes) for round-1998/next",
+        "why       round-2000/ (5,000 files, 20,000 bytes) for round-1999/next",
+        "why       plan (1 file, 4 bytes) for round-2000/0/0.plan",
+    ]
 
 
 def far_more_hops_than_the_kernel_follows():
@@ -109,6 +128,8 @@ os.makedirs("dig")
 os.makedirs("out")
 write("dig/plan")
 many_files()
+many_holds()
+many_rounds()
 far_more_hops_than_the_kernel_follows()
 paths_longer_than_the_kernel_takes()
 the_longest_link_that_the_kernel_takes()
