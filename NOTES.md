@@ -22,7 +22,7 @@
    midway.
 10. Holding takes out only what's held, the links that lead to it, and what then has no link to
     borrow it.
-11. `--why` only adds its own lines. A run without `--hold` or `--why` does no work for them.
+11. `--why` only adds its own lines. Neither option slows a run that doesn't give it.
 
 ## Other rules
 - Extended attributes other than the ACL aren't copied, and nor is a symbolic link's group. A file
@@ -66,8 +66,8 @@
   is whatever then appears at or below a PATH.
 - A held folder that you may list but not enter counts as one that can't be listed. If several PATHs
   are refused, the message gives the first.
-- A second mount of something held is held too. So a PATH that has a second mount of the trench below
-  it is refused, like one that leads to the trench.
+- A second mount of something held is held too. So a PATH that has a second mount of the trench
+  below it is refused, like one that leads to the trench.
 - A link to a held file's hard link beyond the archive is left out, like any link that leads there.
 - A `_borrowed` of the trench's own keeps its name from being used, even if it's held.
 - For `--why`, a link to a folder that it's in borrows nothing, even if it's kept. A link that's left

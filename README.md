@@ -2,7 +2,8 @@
 
 Copies one folder of a heavily linked archive so that it stands alone. For Linux.
 
-    standalone FOLDER --archive ARCHIVE --into DESTINATION [--name NAME] [--preview]
+    standalone FOLDER --archive ARCHIVE --into DESTINATION [--name NAME]
+               [--hold PATH]... [--why] [--preview]
 
 The copy appears in the existing folder DESTINATION, in one rename, and never replaces anything.
 Hard links stay shared, and modes, times and holes carry over. What happens to a symbolic link
@@ -17,6 +18,42 @@ depends on where it finally leads, after any number of hops:
 
 Pipes, sockets, devices and what you may not read are left out and explained too. If FOLDER has its
 own `_borrowed`, the new one is `_borrowed-2`, and so on.
+
+## Holding things back
+
+`--hold PATH` keeps something out of the copy, and may be given many times. PATH is written like
+FOLDER, and every link in it is followed, even the last. What it leads to is held, with everything
+below it, and so is every other hard link that a held file has in the archive. **A separate file
+with the same bytes isn't held,** so a backup or an earlier copy needs a `--hold` of its own.
+
+- A link that finally leads to something held is dropped. One that only passes through a held folder
+  is treated as usual.
+- A link in a held folder borrows nothing, and doesn't make its target held.
+- The destination may be in a held folder.
+- Nothing is made, and the exit code is 2, if a PATH leads nowhere, beyond the archive, or to FOLDER
+  or a folder above it, or if a held folder can't be listed.
+
+Each dropped link gets a line, and so does each held name in a folder that's copied whole. They
+don't count as left out. `=` marks a file that's held only as a hard link, and gives its first name
+at or below a PATH.
+
+    held      plans/drafts/
+    held      trench-1/people.csv = burials/register.csv
+    held      trench-2/next -> ../trench-3
+
+## Why something is borrowed
+
+`--why` adds a line for each borrowed target, with the link that brought it in. Use it with
+`--preview` to choose what to hold.
+
+    why       plans/ (1 file, 5 bytes) for trench-1/plans
+    why       trench-2/ (1,204 files, 9,500,000 bytes) for trench-1/next
+    why       maps/grid.pdf (1 file, 80 bytes) for plans/grid.pdf
+
+Links in FOLDER borrow in round 1, links in what those borrowed in round 2, and so on. A target is
+listed in the earliest round that borrows it, with that round's first link to it, unless it's inside
+a folder that's borrowed by then. The counts are of the copy's files at or below the target, and
+hard links count once there. In these lines and the `held` ones, paths start at the top of ARCHIVE.
 
 ## Permissions
 
@@ -73,7 +110,7 @@ left out and the totals.
 
 | Exit code | Meaning |
 |-|-|
-| 0 | Everything was copied, or would be. |
+| 0 | Everything that isn't held back was copied, or would be. |
 | 1 | The same, apart from what's listed as left out. |
 | 2 | No copy was made. If a file changed midway, run it again. |
 | 3 | The work was done, but the report couldn't be printed or the copy's name couldn't be synced. |
@@ -92,6 +129,8 @@ It takes about 1 KB of memory for each name, and 330,000 names took under 20 sec
   filled.
 - **Each file is read once.** A program that writes through a memory mapping can leave a file's
   times as they were, and the copy may then mix old and new bytes with no warning.
+- **Held folders are read once,** at the start. A file that's added to one after that, or moved
+  about in one just as it's read, is held there, but its hard links elsewhere may not be.
 - **Only POSIX ACLs count.** A disk that doesn't offer them is taken to have no ACLs. Those of NFSv4
   and SMB are neither copied nor removed, so there a copy could let more people in.
 - **Paths over 4,095 bytes are very slow.** 500 nested folders of 20 letters take over a minute.
@@ -101,9 +140,15 @@ It takes about 1 KB of memory for each name, and 330,000 names took under 20 sec
 **Proved,** whatever the disk answers. Each item also says where its proof stops. A program that
 failed every run would keep these rules too, so that a good run succeeds is only tested.
 - **Nothing goes missing silently.** Each folder that's copied whole was listed, and every name in
-  a listing is in the plan or in the list of what's left out. No entry of that plan is skipped, and
-  exit code 0 needs that list to be empty. That a thing is only left out for a good reason, and the
-  report's wording, are only tested.
+  its listing is in the plan, or is listed as held back or as left out. No entry of that plan is
+  skipped, and exit code 0 needs nothing to be left out. That a thing is only left out for a good
+  reason, and the report's wording, are only tested.
+- **Nothing held is in the plan.** No entry is at or below where a PATH led, or has the disk and
+  inode of a file or folder that was found there. Every folder there was listed, and each of its
+  names looked at. Finding where a PATH leads, and refusing a bad one, are only tested.
+- **A name is only held back** if it was seen to be held, or is a link to something that was. That
+  nothing is taken for a held file's hard link unless it is one, and that all the rest is still
+  borrowed, are only tested.
 - **Every link that's kept leads to its target.** The target is the one that the resolver gave, is
   in the archive, and is a file or a folder of the plan. The link's text spells a route to it that
   never climbs out of the copy, and fits in 4,095 bytes. That the resolver finds where a link really
@@ -142,13 +187,16 @@ failed every run would keep these rules too, so that a good run succeeds is only
   different disks; a second mount of the trench; an archive that ignores case; a destination that
   ignores case or has no links; and a swapped link, a replaced name, a second run, a look at the
   draft, Ctrl-C, a kill, a power cut or a disk error at each file operation of a small copy.
+- On a simulated disk too: the `held` and `why` lines, and a name that's swapped for a symbolic or
+  hard link to something held, at each file operation of a small copy.
 - On a simulated disk too: the warnings, against a model, with fixed modes and ext4's range of
   times; a disk that refuses a group or an ACL, or only pretends to set it; and ACLs that can't be
   read.
 - On a real disk, when run as root: 200 random sets of groups, ACLs and default ACLs, against a
   model of what Linux lets each person do.
-- On a real disk: holes, 200 random archives against a model in which the kernel resolves the links,
-  a chain of 10,000 links, paths over 4,096 bytes, the longest link, SIGTERM and SIGHUP.
+- On a real disk: holes, 300 random archives against a model in which the kernel resolves the links,
+  with and without `--hold` and `--why`, a chain of 10,000 links, 5,000 PATHs, 2,000 rounds of
+  borrowing, paths over 4,096 bytes, the longest link, SIGTERM and SIGHUP.
 - Real mounts, and real disks that ignore case, aren't tested.
 
 ## The code
@@ -156,8 +204,9 @@ failed every run would keep these rules too, so that a good run succeeds is only
 src/survey.stet finds what belongs in the copy, with src/resolver.stet to follow links and
 src/rules.stet to judge them. src/plan.stet turns that into a list, which src/build.stet makes and
 src/report.stet prints. All contents are read through src/archive.stet.
+src/held.stet finds what's held, before the survey, and src/loans.stet works out the `why` lines.
 src/permissions.stet passes on groups and ACLs, src/modes.stet chooses each mode, and
 src/losses.stet counts what wasn't kept.
 
-The main claims are on `Survey.of` and `Plan.of`. Their terms are defined at the ends of those files,
-and their lemmas are in src/proofs.
+The main claims are on `Held.of`, `Survey`, `Survey.of` and `Plan.of`. Their terms are defined at the
+ends of those files, and their lemmas are in src/proofs.
