@@ -1,9 +1,13 @@
 # Notes
 
 ## Open questions about the spec
-- **Is a hard link to a held symbolic link held?** Taken as no. It's a separate link, as it is
-  everywhere else here, so it's dropped only if it leads to something held. A hard link to a held
-  pipe, socket or device is held.
+- **What if the copy has an `ABOUT.txt` of its own,** as a copy of a copy does? Rules 4 and 5 keep
+  it, so the note is `ABOUT-2.txt`, and so on, as with `_borrowed`.
+- **Who may read the note if a folder isn't 0755?** It names and counts what's in the folders, so by
+  rule 7, only those who may list and enter them all. One private folder makes the note private.
+- **Should the note's `left out` lines say less than the report's?** Taken as no: a path isn't the
+  thing that it names, so rules 1 and 9 allow it. But the colleague then sees where a broken or
+  refused link led, as an absolute path, which may be beyond the archive or in a held folder.
 
 ## Rules that must always hold
 1. Nothing from beyond the archive I named ends up in the copy, even if someone swaps a link midway.
@@ -22,7 +26,10 @@
    midway.
 10. Holding takes out only what's held, the links that lead to it, and what then has no link to
     borrow it.
-11. `--why` only adds its own lines. Neither option slows a run that doesn't give it.
+11. `--why` only adds its own lines. Neither it nor `--hold` slows a run that doesn't give it.
+12. What the note says is true of the copy that it's in, and the size that's printed is its real
+    size.
+13. `--note` only adds the note and its line, and doesn't slow a run that doesn't give it.
 
 ## Other rules
 - Extended attributes other than the ACL aren't copied, and nor is a symbolic link's group. A file
@@ -68,7 +75,11 @@
   are refused, the message gives the first.
 - A second mount of something held is held too. So a PATH that has a second mount of the trench
   below it is refused, like one that leads to the trench.
+- A hard link to a held symbolic link isn't held, so it's dropped only if it leads to something held.
+  A hard link to a held pipe, socket or device is held.
 - A link to a held file's hard link beyond the archive is left out, like any link that leads there.
 - A `_borrowed` of the trench's own keeps its name from being used, even if it's held.
 - For `--why`, a link to a folder that it's in borrows nothing, even if it's kept. A link that's left
   out because its new text would be too long has still borrowed its target, and may be named.
+- An `ABOUT.txt` of the trench's own that's held or left out leaves its name free for the note.
+- The top of the copy keeps the trench's mode and times, even though the note is added to it.
