@@ -10,6 +10,7 @@ import ./archive { Archive }
 import ./holes
 import ./losses { Losses, SetMode }
 import ./modes
+import ./note { Note }
 import ./paths
 import ./permissions { Acl, Permissions }
 import ./plan { Entry, Plan }
@@ -21,7 +22,7 @@ const max_file_size = 1 << 62  // This limit comes from `io.File`.
 // A copy that has its name. If there's a `sync_failure`, the name may not survive a power cut.
 pub data Made { losses: Losses, sync_failure: io.Error? }
 
-pub fn make_copy(source: Archive, plan: Plan, into: io.Folder, name: Str) -> Made {
+pub fn make_copy(source: Archive, plan: Plan, note: Note?, into: io.Folder, name: Str) -> Made {
   require plan.entries.size > 0
 
   // The copy only gets its name once it's complete and synced, by a rename that replaces nothing.
@@ -30,7 +31,7 @@ pub fn make_copy(source: Archive, plan: Plan, into: io.Folder, name: Str) -> Mad
   }
 
   claim before io.Folder.sync_tree(_, _) { fill returned _ }
-  claim before fill(_, _, filled) { filled == plan }
+  claim before fill(_, _, filled, noted) { filled == plan and noted == note }
   claim io.Folder.rename_new.calls.size <= 1
   claim succeeds == (io.Folder.rename_new returned _)
 
@@ -47,7 +48,7 @@ pub fn make_copy(source: Archive, plan: Plan, into: io.Folder, name: Str) -> Mad
     into.make_folders(draft_name, mode: 0o700, durable: false)
     draft = into.subfolder(draft_name)
     permissions.remove_default_acl(draft)
-    lost = fill(draft, source, plan)
+    lost = fill(draft, source, plan, note)
     draft.sync_tree()
     into.rename_new(draft_name, name, durable: false)
   } catch e {
@@ -66,7 +67,7 @@ pub fn other_drafts(into: io.Folder) -> List<Text> {
   names.filter(name => name.starts_with(draft_prefix))
 }
 
-fn fill(draft: io.Folder, source: Archive, plan: Plan) -> Losses {
+fn fill(draft: io.Folder, source: Archive, plan: Plan, note: Note?) -> Losses {
   require plan.entries.size > 0
 
   // No entry is skipped, apart from the top, which is the draft itself. No failure is ignored.
@@ -96,6 +97,8 @@ fn fill(draft: io.Folder, source: Archive, plan: Plan) -> Losses {
       }
     }
   }
+
+  if note is some(about) { write_note(draft, about) }
 
   // Folders come last, from the bottom up. Adding a name changes a folder's time, and its own mode
   // may not let us in.
@@ -183,6 +186,12 @@ fn write_around_holes(to: io.File, at: Int, chunk: [u8]) {
     to.write_at(at + data.start, chunk[data.start..data.end])
     done = data.end
   }
+}
+
+fn write_note(draft: io.Folder, note: Note) {
+  to = draft.create_new(note.name, replacing: none, mode: 0o600)
+  to.write_at(0, note.text)
+  to.close()
 }
 
 // Gives the file or folder that was `made` its original's times, and as much of its permissions as

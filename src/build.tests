@@ -12,7 +12,7 @@ fn plan_of_trench() -> Plan {
 }
 
 fn build(plan: Plan) {
-  made = make_copy(Archive.open("dig"), plan, io.Folder.open_to_edit("out"), "t")
+  made = make_copy(Archive.open("dig"), plan, none, io.Folder.open_to_edit("out"), "t")
   expect made.sync_failure is none
 }
 

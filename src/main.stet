@@ -1,5 +1,5 @@
 // standalone FOLDER --archive ARCHIVE --into DESTINATION [--name NAME] [--hold PATH]...
-//   [--why] [--preview]
+//   [--why] [--note] [--preview]
 //
 // A run surveys the folder, turns the survey into a plan, builds the plan and reports on it.
 must only panic explicitly
@@ -13,6 +13,7 @@ import ./archive { Archive }
 import ./build
 import ./held { CannotHold, Held, Request }
 import ./loans { Loan }
+import ./note { Note }
 import ./paths
 import ./plan { Plan }
 import ./report
@@ -26,6 +27,7 @@ data Options {
   name: Name?,           // what to call the copy, if not the same as FOLDER
   hold: List<cli.File>,  // keep this out of the copy, under any name; may be given many times
   why: Bool,             // show which link each thing is borrowed for
+  note: Bool,            // put an ABOUT.txt in the copy, to say what's borrowed or left out
   preview: Bool,         // list what the copy would hold, and make nothing
 }
 
@@ -70,13 +72,14 @@ fn run(options: Options) -> u8 {
     }
   }
 
-  claim before build.make_copy(_, built, _, _) {
+  claim before build.make_copy(_, built, _, _, _) {
     any Plan.of(_) returned planned { planned == built }
   }
 
   // Success is only reported for a copy that has its name, with nothing left out.
   claim if succeeds and result == 0 {
-    (options.preview or any build.make_copy(_, _, _, _) returned made { made.sync_failure is none })
+    (options.preview
+        or any build.make_copy(_, _, _, _, _) returned made { made.sync_failure is none })
       and any Plan.of(_) returned planned { planned.omissions.is_empty() }
   }
 
@@ -97,7 +100,9 @@ fn run(options: Options) -> u8 {
   if survey.includes(file_details.metadata_of(into)) { fail Refusal.into_itself }
 
   plan = Plan.of(survey)
-  explained = if options.why { loans.list(survey, plan) } else { List<Loan>() }
+  borrowed = if options.why or options.note { loans.list(survey, plan) } else { List<Loan>() }
+  note: Note? = if options.note { Note.of(plan, report.note_text(plan, borrowed)) } else { none }
+  explained = if options.why { borrowed } else { List<Loan>() }
   for draft in build.other_drafts(into) {
     Log.line(
       "standalone: {into.name_of(draft)} is unfinished; remove it unless a copy is under way"
@@ -105,17 +110,17 @@ fn run(options: Options) -> u8 {
   }
 
   if options.preview {
-    return finish(report.preview(plan, explained, into.name_of(name)), plan)
+    return finish(report.preview(plan, explained, note, into.name_of(name)), plan)
   }
 
   // A signal cancels the work, which then removes its draft.
   (made, received) = sockets.until_signal([:int, :term, :hup], cleanup_time, () => {
-    build.make_copy(source, plan, into, name)
+    build.make_copy(source, plan, note, into, name)
   })
 
   if received is some(signal) { Signals.exit_with_signal(signal) }
 
-  code = finish(report.outcome(plan, explained, into.name_of(name)), plan)
+  code = finish(report.outcome(plan, explained, note, into.name_of(name)), plan)
   for line in report.warnings(made.losses) { io.print_error("standalone: {line}") }
   problem = made.sync_failure else return code
   io.report(unconfirmed, "standalone: the copy may not survive a power cut: {problem}")

@@ -1265,3 +1265,76 @@ test "the destination may be in a held folder" with scenarios {
     },
   )
 }
+
+fn text_of(path: Path) -> Text { main_host().run_function(() => io.read_text(path)) }
+
+test "the note says what's borrowed and left out, and the report gains one line" with scenarios {
+  lines: List<Text> = [
+    "dig/burials/register.csv: bones",
+    "dig/plans/drafts/a: draft",
+    "dig/plans/site.pdf: plan\n",
+    "dig/trench-1/burials -> ../burials",
+    "dig/trench-1/everything -> ..",
+    "dig/trench-1/finds/17: pot",
+    "dig/trench-1/people.csv = dig/burials/register.csv",
+    "dig/trench-1/plans -> ../plans",
+  ]
+  with_tree(lines, () => {
+    options = "--hold dig/burials --hold dig/plans/drafts {each("", "--why")}"
+    command = "dig/trench-1 --archive dig --into out {options}"
+    line = "note      ABOUT.txt (265 bytes)\n"
+
+    preview = run_command("{command} --preview")
+    expect run_command("{command} --preview --note")
+      == CommandResult { ..preview, stdout: preview.stdout.replace("Would", "{line}Would") }
+    expect tree("out").is_empty()
+
+    plain = run_command(command)
+    made = tree("out")
+    main_host().run_function(() => io.remove_tree("out/trench-1"))
+    expect run_command("{command} --note")
+      == CommandResult { ..plain, stdout: plain.stdout.replace("Made", "{line}Made") }
+    expect tree("out")[1..] == made
+    expect metadata("out/trench-1/ABOUT.txt").size == 265
+    expect text_of("out/trench-1/ABOUT.txt") == """
+      Copied from trench-1.
+      why       plans/ (1 file, 5 bytes) for trench-1/plans
+      left out  trench-1/everything -> ..: refused, it leads back up to the whole archive
+      In all: 2 files (8 bytes), 3 folders, 1 symbolic link, 1 borrowed in _borrowed, 3 held back, 1 left out.
+
+      """
+  })
+}
+
+test "the trench keeps its own ABOUT.txt, and the note makes way" with scenarios {
+  own: Text = each("ABOUT.txt: mine", "ABOUT.txt/", "ABOUT.txt -> .", "About.TXT: mine")
+  with_tree(["dig/t/{own}", "dig/t/about-2.txt: two", "dig/t/b/ABOUT-3.txt: three"], () => {
+    run = run_command("{copy_trench} --note")
+    text = text_of("out/t/ABOUT-3.txt")
+    expect run.exit_code == 0 and text.starts_with("Copied from t.\nIn all: ")
+    expect run.stdout.starts_with("note      ABOUT-3.txt ({text.size} bytes)\nMade")
+    expect tree("out/t")[1..] == [own, "about-2.txt: two", "b/ABOUT-3.txt: three"]
+  })
+}
+
+test "an ABOUT.txt that's held, left out or borrowed leaves the name free" with scenarios {
+  (line, options) = each(
+    ("dig/t/ABOUT.txt: old", "--hold dig/t/ABOUT.txt"),
+    ("dig/t/ABOUT.txt -> gone", ""),
+    ("dig/t/l -> ../ABOUT.txt", ""),
+  )
+  with_tree([line, "dig/ABOUT.txt: theirs"], () => {
+    expect run_command("{copy_trench} --note {options}").stdout.contains("note      ABOUT.txt (")
+    expect text_of("out/t/ABOUT.txt").starts_with("Copied from t.\n")
+  })
+}
+
+test "a note that can't be written fails the copy" with scenarios {
+  with_tree(["dig/t/empty: "], () => {
+    main_host().edit_disk(disk => disk.free_bytes = 10)
+    run = run_command("{copy_trench} --note")
+    expect run.exit_code == 2 and run.stdout == "" and run.stderr.contains("ABOUT.txt")
+    expect tree("out").is_empty()
+    expect run_command(copy_trench).exit_code == 0
+  })
+}

@@ -3,24 +3,34 @@ import system
 import ./held { CannotHold }
 import ./loans { Loan }
 import ./losses { Losses, Tally }
+import ./note { Note }
 import ./paths
 import ./plan { Entry, Plan }
 import ./resolver { DeadEnd }
 import ./survey { HeldBack, Omission }
 
 // Explains each of `loans` and each thing that's held back or left out, and ends with the totals.
-pub fn outcome(plan: Plan, loans: [Loan], destination: Str) -> Text {
+pub fn outcome(plan: Plan, loans: [Loan], note: Note?, destination: Str) -> Text {
   require plan.entries.size > 0
 
-  "{explanations(plan, loans)}Made {printable(destination)}: {totals(plan)}.\n"
+  "{explanations(plan, loans, note)}Made {printable(destination)}: {totals(plan)}.\n"
 }
 
 // Lists every name that the copy would have, and then says what `outcome` would.
-pub fn preview(plan: Plan, loans: [Loan], destination: Str) -> Text {
+pub fn preview(plan: Plan, loans: [Loan], note: Note?, destination: Str) -> Text {
   require plan.entries.size > 0
 
   listing = plan.entries[1..].map(entry => "{entry_line(plan, entry)}\n").join("")
-  "{listing}{explanations(plan, loans)}Would make {printable(destination)}: {totals(plan)}.\n"
+  "{listing}{explanations(plan, loans, note)}Would make {printable(destination)}: {totals(plan)}.\n"
+}
+
+// What the note says. It goes to someone else, so it only counts what's held back.
+pub fn note_text(plan: Plan, loans: [Loan]) -> Text {
+  require plan.entries.size > 0
+
+  trench = plan.layout.trench
+  origin: Text = if trench.is_empty() { "the whole archive" } else { shown(trench) }
+  "Copied from {origin}.\n{why_lines(loans)}{left_out_lines(plan)}In all: {totals(plan)}.\n"
 }
 
 pub fn refusal(refused: CannotHold) -> Text {
@@ -59,10 +69,23 @@ fn entry_line(plan: Plan, entry: Entry) -> Text {
   "{action.pad_end(10)}{shown(entry.at)}{detail}"
 }
 
-fn explanations(plan: Plan, loans: [Loan]) -> Text {
-  loans.map(loan => "why       {loan_text(loan)}\n").join("")
-    + plan.held_back.map(name => "held      {held_text(name)}\n").join("")
-    + plan.omissions.map(omission => "left out  {explanation(omission)}\n").join("")
+fn explanations(plan: Plan, loans: [Loan], note: Note?) -> Text {
+  why_lines(loans) + held_lines(plan) + left_out_lines(plan) + note_line(note)
+}
+
+fn why_lines(loans: [Loan]) -> Text { loans.map(loan => "why       {loan_text(loan)}\n").join("") }
+
+fn held_lines(plan: Plan) -> Text {
+  plan.held_back.map(name => "held      {held_text(name)}\n").join("")
+}
+
+fn left_out_lines(plan: Plan) -> Text {
+  plan.omissions.map(omission => "left out  {explanation(omission)}\n").join("")
+}
+
+fn note_line(note: Note?) -> Text {
+  about = note else return ""
+  "note      {about.name} ({bytes_text(about.text.size)})\n"
 }
 
 fn loan_text(loan: Loan) -> Text {
