@@ -98,13 +98,13 @@ fn fill(draft: io.Folder, source: Archive, plan: Plan, note: Note?) -> Losses {
     }
   }
 
-  if note is some(about) { write_note(draft, about) }
+  if note is some(about) { write_note(draft, about, folders) }
 
   // Folders come last, from the bottom up. Adding a name changes a folder's time, and its own mode
   // may not let us in.
   for folder in reverse folders {
     at = paths.join(folder.entry.at)
-    original = Permissions { metadata: folder.entry.metadata, acl: folder.acl }
+    original = folder.original()
     mode = if at.is_empty() {
       finish(draft, at, draft.handle, original)
     } else {
@@ -126,6 +126,8 @@ fn NewFolder.new(source: Archive, plan: Plan, entry: Entry) -> NewFolder {
   original = if entry.source.is_empty() { plan.layout.trench } else { entry.source }
   NewFolder { entry, acl: source.folder_acl(original, entry.metadata) }
 }
+
+fn NewFolder.original(self) -> Permissions { Permissions { metadata: @entry.metadata, acl: @acl } }
 
 spec fn was_made(entry: Entry) -> Bool {
   path = entry.at.join("/")
@@ -188,9 +190,14 @@ fn write_around_holes(to: io.File, at: Int, chunk: [u8]) {
   }
 }
 
-fn write_note(draft: io.Folder, note: Note) {
+// The note has no original, so it has nothing to lose, and isn't inspected.
+fn write_note(draft: io.Folder, note: Note, folders: [NewFolder]) {
+  require folders.size > 0
+
   to = draft.create_new(note.name, replacing: none, mode: 0o600)
   to.write_at(0, note.text)
+  wanted = modes.for_note(folders.map(folder => folder.original()), file_details.metadata_of(to))
+  _ = finish(draft, note.name, to.handle, wanted)
   to.close()
 }
 

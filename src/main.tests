@@ -1338,3 +1338,57 @@ test "a note that can't be written fails the copy" with scenarios {
     expect run_command(copy_trench).exit_code == 0
   })
 }
+
+test "the note is new and has 0644 whatever the umask, and the top stays as it was" with scenarios {
+  mode = each(0o755, 0o555, 0o3777)
+  with_tree(["dig/t/a: one"], () => {
+    set_mode("dig/t", mode)
+    set_time("dig/t", FileTime.from_seconds(1))
+    umask = each(0, 0o077)
+    main_host().edit_disk(disk => disk.default_umask = umask)
+    make(["before: "])
+    expect run_command("{copy_trench} --note").exit_code == 0
+    make(["after: "])
+
+    made = metadata("out/t/ABOUT.txt")
+    expect made.mode == 0o644
+    expect metadata("before").modified.seconds <= made.modified.seconds
+    expect made.modified.seconds <= metadata("after").modified.seconds
+    expect metadata("out/t").mode == mode and metadata("out/t").modified == FileTime.from_seconds(1)
+  })
+}
+
+test "only those who may see into every folder may read the note" with scenarios {
+  (top, graves, group, expected) = each(
+    (0o700, 0o755, 0, (0o600, 0)),
+    (0o755, 0o700, 0, (0o600, 0)),
+    (0o755, 0o714, 0, (0o600, 0)),
+    (0o755, 0o705, 50, (0o604, 50)),
+    (0o755, 0o750, 50, (0o640, 50)),
+    (0o750, 0o750, 50, (0o600, 0)),
+    (0o755, 0o755, 50, (0o644, 0)),
+  )
+  with_tree(["dig/t/graves/smith -> gone"], () => {
+    set_owner("dig/t/graves", 0, group)
+    set_mode("dig/t/graves", graves)
+    set_mode("dig/t", top)
+    expect run_command("{copy_trench} --note").stderr == ""
+    made = metadata("out/t/ABOUT.txt")
+    expect (made.mode, made.group) == expected
+  })
+}
+
+test "the warnings don't count the note" with scenarios {
+  with_tree(["dig/t/"], () => {
+    set_owner("dig/t", 1000, 50)
+    set_mode("dig/t", 0o750)
+    give_up_root()
+    narrowed = line_about("narrowed the permissions", ["."])
+    expect run_command("{copy_trench} --note").stderr == narrowed
+    expect metadata("out/t/ABOUT.txt").mode == 0o600
+
+    main_host().edit_disk(disk => disk.fixed_mode = 0o711)
+    expect run_command("{copy_trench} --note --name fixed").stderr
+      == narrowed + line_about("the disk didn't keep the mode", ["."])
+  })
+}

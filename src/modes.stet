@@ -1,6 +1,6 @@
 // Which mode a copy gets.
 import unix { Metadata }
-import ./permissions { Permissions }
+import ./permissions { Acl, Permissions }
 
 const set_user_id: u16 = 0o4000
 const set_group_id: u16 = 0o2000
@@ -62,6 +62,48 @@ pub fn narrow(mode: u16, original: Permissions, made: Permissions) -> u16 {
 
   both = mode & (mode >> 3) & 0o007
   owner_only | (both << 3) | both
+}
+
+// The note names and counts what's in the copy's `folders`, so it may only be read by those who may
+// list and enter them all. Returns the group, mode and ACL for that, with the rest of `written`.
+pub fn for_note(folders: [Permissions], written: Metadata) -> Permissions {
+  require folders.size > 0
+
+  closed = folders.filter(folder => not is_open_to_all(folder))
+  group = (closed.first() else folders[0]).metadata.group
+  acl = closed.first()?.acl else Acl.absent
+  are_alike = closed.all(folder => folder.metadata.group == group and folder.acl == acl)
+  var mode = 0o600
+  if are_alike and closed.all(has_acl_fit_for_note) {
+    if closed.all(admits_group) { mode += 0o040 }
+    if closed.all(admits_others) { mode += 0o004 }
+  }
+
+  Permissions { metadata: Metadata { ..written, group, mode }, acl }
+}
+
+fn admits_group(folder: Permissions) -> Bool { (folder.metadata.mode & 0o050) == 0o050 }
+
+fn admits_others(folder: Permissions) -> Bool { (folder.metadata.mode & 0o005) == 0o005 }
+
+fn is_open_to_all(folder: Permissions) -> Bool {
+  admits_group(folder) and admits_others(folder) and match folder.acl {
+    :absent => true
+    :present(acl) => permissions.rights_in(acl).all(given => (given & 0o5) == 0o5)
+    :unknown => false
+  }
+}
+
+// Whether a folder's ACL, if it were put on the note, would admit nobody whom the folder doesn't.
+// Each entry has to allow both listing and entering, or neither. The mask has to allow both, since
+// Linux ignores an ACL whose mask is empty.
+fn has_acl_fit_for_note(folder: Permissions) -> Bool {
+  match folder.acl {
+    :absent => true
+    :present(acl) =>
+      admits_group(folder) and permissions.rights_in(acl).all(given => (given & 0o5) is 0 | 0o5)
+    :unknown => false
+  }
 }
 
 // What a mode with no ACL allows someone other than the owner, who is or isn't in the file's group.

@@ -24,6 +24,14 @@ pub fn acl_of(file: OpenFile) -> Acl {
   }
 }
 
+// The rights in each entry of an ACL. After a version of 4 bytes, each has 2 for its tag, 2 for its
+// rights and 4 for its user or group.
+pub fn rights_in(acl: [u8]) -> List<u8> {
+  var rights = List<u8>()
+  for at in 6..acl.size by 8 { rights.push(acl[at]) }
+  rights
+}
+
 // Stops a new folder from handing down the ACL that it inherited. If that fails, `pass_on` still
 // finds the ACL on each thing that it's handed to.
 pub fn remove_default_acl(folder: io.Folder) {

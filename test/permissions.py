@@ -55,8 +55,8 @@ def give_up_chown():
     assert ctypes.CDLL(None).prctl(PR_CAPBSET_DROP, CAP_CHOWN, 0, 0, 0) == 0
 
 
-def copy(may_chown=True, archive="dig"):
-    command = [os.environ["PROGRAM"], "dig/t", "--archive", archive, "--into", "out"]
+def copy(may_chown=True, archive="dig", options=()):
+    command = [os.environ["PROGRAM"], "dig/t", "--archive", archive, "--into", "out", *options]
     run = subprocess.run(
         command, capture_output=True, text=True, preexec_fn=None if may_chown else give_up_chown
     )
@@ -149,6 +149,43 @@ def random_permissions(rng):
         assert acl_of(made, DEFAULT) is None, made
 
 
+def the_note_is_for_those_who_see_every_folder():
+    shared = acl(0o750, 0, [(USER, COLLEAGUE, 5)])
+    make("dig/t/", 0o755, 0, acl(0o755, 5, [(USER, COLLEAGUE, 7)]))
+    os.setxattr("out", DEFAULT, acl(0o775, 5, [(USER, STRANGER, 7)]))
+    assert copy(options=["--note", "--name", "open"]) == ""
+    assert permissions("out/open/ABOUT.txt") == (0o644, 0, None)
+
+    make("dig/t/graves/", 0o750, DIGGERS, shared)
+    assert copy(options=["--note"]) == ""
+    assert permissions("out/t/ABOUT.txt") == (0o640, DIGGERS, acl(0o640, 0, [(USER, COLLEAGUE, 5)]))
+
+
+def random_note(rng):
+    groups = [0, DIGGERS]
+
+    def rights():
+        return rng.choice([0, 5, 5, rng.randrange(8)])
+
+    def style():
+        mode = 0o700 | rights() << 3 | rights()
+        named = [(USER, COLLEAGUE, rights()), (GROUP, DIGGERS, rights())]
+        return mode, rng.choice(groups), rng.choice([None, acl(mode, rights(), named)])
+
+    usual = style()
+    folders = ["dig/t/", "dig/t/sub/", "dig/plans/", "dig/plans/old/"]
+    for folder in folders:
+        make(folder, *rng.choice([usual] * 4 + [(0o755, 0, None)] * 2 + [style()]))
+    os.symlink("../plans/old", "dig/t/plans")
+    os.setxattr("out", DEFAULT, acl(0o775, 5, [(USER, STRANGER, 7)]))
+    copy(may_chown=rng.random() < 0.5, options=["--note"])
+
+    for person in itertools.product([COLLEAGUE, STRANGER], [[], [0], [DIGGERS], groups]):
+        assert not may("out/t/ABOUT.txt", *person, 1) and not may("out/t/ABOUT.txt", *person, 2)
+        if may("out/t/ABOUT.txt", *person, 4):
+            assert all(may(folder, *person, 5) for folder in folders), person
+
+
 def skip(why):
     with open(os.environ["SKIP_FILE"], "w") as file:
         file.write(why)
@@ -175,7 +212,13 @@ except OSError as error:
         raise
     skip("this disk has no ACLs")
 
-for case in [all_can_be_kept, the_group_cannot_be_kept, the_trench_is_the_whole_archive]:
+for case in [
+    all_can_be_kept,
+    the_group_cannot_be_kept,
+    the_trench_is_the_whole_archive,
+    the_note_is_for_those_who_see_every_folder,
+]:
     in_new_folder(case.__name__, case)
 for seed in range(200):
     in_new_folder(f"seed-{seed}", lambda: random_permissions(random.Random(seed)))
+    in_new_folder(f"note-{seed}", lambda: random_note(random.Random(seed)))
