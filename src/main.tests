@@ -1392,3 +1392,87 @@ test "the warnings don't count the note" with scenarios {
       == narrowed + line_about("the disk didn't keep the mode", ["."])
   })
 }
+
+test "after a kill, a power cut or a disk error, a copy has its whole note" with scenarios {
+  with_tree(["dig/t/a: one"], () => {
+    var code = -1
+    simulate(() => { code = run_command("{copy_trench} --note").exit_code })
+    if code == 0 { power_loss() }
+
+    is_there = names_in("out").has("t")
+    if code == 0 { expect is_there }
+    if code == 2 { expect not is_there }
+    if is_there {
+      expect tree("out/t") == ["ABOUT.txt: Copied from t.\nIn all: 1 file (3 bytes).\n", "a: one"]
+    }
+  })
+}
+
+test "a note is previewed, made, and then copied like any other file" with scenarios {
+  lines: List<Text> = [
+    "dig/plans/site.pdf: plan\n",
+    "dig/t/burials.csv: grave,age\n1,40\n",
+    "dig/t/diary.txt: day\n",
+    "dig/t/finds/17.jpg: photo\n",
+    "out/.keep: ",
+  ]
+  with_tree(lines, () => {
+    expect run_command("{copy_trench} --note --preview") == CommandResult {
+      stdout: """
+        copy      burials.csv (15 bytes)
+        copy      diary.txt (4 bytes)
+        copy      finds/
+        copy      finds/17.jpg (6 bytes)
+        note      ABOUT.txt (53 bytes)
+        Would make out/t: 3 files (25 bytes), 1 folder.
+
+        """,
+    }
+
+    for_review = "{copy_trench} --name for-review"
+    expect run_command("{for_review} --hold dig/t/burials.csv --note") == CommandResult {
+      stdout: """
+        held      t/burials.csv
+        note      ABOUT.txt (66 bytes)
+        Made out/for-review: 2 files (10 bytes), 1 folder, 1 held back.
+
+        """,
+    }
+
+    expect run_command("{for_review} --note") == refusal(`"out/for-review": it already exists`)
+    expect run_command(copy_trench)
+      == CommandResult { stdout: "Made out/t: 3 files (25 bytes), 1 folder.\n" }
+    expect run_command("out --archive out --into dig/plans --preview") == CommandResult {
+      stdout: """
+        copy      .keep (0 bytes)
+        copy      for-review/
+        copy      for-review/ABOUT.txt (66 bytes)
+        copy      for-review/diary.txt (4 bytes)
+        copy      for-review/finds/
+        copy      for-review/finds/17.jpg (6 bytes)
+        copy      t/
+        copy      t/burials.csv (15 bytes)
+        copy      t/diary.txt (4 bytes)
+        copy      t/finds/
+        copy      t/finds/17.jpg (6 bytes)
+        Would make dig/plans/out: 7 files (101 bytes), 4 folders.
+
+        """,
+    }
+
+    expect run_command("dig --archive dig --into out --why --note") == CommandResult {
+      stdout: "note      ABOUT.txt (70 bytes)\nMade out/dig: 4 files (30 bytes), 3 folders.\n",
+    }
+
+    expect text_of("out/dig/ABOUT.txt")
+      == "Copied from the whole archive.\nIn all: 4 files (30 bytes), 3 folders.\n"
+  })
+}
+
+test "the note gives FOLDER's own path with escapes, and its size is in bytes" with scenarios {
+  with_tree([`dig/2026/côté\7/a.txt: a`], () => {
+    expect run_command(`'./dig/2026/../2026/côté\7/' --archive dig --into out --name c --note`)
+      == CommandResult { stdout: "note      ABOUT.txt (55 bytes)\nMade out/c: 1 file (1 byte).\n" }
+    expect text_of("out/c/ABOUT.txt") == "Copied from 2026/côté\\x5c7.\nIn all: 1 file (1 byte).\n"
+  })
+}
