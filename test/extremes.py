@@ -60,6 +60,16 @@ def many_rounds():
     ]
 
 
+def a_long_note():
+    os.makedirs("dig/lost")
+    for number in range(10_000):
+        os.symlink("x" * 100, f"dig/lost/{number}")
+    *left_out, note, _ = copy("lost", exit_code=1, options=["--note"]).splitlines()
+    assert note == f"note      ABOUT.txt ({os.path.getsize('out/lost/ABOUT.txt'):,} bytes)"
+    with open("out/lost/ABOUT.txt") as file:
+        assert file.read().splitlines()[1:-1] == left_out and len(left_out) == 10_000
+
+
 def far_more_hops_than_the_kernel_follows():
     os.makedirs("dig/hops")
     os.makedirs("dig/chain")
@@ -130,6 +140,7 @@ write("dig/plan")
 many_files()
 many_holds()
 many_rounds()
+a_long_note()
 far_more_hops_than_the_kernel_follows()
 paths_longer_than_the_kernel_takes()
 the_longest_link_that_the_kernel_takes()

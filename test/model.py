@@ -201,7 +201,26 @@ def check(holds):
                 assert original.read() == copy.read(), path
             inodes.add((old.st_ino, new.st_ino))
     assert len(inodes) == len({old for old, _ in inodes}) == len({new for _, new in inodes})
+    check_note(holds, run, why_lines(firsts, kept) + report[len(held_back):])
     shutil.rmtree("moved")
+
+
+def check_note(holds, plain, lines):
+    """Compares a copy that has a note with the `plain` run's, which is in moved/."""
+    *report, last = plain.stdout.splitlines()
+    lines = ["Copied from all/t.", *lines, last.replace("Made out/t:", "In all:")]
+    text = "".join(f"{line}\n" for line in lines).encode()
+
+    run = run_with(holds, "--note")
+    assert (run.returncode, run.stderr) == (plain.returncode, plain.stderr), run
+    assert run.stdout.splitlines() == [*report, f"note      ABOUT.txt ({len(text):,} bytes)", last]
+    with open("out/t/ABOUT.txt", "rb") as note:
+        assert note.read() == text
+
+    is_private = any(os.lstat(path).st_mode == stat.S_IFDIR | 0o700 for path in tree("moved"))
+    assert os.stat("out/t/ABOUT.txt").st_mode == stat.S_IFREG | (0o600 if is_private else 0o644)
+    assert tree("out/t") == {"out/t/ABOUT.txt", *(f"out/t{path[5:]}" for path in tree("moved"))}
+    shutil.rmtree("out/t")
 
 
 def check_holds(rng):
@@ -216,6 +235,7 @@ def check_holds(rng):
     check(holds)
 
 
+os.umask(0o022)
 for seed in range(300):
     os.mkdir(f"case-{seed}")
     os.chdir(f"case-{seed}")
