@@ -75,6 +75,12 @@ fn fill(draft: io.Folder, source: Archive, plan: Plan, note: Note?) -> Losses {
     every i in 1..plan.entries.size { was_made(plan.entries[i]) }
   }
 
+  claim if succeeds and note is some(about) {
+    any write_note(_, written, _) returned _ { written == about }
+  }
+
+  claim if note is none { write_note never called }
+
   var buffer = List.filled(chunk_size, u8(0)), lost = Losses {}
   var folders: List<NewFolder> = [NewFolder(source, plan, plan.entries[0])]
   for entry in plan.entries[1..] {
@@ -193,6 +199,11 @@ fn write_around_holes(to: io.File, at: Int, chunk: [u8]) {
 // The note has no original, so it has nothing to lose, and isn't inspected.
 fn write_note(draft: io.Folder, note: Note, folders: [NewFolder]) {
   require folders.size > 0
+
+  // It's a new file, which holds the note's text and no more.
+  claim before io.Folder.create_new(_, at, _, _, _) { at == note.name }
+  claim before io.File.write_at(_, at, bytes) { at == 0 and bytes == note.text.bytes }
+  claim if succeeds { io.File.write_at returned _ and io.File.close returned _ }
 
   to = draft.create_new(note.name, replacing: none, mode: 0o600)
   to.write_at(0, note.text)

@@ -76,6 +76,21 @@ fn run(options: Options) -> u8 {
     any Plan.of(_) returned planned { planned == built }
   }
 
+  // There's a note just when it's asked for. It's about the plan that's built, and the report is
+  // about that note.
+  claim before build.make_copy(_, built, noted, _, _) {
+    (noted is not none) == options.note
+      and if noted is some(about) {
+        any report.note_text(described, _) returned text {
+          described == built and text == about.text
+        }
+      }
+  }
+
+  claim before report.outcome(_, _, reported, _) {
+    any build.make_copy(_, _, noted, _, _) returned _ { noted == reported }
+  }
+
   // Success is only reported for a copy that has its name, with nothing left out.
   claim if succeeds and result == 0 {
     (options.preview

@@ -68,6 +68,17 @@ pub fn narrow(mode: u16, original: Permissions, made: Permissions) -> u16 {
 // list and enter them all. Returns the group, mode and ACL for that, with the rest of `written`.
 pub fn for_note(folders: [Permissions], written: Metadata) -> Permissions {
   require folders.size > 0
+  claim result.metadata.mode is 0o600 | 0o604 | 0o640 | 0o644
+  claim if (every folder in folders { folder.metadata.mode == 0o755 and folder.acl is :absent }) {
+    result.metadata.mode == 0o644 and result.acl is :absent
+  }
+
+  // Nobody learns from it what's in a folder that shuts them out, whichever groups they're in.
+  claim every folder in folders {
+    if folder.acl is :absent { reveals_nothing(result, folder) }
+  }
+
+  claim if (any folder in folders { folder.acl is :unknown }) { result.metadata.mode == 0o600 }
 
   closed = folders.filter(folder => not is_open_to_all(folder))
   group = (closed.first() else folders[0]).metadata.group
@@ -104,6 +115,18 @@ fn has_acl_fit_for_note(folder: Permissions) -> Bool {
       admits_group(folder) and permissions.rights_in(acl).all(given => (given & 0o5) is 0 | 0o5)
     :unknown => false
   }
+}
+
+// Whether all who may read `note` may list and enter `folder`, which has no ACL.
+spec fn reveals_nothing(note: Permissions, folder: Permissions) -> Bool {
+  shows = note.metadata.mode
+  allows = folder.metadata.mode
+  (allows & 0o055) == 0o055
+    or (shows & 0o077) == 0
+    or (note.acl is :absent
+      and note.metadata.group == folder.metadata.group
+      and ((shows & 0o070) == 0 or (allows & 0o050) == 0o050)
+      and ((shows & 0o007) == 0 or (allows & 0o005) == 0o005))
 }
 
 // What a mode with no ACL allows someone other than the owner, who is or isn't in the file's group.
