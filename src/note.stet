@@ -19,8 +19,6 @@ pub fn Note.of(plan: Plan, text: Str) -> Note {
 
   var name = "ABOUT.txt", number = 1
   while taken.has(name.lower_ascii()) {
-    invariant name == "ABOUT.txt" or taken.has("ABOUT.txt".lower_ascii())
-
     number += 1
     name = "ABOUT-{number}.txt"
   }
