@@ -3,7 +3,7 @@
 Copies one folder of a heavily linked archive so that it stands alone. For Linux.
 
     standalone FOLDER --archive ARCHIVE --into DESTINATION [--name NAME]
-               [--hold PATH]... [--why] [--preview]
+               [--hold PATH]... [--why] [--note] [--preview]
 
 The copy appears in the existing folder DESTINATION, in one rename, and never replaces anything.
 Hard links stay shared, and modes, times and holes carry over. What happens to a symbolic link
@@ -54,6 +54,32 @@ Links in FOLDER borrow in round 1, links in what those borrowed in round 2, and 
 listed in the earliest round that borrows it, with that round's first link to it, unless it's inside
 a folder that's borrowed by then. The counts are of the copy's files at or below the target, and
 hard links count once there. In these lines and the `held` ones, paths start at the top of ARCHIVE.
+
+## A note for your colleague
+
+`--note` puts a plain text file, `ABOUT.txt`, at the top of the copy:
+
+    Copied from trench-1.
+    why       plans/ (1 file, 5 bytes) for trench-1/plans
+    left out  trench-1/everything -> ..: refused, it leads back up to the whole archive
+    In all: 2 files (8 bytes), 3 folders, 1 symbolic link, 1 borrowed in _borrowed, 3 held back, 1 left out.
+
+It has the `why` lines, even without `--why`, and the report's `left out` lines and totals, but no
+`held` lines. **Read the `left out` lines before you send it.** They say where a broken or refused
+link led, which may be a path beyond the archive or in a held folder.
+
+The preview and the real run both print one more line, just before the totals:
+
+    note      ABOUT.txt (265 bytes)
+
+- If the copy has its own `ABOUT.txt`, in upper or lower case, the note is `ABOUT-2.txt`, and so on.
+  To replace an earlier copy's note, `--hold` it.
+- It's dated when it's made, and neither the totals nor the warnings count it. If it can't be
+  written, the copy fails.
+- Where the folders have 0755, it has 0644. It names and counts what's in them, so nobody else may
+  read it unless they may list and enter them all. With a 0750 folder it has 0640 and that folder's
+  group, and any ACL comes along too. It has 0600 if a folder has 0700, or if the folders that shut
+  someone out differ in their groups or ACLs.
 
 ## Permissions
 
@@ -164,6 +190,12 @@ failed every run would keep these rules too, so that a good run succeeds is only
   original and its copy. It's narrowed only if one of those differs or can't be read. A file also
   loses set-user-ID just when the owner differs, and set-group-ID just when the group does. Reading
   and setting groups, ACLs, modes and times, and the warnings about them, are only tested.
+- **The note is made just when it's asked for,** and holds the text whose size the real run's report
+  is given. Its name is `ABOUT.txt` unless the copy has that, and is never one that the copy has,
+  even ignoring ASCII case. Its wording, its date and the `note` line are only tested.
+- **The mode that's chosen for the note** is 0644 if every folder has 0755 and no ACL. It lets in
+  nobody whom a folder with no ACL shuts out. Folders with ACLs, and setting the mode, are only
+  tested.
 - **The search for holes** only skips zeros. That it finds the holes, and that the rest is written
   in the right place, are only tested.
 - **The draft** and its folders are made with mode 0700, and its files with 0600. It's renamed at
@@ -192,11 +224,13 @@ failed every run would keep these rules too, so that a good run succeeds is only
 - On a simulated disk too: the warnings, against a model, with fixed modes and ext4's range of
   times; a disk that refuses a group or an ACL, or only pretends to set it; and ACLs that can't be
   read.
-- On a real disk, when run as root: 200 random sets of groups, ACLs and default ACLs, against a
-  model of what Linux lets each person do.
+- On a simulated disk too: the note, with a full disk, kills, power cuts and disk errors.
+- On a real disk, when run as root: 200 random sets of groups, ACLs and default ACLs, and 200 more
+  for the note, against a model of what Linux lets each person do.
 - On a real disk: holes, 300 random archives against a model in which the kernel resolves the links,
-  with and without `--hold` and `--why`, a chain of 10,000 links, 5,000 PATHs, 2,000 rounds of
-  borrowing, paths over 4,096 bytes, the longest link, SIGTERM and SIGHUP.
+  with and without `--hold`, `--why` and `--note`, a chain of 10,000 links, 5,000 PATHs, 2,000
+  rounds of borrowing, a note of 10,000 lines, paths over 4,096 bytes, the longest link, SIGTERM and
+  SIGHUP.
 - Real mounts, and real disks that ignore case, aren't tested.
 
 ## The code
@@ -206,7 +240,7 @@ src/rules.stet to judge them. src/plan.stet turns that into a list, which src/bu
 src/report.stet prints. All contents are read through src/archive.stet.
 src/held.stet finds what's held, before the survey, and src/loans.stet works out the `why` lines.
 src/permissions.stet passes on groups and ACLs, src/modes.stet chooses each mode, and
-src/losses.stet counts what wasn't kept.
+src/losses.stet counts what wasn't kept. src/note.stet names the note.
 
 The main claims are on `Held.of`, `Survey`, `Survey.of` and `Plan.of`. Their terms are defined at the
 ends of those files, and their lemmas are in src/proofs.
