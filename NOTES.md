@@ -83,3 +83,5 @@
   out because its new text would be too long has still borrowed its target, and may be named.
 - An `ABOUT.txt` of the trench's own that's held or left out leaves its name free for the note.
 - The top of the copy keeps the trench's mode and times, even though the note is added to it.
+- The note also has 0600 if it can't be given the group or ACL that it needs, if a folder's ACL is
+  unknown, or if one lets someone list a folder but not enter it, or the reverse.
