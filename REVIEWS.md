@@ -1,0 +1,56 @@
+# Reviews
+
+## 2027-01-06, of 77ed6d5
+
+One small bug. I found no way to get something held or beyond the archive into a copy, and no wrong
+link or false note.
+
+**Tried,** with the built program on ext4 and tmpfs:
+- Every byte as a name, in a link, in FOLDER, in DESTINATION and in `--hold`.
+- 2,500 random archives with mixed owners and modes, without root's privileges. About half were
+  refused, for an unreadable trench or a bad PATH. The rest matched their previews, had working
+  links, gained no mode bit and had nothing held.
+- 1,500 runs while a folder was being swapped with links to something held or beyond the archive.
+- A copy of a copy, two runs at once, `nohup`, a limit on file size, and 64 open files at most.
+- 100,000 borrowed files (16 s), 64,000 hard links to one file, and 1,200 nested folders.
+
+Not tried: real mounts, disks that ignore case, and NFS or SMB. ACLs were only read in the code.
+
+### Bugs
+
+1. **Every folder's access time is lost, with no warning** (minor).
+
+       mkdir -p dig/t/sub out; echo x > dig/t/sub/f
+       touch -d 2001-01-01 dig/t/sub/f dig/t/sub dig/t
+       standalone dig/t --archive dig --into out
+       stat -c '%n %x' out/t out/t/sub out/t/sub/f
+
+   All three should say 2001, as they do after `cp -a`. SPEC.md says that times carry over, and the
+   test "modes and times carry over, even for read-only folders" expects it of a folder's access
+   time. On ext4 with the usual `relatime`, the file says 2001, but both folders give the time of
+   the run. The exit code is 0. Modified times are right.
+
+### For the owner to decide
+
+Each is a gap that README.md or NOTES.md names. I saw each one, and it could hurt.
+
+1. **A private folder above the trench doesn't protect the copy.** With `dig/priv` at 0700,
+   `dig/priv/t` at 0755 and a 0644 file in it, the copy has 0755 and 0644, so anyone who can reach
+   DESTINATION may now read the file. So too for a file borrowed from a 0700 archive. Rule 7 only
+   counts a thing's own permissions. Should there be a warning?
+2. **A file that's moved during the survey can go missing silently.** I moved `t/z/find.jpg` to
+   `t/a/` while 60,000 files in `t/m` were being surveyed. It was in the trench throughout, but was
+   in neither the copy nor the report, and the exit code was 0. Should a folder that changes fail
+   the run, as a file does?
+3. **The note can name what's in a held folder.** With `--hold dig/burials` and a broken link to
+   `../burials/smith-john/gone.jpg`, ABOUT.txt gives that path, and the archive's absolute path too.
+   A link that's broken or leads beyond the archive can't itself be held (exit code 2), so its line
+   can only be kept out by removing the link or holding its whole folder.
+4. **A hard link that's made in a held folder during a run holds nothing.** The file's name in the
+   trench was copied.
+5. **A file that's written through a memory mapping is copied torn,** with exit code 0. The two ends
+   of a 200 MB file came from different moments.
+6. **Two kinds of input are slow.** 400 nested folders of 20 letters took 93 s, where 200 took 0.2 s.
+   A 40 GB file that's all hole but its end took 12 s, so 1 TB would take about five minutes.
+7. **A sparse file with room reserved past its end has its holes filled.** One with 4 KB of data in
+   64 MB took the whole 64 MB in the copy.
