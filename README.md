@@ -163,43 +163,53 @@ It takes about 1 KB of memory for each name, and 330,000 names took under 20 sec
 
 ## How far it's checked
 
-**Proved,** whatever the disk answers. Each item also says where its proof stops. A program that
-failed every run would keep these rules too, so that a good run succeeds is only tested.
-- **Nothing goes missing silently.** Each folder that's copied whole was listed, and every name in
-  its listing is in the plan, or is listed as held back or as left out. No entry of that plan is
-  skipped, and exit code 0 needs nothing to be left out. That a thing is only left out for a good
-  reason, and the report's wording, are only tested.
-- **Nothing held is in the plan.** No entry is at or below where a PATH led, or has the disk and
-  inode of a file or folder that was found there. Every folder there was listed, and each of its
-  names looked at. Finding where a PATH leads, and refusing a bad one, are only tested.
-- **A name is only held back** if it was seen to be held, or is a link to something that was. That
-  nothing is taken for a held file's hard link unless it is one, and that all the rest is still
-  borrowed, are only tested.
-- **Every link that's kept leads to its target.** The target is the one that the resolver gave, is
-  in the archive, and is a file or a folder of the plan. The link's text spells a route to it that
-  never climbs out of the copy, and fits in 4,095 bytes. That the resolver finds where a link really
-  ends, and that Linux reads the text as that route, are only tested.
-- **The whole dig is never dragged in.** No folder above the trench is copied whole, however the
-  links are chained, and no link borrows a folder that it's in. This compares paths. That the survey
-  ends, and borrows no more than the links need, is only tested.
-- **No file is copied twice.** Two names become hard links just when their disk, inode, size,
-  modified time and change time are all the same. Making the same bytes is only tested.
-- **Names never clash.** `_borrowed` gets a name that the trench doesn't have, even ignoring ASCII
-  case. No two entries of the plan have the same name, and each comes after the folder that it's in.
-- **The mode that's chosen lets nobody new in,** given the groups and ACLs that were read from the
-  original and its copy. It's narrowed only if one of those differs or can't be read. A file also
-  loses set-user-ID just when the owner differs, and set-group-ID just when the group does. Reading
-  and setting groups, ACLs, modes and times, and the warnings about them, are only tested.
-- **The note is made just when it's asked for,** and holds the text whose size the real run's report
-  is given. Its name is `ABOUT.txt` unless the copy has that, and is never one that the copy has,
-  even ignoring ASCII case. Its wording, its date and the `note` line are only tested.
-- **The mode that's chosen for the note** is 0644 if every folder has 0755 and no ACL. It lets in
-  nobody whom a folder with no ACL shuts out. Folders with ACLs, and setting the mode, are only
+**Proved,** whatever the disk answers. Each item also says where its proof stops. The *survey* is
+the first look through the folders, and the *plan* is the list of what to make, as a preview shows
+it. Three gaps are shared:
+- The rules are about what the survey saw. A file that's added or moved while it runs can be missed,
+  with no warning.
+- What's printed, and what the note says, are only tested. That includes every line and total.
+- A program that failed every run would keep these rules too. That a good run succeeds is only
   tested.
+
+The rules:
+- **Nothing goes missing silently.** Each folder that's copied whole was listed, and every name in
+  that listing is planned, held back or left out. Nothing in the plan is skipped, and the exit code
+  is 0 only if nothing is left out. That a thing is left out only for a good reason, and that the
+  report names it, are only tested.
+- **Nothing held is in the plan.** Nothing in it is at or below where a PATH led, or is another name
+  for a file or folder that was found there. Every folder there was listed, and each of its names
+  looked at. Finding where a PATH leads, and refusing a bad one, are only tested. The rule doesn't
+  cover the note, whose `left out` lines can give a path in a held folder.
+- **A name is only held back** if it was seen to be held, or is a link to something that was. It's
+  only tested that no other file is mistaken for a held one's hard link, and that all the rest is
+  still borrowed.
+- **Every link that's kept leads to its target,** which is in the archive, and is a file or a folder
+  of the plan. The link's new text never climbs out of the copy, and fits in 4,095 bytes. Finding
+  where the original link really ends, and that Linux reads the new text as meant, are only tested.
+- **The whole dig is never dragged in.** No folder above the trench is copied whole, however the
+  links are chained, and no link borrows a folder that it's in. This goes by paths, so recognizing a
+  second mount of such a folder is only tested. So is that the survey ends, and borrows no more than
+  the links need.
+- **No file is copied twice.** Two names become hard links just when their disk, inode, size,
+  modified time and change time are all the same. That the copy has the same bytes is only tested.
+- **Names never clash.** `_borrowed` gets a name that the trench doesn't have, even ignoring ASCII
+  case. No two things in the plan have the same path, and each comes after the folder that it's in.
+- **The mode that's chosen lets nobody new in,** going by the original's own mode, group and ACL.
+  **The folders above FOLDER don't count,** so a file that only they kept private may be open to
+  others in the copy. A mode is narrowed only if the copy's group or ACL differs, or an ACL can't be
+  read. A file also loses set-user-ID just when its owner differs, and set-group-ID just when its
+  group does. Reading and setting groups, ACLs, modes and times are only tested.
+- **The note is made just when it's asked for,** and its text is the one that the report measures.
+  The name that's chosen is `ABOUT.txt` unless the copy has that, and is never one that the copy
+  has, even ignoring ASCII case. That the note is true of the copy, and its date, are only tested.
+- **The mode that's chosen for the note** is 0644 if every folder in the copy has 0755 and no ACL.
+  If one of their originals has no ACL and shuts someone out, so does that mode. Gathering those
+  folders, those with ACLs, and setting the mode are only tested.
 - **The search for holes** only skips zeros. That it finds the holes, and that the rest is written
   in the right place, are only tested.
-- **The draft** and its folders are made with mode 0700, and its files with 0600. It's renamed at
-  most once, after the steps that fill it and sync it have both succeeded.
+- **The unfinished copy starts out private.** Its folders are made with mode 0700, and its files
+  with 0600. It's renamed at most once, after the steps that fill it and sync it have succeeded.
 - **A preview** makes no call that changes a file.
 - **No index, size or offset** in the program's own code can go out of range and crash it.
 
@@ -209,7 +219,7 @@ failed every run would keep these rules too, so that a good run succeeds is only
 - A file that's replaced or changed while it's being copied fails the run, as does a name that the
   survey sees as two kinds of thing. A change is known by the file's size and times, so one that
   leaves even its change time as it was, as a write through a memory mapping can, goes unnoticed.
-- A name that already exists in the draft, as on a disk that ignores case, fails the run.
+- A name that's already in the unfinished copy, as on a disk that ignores case, fails the run.
 - Each item's group, ACL, mode and modified time are read back from the destination. A disk that
   reports one thing and stores another goes unnoticed.
 - Nothing can be written outside DESTINATION.
@@ -218,7 +228,8 @@ failed every run would keep these rules too, so that a good run succeeds is only
 - On a simulated disk: hard links, modes, owners, times and the explanations; look-alike files on
   different disks; a second mount of the trench; an archive that ignores case; a destination that
   ignores case or has no links; and a swapped link, a replaced name, a second run, a look at the
-  draft, Ctrl-C, a kill, a power cut or a disk error at each file operation of a small copy.
+  unfinished copy, Ctrl-C, a kill, a power cut or a disk error at each file operation of a small
+  copy.
 - On a simulated disk too: the `held` and `why` lines, and a name that's swapped for a symbolic or
   hard link to something held, at each file operation of a small copy.
 - On a simulated disk too: the warnings, against a model, with fixed modes and ext4's range of
