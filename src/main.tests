@@ -1476,3 +1476,45 @@ test "the note gives FOLDER's own path with escapes, and its size is in bytes" w
     expect text_of("out/c/ABOUT.txt") == "Copied from 2026/côté\\x5c7.\nIn all: 1 file (1 byte).\n"
   })
 }
+
+test "the note doesn't say where a link that's left out led, but the report does" with scenarios {
+  lines: List<Text> = [
+    "dig/burials/grave-12/",
+    "dig/burials/latest -> grave-12/dna.csv",
+    "dig/burials/letter -> /here/private/letter",
+    "dig/locked/f: one",
+    "dig/t/circle -> circle",
+    "dig/t/latest -> ../burials/latest",
+    "dig/t/letter -> ../burials/letter",
+    "dig/t/locked -> ../locked/f",
+    "dig/t/page -> letter/1",
+    "dig/t/photo -> ../burials/grave-12/gone.jpg",
+    "dig/t/pipe|",
+    "dig/t/to-pipe -> /here/dig/t/pipe",
+    "dig/t/up -> ../burials/grave-12/../..",
+    "private/letter: dear",
+  ]
+  with_tree(lines, () => {
+    set_mode("dig/locked", 0)
+    run = run_command("{copy_trench} --note {each("--hold dig/burials", "")}")
+    expect text_of("out/t/ABOUT.txt") == """
+      Copied from t.
+      left out  t/circle: broken, it leads nowhere
+      left out  t/latest: broken, it leads nowhere
+      left out  t/letter: refused, it leads beyond the archive
+      left out  t/locked: it can't be followed
+      left out  t/page: broken, it leads nowhere
+      left out  t/photo: broken, it leads nowhere
+      left out  t/pipe: it's a pipe, a socket or a device
+      left out  t/to-pipe: it leads to t/pipe, which couldn't be copied
+      left out  t/up: refused, it leads back up to the whole archive
+      In all: 0 files (0 bytes), 9 left out.
+
+      """
+    expect run.stdout.lines()[1..3] == [
+      "left out  t/latest -> ../burials/latest: broken, /here/dig/burials/grave-12/dna.csv doesn't exist",
+      "left out  t/letter -> ../burials/letter: refused, it leads beyond the archive, to /here/private/letter",
+    ]
+    expect run.stdout.contains("note      ABOUT.txt ({metadata("out/t/ABOUT.txt").size} bytes)")
+  })
+}
