@@ -3,6 +3,7 @@
 the kernel resolves the links."""
 import os
 import random
+import re
 import shutil
 import stat
 import subprocess
@@ -201,8 +202,27 @@ def check(holds):
                 assert original.read() == copy.read(), path
             inodes.add((old.st_ino, new.st_ino))
     assert len(inodes) == len({old for old, _ in inodes}) == len({new for _, new in inodes})
-    check_note(holds, run, why_lines(firsts, kept) + report[len(held_back):])
+    check_note(holds, run, why_lines(firsts, kept) + list(map(noted, in_order(dropped))))
     shutil.rmtree("moved")
+
+
+def noted(link):
+    """Returns the note's line for a link that's left out."""
+    target = final_target(link)
+    if not target:
+        why = "broken, it leads nowhere"
+    elif not within(target, "dig"):
+        why = "refused, it leads beyond the archive"
+    else:
+        why = f"refused, it leads back up to {shown(target[len('dig/'):]) or 'the whole archive'}"
+    return f"left out  {named(link)}: {why}"
+
+
+def check_gives_nothing_away(note, holds):
+    """However the note is worded, each path in it is in the archive, and in nothing that's held."""
+    public = {shown(path[len("dig/"):]) for path in tree("dig") - set(held_by(holds))}
+    for word in re.findall(r"(?:b c|\S)+", note):
+        assert "/" not in word or re.sub(r"(?<=.)[/:,.]$", "", word) in public, word
 
 
 def check_note(holds, plain, lines):
@@ -213,9 +233,11 @@ def check_note(holds, plain, lines):
 
     run = run_with(holds, "--note")
     assert (run.returncode, run.stderr) == (plain.returncode, plain.stderr), run
-    assert run.stdout.splitlines() == [*report, f"note      ABOUT.txt ({len(text):,} bytes)", last]
     with open("out/t/ABOUT.txt", "rb") as note:
-        assert note.read() == text
+        written = note.read()
+    check_gives_nothing_away(written.decode(), holds)
+    assert written == text
+    assert run.stdout.splitlines() == [*report, f"note      ABOUT.txt ({len(text):,} bytes)", last]
 
     is_private = any(os.lstat(path).st_mode == stat.S_IFDIR | 0o700 for path in tree("moved"))
     assert os.stat("out/t/ABOUT.txt").st_mode == stat.S_IFREG | (0o600 if is_private else 0o644)
