@@ -1,13 +1,7 @@
 # Notes
 
 ## Open questions about the spec
-- **What if the copy has an `ABOUT.txt` of its own,** as a copy of a copy does? Rules 4 and 5 keep
-  it, so the note is `ABOUT-2.txt`, and so on, as with `_borrowed`.
-- **Who may read the note if a folder isn't 0755?** It names and counts what's in the folders, so by
-  rule 7, only those who may list and enter them all. One private folder makes the note private.
-- **Should the note's `left out` lines say less than the report's?** Taken as no: a path isn't the
-  thing that it names, so rules 1 and 9 allow it. But the colleague then sees where a broken or
-  refused link led, as an absolute path, which may be beyond the archive or in a held folder.
+None.
 
 ## Rules that must always hold
 1. Nothing from beyond the archive I named ends up in the copy, even if someone swaps a link midway.
@@ -30,6 +24,8 @@
 12. What the note says is true of the copy that it's in, and the size that's printed is its real
     size.
 13. `--note` only adds the note and its line, and doesn't slow a run that doesn't give it.
+14. The note never gives a path in a held folder or beyond the archive, or says where the archive
+    is.
 
 ## Other rules
 - Extended attributes other than the ACL aren't copied, and nor is a symbolic link's group. A file

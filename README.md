@@ -61,16 +61,20 @@ hard links count once there. In these lines and the `held` ones, paths start at 
 
     Copied from trench-1.
     why       plans/ (1 file, 5 bytes) for trench-1/plans
-    left out  trench-1/everything -> ..: refused, it leads back up to the whole archive
+    left out  trench-1/everything: refused, it leads back up to the whole archive
     In all: 2 files (8 bytes), 3 folders, 1 symbolic link, 1 borrowed in _borrowed, 3 held back, 1 left out.
 
 It has the `why` lines, even without `--why`, and the report's `left out` lines and totals, but no
-`held` lines. **Read the `left out` lines before you send it.** They say where a broken or refused
-link led, which may be a path beyond the archive or in a held folder.
+`held` lines. It never gives a path in a held folder or beyond the archive, or says where the
+archive is. So its `left out` lines don't have a link's text, and three reasons say less:
+
+    left out  t/latest: broken, it leads nowhere
+    left out  t/letter: refused, it leads beyond the archive
+    left out  t/locked: it can't be followed
 
 The preview and the real run both print one more line, just before the totals:
 
-    note      ABOUT.txt (265 bytes)
+    note      ABOUT.txt (259 bytes)
 
 - If the copy has its own `ABOUT.txt`, in upper or lower case, the note is `ABOUT-2.txt`, and so on.
   To replace an earlier copy's note, `--hold` it.
@@ -157,6 +161,10 @@ It takes about 1 KB of memory for each name, and 330,000 names took under 20 sec
   times as they were, and the copy may then mix old and new bytes with no warning.
 - **Held folders are read once,** at the start. A file that's added to one after that, or moved
   about in one just as it's read, is held there, but its hard links elsewhere may not be.
+- **A link that's broken or leads beyond the archive can't itself be held.** To keep its name out of
+  the note, hold the folder that it's in.
+- **The permissions of folders above FOLDER don't protect the copy.** A file that only they kept
+  private may be open to whoever can reach DESTINATION.
 - **Only POSIX ACLs count.** A disk that doesn't offer them is taken to have no ACLs. Those of NFSv4
   and SMB are neither copied nor removed, so there a copy could let more people in.
 - **Paths over 4,095 bytes are very slow.** 500 nested folders of 20 letters take over a minute.
@@ -179,8 +187,8 @@ The rules:
   report names it, are only tested.
 - **Nothing held is in the plan.** Nothing in it is at or below where a PATH led, or is another name
   for a file or folder that was found there. Every folder there was listed, and each of its names
-  looked at. Finding where a PATH leads, and refusing a bad one, are only tested. The rule doesn't
-  cover the note, whose `left out` lines can give a path in a held folder.
+  looked at. Finding where a PATH leads, and refusing a bad one, are only tested. So is that the
+  note gives no path in a held folder.
 - **A name is only held back** if it was seen to be held, or is a link to something that was. It's
   only tested that no other file is mistaken for a held one's hard link, and that all the rest is
   still borrowed.
@@ -196,10 +204,9 @@ The rules:
 - **Names never clash.** `_borrowed` gets a name that the trench doesn't have, even ignoring ASCII
   case. No two things in the plan have the same path, and each comes after the folder that it's in.
 - **The mode that's chosen lets nobody new in,** going by the original's own mode, group and ACL.
-  **The folders above FOLDER don't count,** so a file that only they kept private may be open to
-  others in the copy. A mode is narrowed only if the copy's group or ACL differs, or an ACL can't be
-  read. A file also loses set-user-ID just when its owner differs, and set-group-ID just when its
-  group does. Reading and setting groups, ACLs, modes and times are only tested.
+  A mode is narrowed only if the copy's group or ACL differs, or an ACL can't be read. A file also
+  loses set-user-ID just when its owner differs, and set-group-ID just when its group does.
+  Reading and setting groups, ACLs, modes and times are only tested.
 - **The note is made just when it's asked for,** and its text is the one that the report measures.
   The name that's chosen is `ABOUT.txt` unless the copy has that, and is never one that the copy
   has, even ignoring ASCII case. That the note is true of the copy, and its date, are only tested.

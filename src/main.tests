@@ -1282,7 +1282,7 @@ test "the note says what's borrowed and left out, and the report gains one line"
   with_tree(lines, () => {
     options = "--hold dig/burials --hold dig/plans/drafts {each("", "--why")}"
     command = "dig/trench-1 --archive dig --into out {options}"
-    line = "note      ABOUT.txt (265 bytes)\n"
+    line = "note      ABOUT.txt (259 bytes)\n"
 
     preview = run_command("{command} --preview")
     expect run_command("{command} --preview --note")
@@ -1295,11 +1295,11 @@ test "the note says what's borrowed and left out, and the report gains one line"
     expect run_command("{command} --note")
       == CommandResult { ..plain, stdout: plain.stdout.replace("Made", "{line}Made") }
     expect tree("out")[1..] == made
-    expect metadata("out/trench-1/ABOUT.txt").size == 265
+    expect metadata("out/trench-1/ABOUT.txt").size == 259
     expect text_of("out/trench-1/ABOUT.txt") == """
       Copied from trench-1.
       why       plans/ (1 file, 5 bytes) for trench-1/plans
-      left out  trench-1/everything -> ..: refused, it leads back up to the whole archive
+      left out  trench-1/everything: refused, it leads back up to the whole archive
       In all: 2 files (8 bytes), 3 folders, 1 symbolic link, 1 borrowed in _borrowed, 3 held back, 1 left out.
 
       """

@@ -7,7 +7,7 @@ import ./note { Note }
 import ./paths
 import ./plan { Entry, Plan }
 import ./resolver { DeadEnd }
-import ./survey { HeldBack, Omission }
+import ./survey { HeldBack, Omission, Reason }
 
 // Explains each of `loans` and each thing that's held back or left out, and ends with the totals.
 pub fn outcome(plan: Plan, loans: [Loan], note: Note?, destination: Str) -> Text {
@@ -24,13 +24,18 @@ pub fn preview(plan: Plan, loans: [Loan], note: Note?, destination: Str) -> Text
   "{listing}{explanations(plan, loans, note)}Would make {printable(destination)}: {totals(plan)}.\n"
 }
 
-// What the note says. It goes to someone else, so it only counts what's held back.
+// What the note says. It goes to someone else, so it only counts what's held back. Nor does it give
+// a link's text or an absolute path, which could name something held or beyond the archive.
 pub fn note_text(plan: Plan, loans: [Loan]) -> Text {
   require plan.entries.size > 0
 
   trench = plan.layout.trench
   origin: Text = if trench.is_empty() { "the whole archive" } else { shown(trench) }
-  "Copied from {origin}.\n{why_lines(loans)}{left_out_lines(plan)}In all: {totals(plan)}.\n"
+  left_out = plan.omissions.map(omission => {
+    "left out  {shown(omission.source)}: {reason_for_note(omission.reason)}\n"
+  })
+
+  "Copied from {origin}.\n{why_lines(loans)}{left_out.join("")}In all: {totals(plan)}.\n"
 }
 
 pub fn refusal(refused: CannotHold) -> Text {
@@ -107,18 +112,27 @@ fn held_text(name: HeldBack) -> Text {
 
 fn explanation(omission: Omission) -> Text {
   why = match omission.reason {
-    :unreadable => "you don't have permission to read it"
-    :special => "it's a pipe, a socket or a device"
     :dead_end(dead_end) => dead_end_text(dead_end)
     :beyond(target) => "refused, it leads beyond the archive, to {shown_absolute(target)}"
+    else => reason_for_note(omission.reason)
+  }
+
+  arrow = if omission.link_text is some(text) { " -> {printable(text)}" } else { "" }
+  "{shown(omission.source)}{arrow}: {why}"
+}
+
+fn reason_for_note(reason: Reason) -> Text {
+  match reason {
+    :unreadable => "you don't have permission to read it"
+    :special => "it's a pipe, a socket or a device"
+    :dead_end(DeadEnd { obstacle: :blocked(_), .. }) => "it can't be followed"
+    :dead_end(_) => "broken, it leads nowhere"
+    :beyond(_) => "refused, it leads beyond the archive"
     :ancestor([]) => "refused, it leads back up to the whole archive"
     :ancestor(target) => "refused, it leads back up to {shown(target)}"
     :target_left_out(target) => "it leads to {shown(target)}, which couldn't be copied"
     :too_far => "the way to its target in the copy is too long for a link to hold"
   }
-
-  arrow = if omission.link_text is some(text) { " -> {printable(text)}" } else { "" }
-  "{shown(omission.source)}{arrow}: {why}"
 }
 
 fn dead_end_text(dead_end: DeadEnd) -> Text {

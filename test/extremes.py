@@ -66,8 +66,9 @@ def a_long_note():
         os.symlink("x" * 100, f"dig/lost/{number}")
     *left_out, note, _ = copy("lost", exit_code=1, options=["--note"]).splitlines()
     assert note == f"note      ABOUT.txt ({os.path.getsize('out/lost/ABOUT.txt'):,} bytes)"
+    noted = [f"{line.split(' -> ')[0]}: broken, it leads nowhere" for line in left_out]
     with open("out/lost/ABOUT.txt") as file:
-        assert file.read().splitlines()[1:-1] == left_out and len(left_out) == 10_000
+        assert file.read().splitlines()[1:-1] == noted and len(noted) == 10_000
 
 
 def far_more_hops_than_the_kernel_follows():
