@@ -1518,3 +1518,27 @@ test "the note doesn't say where a link that's left out led, but the report does
     expect run.stdout.contains("note      ABOUT.txt ({metadata("out/t/ABOUT.txt").size} bytes)")
   })
 }
+
+test "a file that's moved during a run never goes missing silently" with scenarios {
+  with_tree(["dig/t/a/", "dig/t/m/f: one", "dig/t/z/find.jpg: photo"], () => {
+    operation = each(1..=max_operations)
+    (run, moved) = sim.pause_at_file_operation(
+      operation,
+      1m,
+      () => run_command(copy_trench),
+      _ => main_host().run_function(() => io.rename("dig/t/z/find.jpg", "dig/t/a/find.jpg")),
+    )
+
+    if operation == max_operations { expect moved is none and run.exit_code == 0 }
+    if run.exit_code == 0 {
+      expect tree("out").count(line => line.ends_with("/find.jpg: photo")) == 1
+    } else {
+      expect ["a", "z", "z/find.jpg"].any(name => run == has_changed("dig/t/{name}"))
+      expect tree("out").is_empty()
+    }
+  })
+}
+
+fn has_changed(path: Str) -> CommandResult {
+  refusal("\"{path}\": it has changed since it was read")
+}
