@@ -1,0 +1,87 @@
+#!/usr/bin/env python3
+"""Changes the archive in the middle of a survey, on a real disk."""
+import fcntl
+import itertools
+import os
+import signal
+import subprocess
+import tempfile
+import time
+
+TOP = os.getcwd()
+
+
+def sh(commands):
+    subprocess.run(["sh", "-ec", commands], check=True)
+
+
+def start_afresh(commands):
+    os.chdir(tempfile.mkdtemp(dir=TOP))
+    sh(f"mkdir out; {commands}")
+
+
+def run_and_meddle(pause_at, commands, options):
+    """Runs `commands` when the survey comes to open a file, where a lease keeps it waiting."""
+    lease = os.open(pause_at, os.O_RDONLY)
+    fcntl.fcntl(lease, fcntl.F_SETLEASE, fcntl.F_WRLCK)
+    command = [os.environ["PROGRAM"], *f"dig/t --archive dig --into out {options}".split()]
+    process = subprocess.Popen(command, stdout=subprocess.PIPE, stderr=subprocess.PIPE, text=True)
+    try:
+        assert signal.sigtimedwait([signal.SIGIO], 60)
+        time.sleep(0.02)  # The disk's clock has to tick.
+        sh(commands)
+    finally:
+        os.close(lease)
+        report, errors = process.communicate()
+    return process.returncode, report, errors
+
+
+def has_changed(path):
+    return 2, "", f'standalone: "{path}": it has changed since it was read\n'
+
+
+CHANGES = [
+    "touch new",
+    "mkdir new",
+    "ln -s f new",
+    "rm f",
+    "rm l",
+    "rmdir d",
+    "mv f new",
+    "mv $OLDPWD/spare f",
+    "ln -sfn /etc/passwd l",
+    "rmdir d; mkdir d",
+    "touch new; rm new",
+]
+COPIED_WHOLE = ["dig/t", "dig/t/a", "dig/way/p", "dig/way/p/a"]
+OTHERS = ["dig", "dig/way", "dig/t/held", "dig/elsewhere"]
+
+
+def change_after_listing(folder, change, options):
+    # A link in a borrowed folder is followed after every folder has been listed.
+    start_afresh(f"""
+        mkdir -p {" ".join(COPIED_WHOLE + OTHERS)}
+        touch spare dig/last; ln -s ../way/p dig/t/p; ln -s ../../last dig/way/p/last
+        cd {folder}; mkdir d; touch f; ln -s f l; touch -d 2001-01-01 .""")
+    return run_and_meddle("dig/last", f"cd {folder}; {change}", f"--hold dig/t/held {options}")
+
+
+def changes_to_names_fail_just_in_folders_that_are_copied_whole():
+    for folder, options in itertools.product(COPIED_WHOLE + OTHERS, ["", "--preview"]):
+        undisturbed = change_after_listing(folder, "ls . > /dev/null", options)
+        assert undisturbed[0] == 0, undisturbed
+        for change, disguise in itertools.product(CHANGES, ["", "touch -d 2001-01-01 ."]):
+            run = change_after_listing(folder, f"{change}; {disguise}", options)
+            if folder in COPIED_WHOLE:
+                assert run == has_changed(folder) and not os.listdir("out"), (folder, change, run)
+            else:
+                assert run == undisturbed, (folder, change, run)
+
+
+def a_new_mode_is_no_change_to_names():
+    assert change_after_listing("dig/t/a", "chmod 711 .", "")[0] == 0
+
+
+signal.pthread_sigmask(signal.SIG_BLOCK, [signal.SIGIO])
+changes_to_names_fail_just_in_folders_that_are_copied_whole()
+a_new_mode_is_no_change_to_names()
