@@ -7,8 +7,9 @@ None.
 1. Nothing from beyond the archive I named ends up in the copy, even if someone swaps a link midway.
 2. Every link in the copy leads to what it led to before, wherever the copy is moved.
 3. A link back to an ancestor never causes a loop, and never drags in the whole dig.
-4. Nothing goes missing silently: all is either copied, or named with the reason why not. A held
-   folder is named once, for all that's in it.
+4. Nothing goes missing silently. If a copy is made, whatever was in the trench throughout the run
+   is copied, truly held, or named with the reason why not. A held folder is named once, for all
+   that's in it.
 5. Each file is copied once, with its bytes and holes, and its hard links stay shared. Its group,
    ACL, mode and times carry over too, as far as the disk and rule 7 allow.
 6. The copy appears whole or not at all, and nothing that I already have is changed.
@@ -56,8 +57,11 @@ None.
 - If the destination's disk can't hold the copy as it is, because it has no links or takes two names
   for one, the copy fails.
 - A file that changes or is replaced between the survey and the end of its copying fails the whole
-  run, and so does a name that the survey sees as two kinds of thing. Otherwise a link or a folder's
-  listing is taken as it was when the survey read it.
+  run, and so does a name that the survey sees as two kinds of thing. A link or a listing that
+  changes after the survey is copied as it was.
+- A folder that's copied whole fails the run if it's moved or touched between its listing and the
+  end of the survey, since that can't be told from a change to its names. A new mode, owner or group
+  doesn't, so long as it can still be read.
 - Two hard links to one symbolic link become separate links, since each may need its own text.
 - A link that goes into a folder and straight back out by `..` is followed, even if you may not
   enter that folder.

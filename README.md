@@ -142,8 +142,12 @@ left out and the totals.
 |-|-|
 | 0 | Everything that isn't held back was copied, or would be. |
 | 1 | The same, apart from what's listed as left out. |
-| 2 | No copy was made. If a file changed midway, run it again. |
+| 2 | No copy was made. If a file or a folder changed midway, run it again. |
 | 3 | The work was done, but the report couldn't be printed or the copy's name couldn't be synced. |
+
+A run begins with a *survey* of the folders. It fails, and so does a preview, if a folder that's
+copied whole has a name added, removed or replaced between its listing and the end of the survey.
+The message names the folder.
 
 A preview doesn't check that DESTINATION can be written, that it has room, or what it can keep.
 
@@ -159,6 +163,11 @@ It takes about 1 KB of memory for each name, and 330,000 names took under 20 sec
   filled.
 - **Each file is read once.** A program that writes through a memory mapping can leave a file's
   times as they were, and the copy may then mix old and new bytes with no warning.
+- **Some changes to a folder only show in its times.** Each is listed again at the end of the survey,
+  but that misses a name that was replaced, or that came and went. The times miss it too if the
+  disk's clock hasn't ticked since the folder's last change (a few milliseconds, or 2 seconds on
+  FAT), if a network disk reports old times, or if the modified time is put back and the folder also
+  gets a new mode, owner or group.
 - **Held folders are read once,** at the start. A file that's added to one after that, or moved
   about in one just as it's read, is held there, but its hard links elsewhere may not be.
 - **A link that's broken or leads beyond the archive can't itself be held.** To keep its name out of
@@ -174,8 +183,8 @@ It takes about 1 KB of memory for each name, and 330,000 names took under 20 sec
 **Proved,** whatever the disk answers. Each item also says where its proof stops. The *survey* is
 the first look through the folders, and the *plan* is the list of what to make, as a preview shows
 it. Three gaps are shared:
-- The rules are about what the survey saw. A file that's added or moved while it runs can be missed,
-  with no warning.
+- The rules are about what the survey saw. That no folder's names changed under it is checked on
+  every run, within the limit above.
 - What's printed, and what the note says, are only tested. That includes every line and total.
 - A program that failed every run would keep these rules too. That a good run succeeds is only
   tested.
@@ -243,6 +252,8 @@ The rules:
   times; a disk that refuses a group or an ACL, or only pretends to set it; and ACLs that can't be
   read.
 - On a simulated disk too: the note, with a full disk, kills, power cuts and disk errors.
+- On a simulated disk too: a file that's moved within the trench, at each file operation.
+- On a real disk, in the middle of a survey: each kind of change to a name, in each kind of folder.
 - On a real disk, when run as root: 200 random sets of groups, ACLs and default ACLs, and 200 more
   for the note, against a model of what Linux lets each person do.
 - On a real disk: holes, 300 random archives against a model in which the kernel resolves the links,

@@ -46,6 +46,20 @@ pub fn Archive.list(self, path: [Text]) -> List<Text>? {
   }
 }
 
+// Whether a folder that was `seen`, and then listed as `names`, has had none added, removed or
+// replaced since. Its times show all three, but only if the disk's clock has ticked, so it's also
+// listed again.
+pub fn Archive.is_as_listed(self, path: [Text], seen: Metadata, names: [Text]) -> Bool {
+  now = @metadata(path)
+
+  // A modified time can be put back, so a new change time counts too, unless this explains it.
+  has_new_permissions = (now.mode, now.user, now.group) != (seen.mode, seen.user, seen.group)
+  now.is_same_file(seen)
+    and now.modified == seen.modified
+    and (now.changed == seen.changed or has_new_permissions)
+    and (@top.list_names(paths.join(path)) catch e { fail as_change(e) }) == names
+}
+
 pub fn Archive.can_read(self, path: [Text]) -> Bool {
   _ = @top.open(paths.join(path)) catch e {
     if e.reason is :denied { return false }

@@ -62,3 +62,11 @@ test "no path leads out of the archive" {
   expect source.with_file(paths.split(path), secret, _ => {}) fails io.Error { .. }
   expect source.list(["folder"]) fails io.Error { reason: :changed, .. }
 }
+
+test "a name that's added or removed is noticed, even if its folder's times don't show it" {
+  trees.make(["dig/d/a: one", "dig/d/b: two"])
+  source = Archive.open("dig")
+  seen = source.metadata(["d"])
+  expect source.is_as_listed(["d"], seen, ["a", "b"])
+  expect not source.is_as_listed(["d"], seen, paths.split(each("a", "a/c", "a/b/c")))
+}

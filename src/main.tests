@@ -40,6 +40,10 @@ fn refusal(message: Str) -> CommandResult {
   CommandResult { exit_code: 2, stderr: "standalone: {message}\n" }
 }
 
+fn has_changed(path: Str) -> CommandResult {
+  refusal("\"{path}\": it has changed since it was read")
+}
+
 test "copies the files and folders of the trench, and no others" with scenarios {
   with_tree(["dig/t/a/b: one", "dig/t/c: ", "dig/t/empty/", "dig/other: two"], () => {
     expect run_command(copy_trench)
@@ -698,7 +702,9 @@ test "a name that's seen as two kinds of thing is reported as changed" with scen
 
     if operation == max_operations { expect replaced is none }
     if run.exit_code is not 0 | 1 {
+      // If the name was only seen once, the change shows in its folder.
       expect run.stderr.ends_with(`p/n": it has changed since it was read` + "\n")
+        or run == has_changed("dig/p")
       expect run.exit_code == 2 and tree("out").is_empty()
     }
   })
@@ -1537,8 +1543,4 @@ test "a file that's moved during a run never goes missing silently" with scenari
       expect tree("out").is_empty()
     }
   })
-}
-
-fn has_changed(path: Str) -> CommandResult {
-  refusal("\"{path}\": it has changed since it was read")
 }

@@ -53,6 +53,7 @@ pub type Survey {
   pub readonly links: Map<Names, KeptLink> = Map(),
   pub readonly left_out: Map<Names, Omission> = Map(),
   pub readonly held_back: Map<Names, HeldBack> = Map(),
+  listings: Map<Names, List<Text>> = Map(),  // The names in each folder of `found`.
   unfollowed: List<Link> = [],
   to_ancestors: List<(Link, Names)> = [],
 }
@@ -139,6 +140,7 @@ pub fn Survey.of(source: Archive, trench: [Text], take held: Held) -> Survey {
   }
 
   survey.fail_if_seen_as_two_kinds(source)
+  survey.fail_if_names_changed(source)
   survey
 }
 
@@ -195,6 +197,7 @@ fn Survey.add_tree(edit self, source: Archive, top: [Text]) {
       :file => @leave_out(Omission { source: path, reason: :unreadable })
       :folder => if source.list(path) is some(names) {
         @found[path] = metadata
+        @listings[path] = names
         if path == @trench { @top_names = names }
         paths.push_children(edit waiting, path, names)
       } else {
@@ -347,6 +350,15 @@ fn Survey.fail_if_seen_as_two_kinds(self, source: Archive) {
     if @found.has(path) or @on_the_way.has(path) or @left_out.has(path) {
       fail source.error(path, :changed)
     }
+  }
+}
+
+// Folders are listed one at a time, so what's moved between two may be in neither listing.
+fn Survey.fail_if_names_changed(self, source: Archive) {
+  for path, metadata in @found {
+    if metadata.kind is not :folder { continue }
+    names = @listings.get(path) else panic("a folder is only found by listing it")
+    if not source.is_as_listed(path, metadata, names) { fail source.error(path, :changed) }
   }
 }
 

@@ -58,10 +58,10 @@ OTHERS = ["dig", "dig/way", "dig/t/held", "dig/elsewhere"]
 
 
 def change_after_listing(folder, change, options):
-    # A link in a borrowed folder is followed after every folder has been listed.
+    # The trench's first link is the last to be followed, so by then every folder has been listed.
     start_afresh(f"""
         mkdir -p {" ".join(COPIED_WHOLE + OTHERS)}
-        touch spare dig/last; ln -s ../way/p dig/t/p; ln -s ../../last dig/way/p/last
+        touch spare dig/last; ln -s ../way/p dig/t/p; ln -s ../last dig/t/0
         cd {folder}; mkdir d; touch f; ln -s f l; touch -d 2001-01-01 .""")
     return run_and_meddle("dig/last", f"cd {folder}; {change}", f"--hold dig/t/held {options}")
 
