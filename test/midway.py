@@ -82,6 +82,31 @@ def a_new_mode_is_no_change_to_names():
     assert change_after_listing("dig/t/a", "chmod 711 .", "")[0] == 0
 
 
+def hold_burials_and(commands):
+    start_afresh("mkdir -p dig/t/z; cd dig/t; touch m; echo bones > z/burials; echo day > z/diary")
+    return run_and_meddle("dig/t/m", f"cd dig/t/z; {commands}", "--hold dig/t/z/burials")
+
+
+def what_gets_a_held_files_inode_number_is_copied():
+    """On ext4, a new file gets the number that was freed just before."""
+    for first, report in [
+        ("sed -i 's/$/!/' burials", "held      t/z/burials\nMade out/t: {}, 1 held back.\n"),
+        ("rm burials", "Made out/t: {}.\n"),
+    ]:
+        run = hold_burials_and(f"{first}; sed -i 's/$/!/' diary")
+        assert run == (0, report.format("2 files (5 bytes), 1 folder"), ""), run
+        assert os.listdir("out/t/z") == ["diary"]
+
+
+def a_held_file_stays_held_when_it_is_edited_and_moved():
+    for commands in ["mv burials new", "echo x >> burials; mv burials new", "ln burials new"]:
+        run = hold_burials_and(commands)
+        assert run[0] == 0 and "held      t/z/new = t/z/burials\n" in run[1], run
+        assert os.listdir("out/t/z") == ["diary"]
+
+
 signal.pthread_sigmask(signal.SIG_BLOCK, [signal.SIGIO])
 changes_to_names_fail_just_in_folders_that_are_copied_whole()
 a_new_mode_is_no_change_to_names()
+what_gets_a_held_files_inode_number_is_copied()
+a_held_file_stays_held_when_it_is_edited_and_moved()
