@@ -17,8 +17,8 @@ None.
    folder of the copy than the original's own permissions allowed.
 8. If permissions were narrowed, or the disk didn't keep a mode or a time, I'm told. Where all can
    be kept, nothing new is printed.
-9. Nothing that I hold is in the copy, under any name or through any link, even if a link is swapped
-   midway.
+9. Nothing that I hold is in the copy, under any name or through any link, even if it's edited in
+   place, moved or renamed midway, or a link is swapped.
 10. Holding takes out only what's held, the links that lead to it, and what then has no link to
     borrow it.
 11. `--why` only adds its own lines. Neither it nor `--hold` slows a run that doesn't give it.
@@ -70,7 +70,8 @@ None.
 - A Ctrl-C that comes after the rename leaves the finished copy, and the report is still printed.
 - The report writes a backslash, a control character or a byte that isn't UTF-8 as `\xNN`.
 - What's held is read once, before the survey. It stays held if it's then moved or renamed, and so
-  is whatever then appears at or below a PATH.
+  is whatever then appears at or below a PATH. If there's no telling whether something is held, the
+  run fails with exit code 2.
 - A held folder that you may list but not enter counts as one that can't be listed. If several PATHs
   are refused, the message gives the first.
 - A second mount of something held is held too. So a PATH that has a second mount of the trench

@@ -3,8 +3,8 @@
 // whenever, nothing beyond the archive can be opened.
 import file_details
 import io
-import system { FileTime, FsError }
-import unix { Metadata }
+import system { FileTime, FsError, OpenFile }
+import unix { FileInfo, Metadata }
 import ./paths { Names, is_among }
 import ./permissions { Acl }
 
@@ -19,6 +19,31 @@ pub fn Archive.open(path: Path) -> Archive {
 pub fn Archive.metadata(self, path: [Text]) -> Metadata {
   found = file_details.metadata_in(@top, paths.join(path)) catch e { fail as_change(e) }
   found else fail @error(path, :changed)
+}
+
+// Whether `thing` is seen to be at `path` now.
+pub fn Archive.is_at(self, path: [Text], thing: Metadata) -> Bool {
+  (@metadata(path) catch _ { return false }).is_same_file(thing)
+}
+
+// Returns when the file or folder that was `seen` was created. That's unknown if the disk doesn't
+// say, or if it can't be opened.
+pub fn Archive.birth_time(self, path: [Text], seen: Metadata) -> FileTime? {
+  {
+    if seen.kind is :folder {
+      birth_if_as_seen(@top.subfolder(paths.join(path)).handle, seen)
+    } else {
+      birth_if_as_seen(@top.open(paths.join(path)).handle, seen)
+    }
+  } catch _ {
+    none
+  }
+}
+
+fn birth_if_as_seen(opened: OpenFile, seen: Metadata) -> FileTime? {
+  if not file_details.metadata_of(opened).is_same_file(seen) { return none }
+  :ok(identity) = FileInfo.id_of(opened) else return none
+  FileTime.from_nanos(try identity.created)
 }
 
 pub fn Archive.link_text(self, path: [Text]) -> Text {

@@ -1,8 +1,11 @@
 // Finds what `--hold` keeps out of the copy. Paths here start at the top of the archive.
+import system { FileTime }
 import unix { Metadata }
 import ./archive { Archive, was_listed, was_read }
 import ./paths { Names, holds }
 import ./resolver { DeadEnd, Resolver }
+
+const clock_slack = 1s  // How far a disk's clock may be from ours, and still agree.
 
 // One PATH, as it was written and as an absolute path, which may still have links in it.
 pub data Request { written: Text, absolute: Text }
@@ -15,12 +18,18 @@ pub type Problem =
 
 pub data CannotHold { written: Text, problem: Problem }
 
+// There's no telling whether what's at `path` is held.
+pub data MayBeHeld { path: Names }
+
+// Something at or below a PATH, with the first of its names there.
+type Thing { first_name: Names, metadata: Metadata }
+
 // A thing is known both by where it is and by what it is. So it stays held if it's moved, and so is
 // whatever takes its place.
 pub type Held {
-  places: Set<Names> = Set(),  // Where each PATH leads.
-  // For each thing at or below those, by device and inode, the first of its names there.
-  first_names: Map<(Int, Int), Names> = Map(),
+  places: Set<Names> = Set(),              // Where each PATH leads.
+  things: Map<(Int, Int), Thing> = Map(),  // By device and inode.
+  started: Moment,                         // Just before any of them was looked at.
 }
 
 pub fn Held.of(source: Archive, trench: [Text], requests: [Request]) -> Held {
@@ -44,7 +53,7 @@ pub fn Held.of(source: Archive, trench: [Text], requests: [Request]) -> Held {
     }
   }
 
-  var held = Held {}
+  var held = Held { started: Clock.now() }
   if requests.is_empty() { return held }
 
   var resolver = Resolver(source.place, source.place + trench)
@@ -89,7 +98,7 @@ fn Held.add_tree(edit self, source: Archive, top: [Text], trench: [Text]) {
     @places.has(path) == (path == top or (old @places).has(path))
   }
 
-  claim every id, _ in old @first_names { @first_names.has(id) }
+  claim every id, _ in old @things { @things.has(id) }
   claim if succeeds {
     every path: Names { @has_noted(path) or not (path == top or was_listed(path)) }
   }
@@ -98,7 +107,7 @@ fn Held.add_tree(edit self, source: Archive, top: [Text], trench: [Text]) {
   trench_itself = source.metadata(trench)
   var waiting: List<Names> = [top]
   while waiting.pop() is some(path) {
-    invariant every id, _ in old @first_names { @first_names.has(id) }
+    invariant every id, _ in old @things { @things.has(id) }
     invariant every known: Names {
       @has_noted(known) or waiting.has(known) or not (known == top or was_listed(known))
     }
@@ -119,31 +128,52 @@ fn Held.add_tree(edit self, source: Archive, top: [Text], trench: [Text]) {
 }
 
 fn Held.add_name(edit self, path: Names, metadata: Metadata) {
-  edit first = @first_names.get_or_insert((metadata.device, metadata.inode), path)
-  if path < first { first = path }
+  first_name = if @first_name(metadata) is some(other) and other < path { other } else { path }
+  @things[(metadata.device, metadata.inode)] = Thing { first_name, metadata }
 }
 
 pub fn Held.is_empty(self) -> Bool { @places.is_empty() }
 
 // Whether the thing with this `metadata`, which was seen at `path`, is held.
-pub fn Held.has(self, path: [Text], metadata: Metadata) -> Bool {
-  claim result == @covers(path, metadata)
+pub fn Held.has(self, source: Archive, path: [Text], metadata: Metadata) -> Bool {
+  if @is_empty() { return false }
+  if @has_path(path) { return true }
+  thing = @things.get((metadata.device, metadata.inode)) else return false
 
-  not @is_empty() and (@first_name(metadata) is not none or @has_path(path))
+  // The number alone proves nothing, since a new thing can get that of one that was deleted.
+  before = thing.metadata
+  if metadata.kind != before.kind { return false }
+  if archive.version(metadata) == archive.version(before) { return true }
+  if source.is_at(thing.first_name, metadata) { return true }
+
+  // Clocks can be wrong, so the disk's has to agree with ours. And an overlay gives a file a new
+  // birth time when it's first moved, so a new one also has to look different.
+  born = source.birth_time(path, metadata) else fail MayBeHeld { path }
+  if born <= before.changed and born <= FileTime.of(@started) { return true }
+  is_new = born > before.changed and is_since(born, @started - clock_slack)
+  if is_new and not looks_alike(metadata, before) { return false }
+  fail MayBeHeld { path }
 }
+
+// A time in the future doesn't count.
+fn is_since(time: FileTime, start: Moment) -> Bool {
+  FileTime.of(start) < time and time <= FileTime.of(Clock.now() + clock_slack)
+}
+
+fn looks_alike(a: Metadata, b: Metadata) -> Bool { a.size == b.size and a.modified == b.modified }
 
 // Whether `path` is at or below a PATH.
 pub fn Held.has_path(self, path: [Text]) -> Bool { paths.is_within_any(path, @places) }
 
 pub fn Held.first_name(self, metadata: Metadata) -> read Names? {
-  @first_names.get((metadata.device, metadata.inode))
+  @things.get((metadata.device, metadata.inode))?.first_name
 }
 
 // The rest defines the terms in the claims above.
 
 pub spec fn Held.covers(self, path: [Text], metadata: Metadata) -> Bool {
   (any place in @places { holds(place, path) })
-    or (not @places.is_empty() and @first_names.has((metadata.device, metadata.inode)))
+    or (not @places.is_empty() and @things.has((metadata.device, metadata.inode)))
 }
 
 // Whether the resolver said that `request` leads to `place`, which is in the archive.
@@ -158,7 +188,7 @@ spec fn led_to(source: Archive, request: Request, place: [Text]) -> Bool {
 spec fn Held.has_noted(self, path: [Text]) -> Bool {
   any Archive.metadata(_, asked) returned seen {
     asked == path
-      and (seen.kind is :link or @first_names.has((seen.device, seen.inode)))
+      and (seen.kind is :link or @things.has((seen.device, seen.inode)))
       and (seen.kind is not :folder or was_read(path))
   }
 }

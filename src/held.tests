@@ -1,6 +1,7 @@
 import file_details
 import io
 import system { FakeDisk }
+import tasks
 import ./trees
 
 with Fs, Disk, FileInfo, FileControl = FakeDisk.new()
@@ -13,7 +14,7 @@ fn hold(written: [Text]) -> Held {
 fn metadata_at(path: Str) -> Metadata { Archive.open("dig").metadata(paths.split(path)) }
 
 fn Held.among(self, names: [Text]) -> List<Text> {
-  names.filter(name => @has(paths.split(name), metadata_at(name)))
+  names.filter(name => @has(Archive.open("dig"), paths.split(name), metadata_at(name)))
 }
 
 test "what a PATH leads to is held, with what's below it and its hard links" {
@@ -39,11 +40,42 @@ test "a file's first name goes by folders, whichever PATH comes first" {
 
 test "a thing stays held when it's moved, and so is what takes its place" {
   trees.make(["dig/all/t/", "dig/graves/1: bones"])
+  graves = metadata_at("graves")
   held = hold(["dig/graves"])
   io.rename("dig/graves", "dig/moved")
   trees.make(["dig/graves/2: more"])
   names: List<Text> = ["moved", "moved/1", "graves", "graves/2"]
-  expect held.among(names) == names
+  with FileInfo = trees.Recycling { births: Map.of_pairs([(graves.inode, graves.modified)]) } {
+    expect held.among(names) == names
+  }
+
+  // Without a birth time, the folder could be a new one that has the same number.
+  expect held.among(["moved"]) fails MayBeHeld { path: ["moved"] }
+  expect held.among(names[1..]) == names[1..]
+}
+
+test "a held file that's moved isn't let go because of a birth time that can't be right" {
+  trees.make(["dig/all/t/", "dig/register: bones"])
+  register = metadata_at("register")
+  _ = tasks.sleep(1m)
+  held = hold(["dig/register"])
+  _ = tasks.sleep(1s)
+  io.rename("dig/register", "dig/moved")
+
+  // It's after its last change, or in the future, or else it's just now, as on an overlay.
+  (born, is_edited) =
+    each((Clock.now() - 30s, true), (Clock.now() + 1h, true), (Clock.now(), false))
+  if is_edited { io.open_to_write("dig/moved").add("!") }
+  with FileInfo = trees.Recycling { births: Map.of_pairs([(register.inode, FileTime.of(born))]) } {
+    expect held.among(["moved"]) fails MayBeHeld { .. }
+  }
+}
+
+test "a held file's hard link stays held when it's edited, even with no birth time" {
+  trees.make(["dig/register: bones", "dig/all/t/same = dig/register"])
+  held = hold(["dig/register"])
+  io.open_to_write("dig/register").add("!")
+  expect held.among(["all/t/same"]) == ["all/t/same"]
 }
 
 test "a PATH goes by the names that its folders list, on a disk that ignores case" {

@@ -11,7 +11,7 @@ import sockets
 import system
 import ./archive { Archive }
 import ./build
-import ./held { CannotHold, Held, Request }
+import ./held { CannotHold, Held, MayBeHeld, Request }
 import ./loans { Loan }
 import ./note { Note }
 import ./paths
@@ -168,6 +168,8 @@ fn main() -> u8 {
       Refusal(refusal) => io.report(failed, "standalone: {refusal.message}")
       CannotHold(refused) =>
         io.report(failed, "standalone: {system.unquoted_line(report.refusal(refused))}")
+      MayBeHeld(doubt) =>
+        io.report(failed, "standalone: {system.unquoted_line(report.doubt(doubt))}")
       io.Error(failure) => io.report(failed, "standalone: {failure}")
     }
   }

@@ -1,6 +1,6 @@
 // What the user is told about a plan, and about its copy.
 import system
-import ./held { CannotHold }
+import ./held { CannotHold, MayBeHeld }
 import ./loans { Loan }
 import ./losses { Losses, Tally }
 import ./note { Note }
@@ -48,6 +48,10 @@ pub fn refusal(refused: CannotHold) -> Text {
   }
 
   "can't hold {refused.written}: {why}"
+}
+
+pub fn doubt(about: MayBeHeld) -> Text {
+  "can't tell whether {shown(about.path)} is held, since something held changed during the run"
 }
 
 // Has a line for each kind of loss that there was.

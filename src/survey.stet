@@ -186,7 +186,7 @@ fn Survey.add_tree(edit self, source: Archive, top: [Text]) {
 
     if @found.has(path) or @left_out.has(path) { continue }
     metadata = source.metadata(path)
-    if @held.has(path, metadata) {
+    if @held.has(source, path, metadata) {
       if path == top { fail source.error(path, :changed) }  // It wasn't held a moment ago.
       @hold_back(path, form_of(path, metadata, @held))
       continue
@@ -274,7 +274,7 @@ fn Survey.follow(edit self, source: Archive, edit resolver: Resolver, link: Link
 // Only looks at the disk if it has to.
 fn Survey.is_held(self, source: Archive, target: [Text]) -> Bool {
   if @held.is_empty() or @found.has(target) { return false }
-  @held.has(target, source.metadata(target))
+  @held.has(source, target, source.metadata(target))
 }
 
 fn Survey.borrow(edit self, source: Archive, target: [Text]) {
@@ -303,7 +303,7 @@ fn Survey.borrow(edit self, source: Archive, target: [Text]) {
     folder = target[..depth]
     if @on_the_way.has(folder) { continue }
     metadata = source.metadata(folder)
-    if metadata.kind is not :folder or @held.has(folder, metadata) {
+    if metadata.kind is not :folder or @held.has(source, folder, metadata) {
       fail source.error(folder, :changed)
     }
 

@@ -1,8 +1,8 @@
 import file_details
-import system { At, FakeDisk, FileTime, OpenFile }
+import system { FakeDisk, FileTime }
 import tasks
-import unix { FileControl, FileIdentity, FileInfo }
-import ./held { Request }
+import unix { FileControl, FileInfo }
+import ./held { MayBeHeld, Request }
 import ./trees
 
 with Fs, Disk, FileInfo, FileControl = FakeDisk.new()
@@ -13,35 +13,6 @@ fn hold_graves() -> Held {
   held = Held.of(Archive.open("dig"), ["t"], [graves])
   _ = tasks.sleep(1s)
   held
-}
-
-// A disk that keeps birth times, and gives new things the inode numbers of deleted ones, as ext4
-// does. Both maps go by the simulated disk's own numbers.
-type Recycling { numbers: Map<Int, Int> = Map(), births: Map<Int, FileTime> = Map() }
-
-fn Recycling.seen(self, real: Metadata) -> Metadata {
-  Metadata { ..real, inode: @numbers.get(real.inode) else real.inode }
-}
-
-Recycling is FileInfo {
-  fn stat(self, at: At, follow: Bool) -> FileInfo.stat {
-    answer = FileInfo.stat(at, follow)
-    if answer is :ok(real) { :ok(@seen(real)) } else { answer }
-  }
-
-  fn stat_of(self, file: OpenFile) -> FileInfo.stat_of {
-    answer = FileInfo.stat_of(file)
-    if answer is :ok(real) { :ok(@seen(real)) } else { answer }
-  }
-
-  fn id_of(self, file: OpenFile) -> FileInfo.id_of {
-    :ok(real) = FileInfo.stat_of(file) else return :unsupported
-    :ok(FileIdentity { mount: 1, created: @births.get(real.inode)?.to_nanos() })
-  }
-
-  forward open_parent, read_folder, read_names, read_link_in, disk_space
-  forward get_attribute, read_attributes, check_access, has_writer_in, real_path_of, take_cause
-  forward forget_causes, are_new_files_private
 }
 
 table Spot | path: Str {
@@ -84,10 +55,9 @@ test "whatever is saved, deleted, edited or moved, just what was held is held ba
   if is_linked { trees.make(["dig/t/spare = dig/graves/register"]) }
   dig = io.Folder.open_to_edit("dig")
 
-  // While these are open, the simulated disk doesn't reuse their numbers, so the test can go by
-  // them.
+  // While these are open, the simulated disk doesn't reuse their numbers.
   _originals = (dig.open("graves/register"), dig.subfolder("graves/12"), dig.open("t/diary"))
-  var disk = Recycling {}
+  var disk = trees.Recycling {}
   for thing in things_at(Spot.all, dig) { disk.births[thing.inode] = thing.modified }
   secrets = things_at([:register, :grave], dig).map(thing => thing.inode)
 
@@ -110,8 +80,8 @@ test "whatever is saved, deleted, edited or moved, just what was held is held ba
   if not keeps_births { disk.births = Map() }
   survey = {
     with FileInfo = disk { Survey.of(Archive.open("dig"), ["t"], held) }
-  } catch e {
-    expect e.reason is :changed and not keeps_births
+  } catch MayBeHeld(_) {
+    expect not keeps_births
     return
   }
 

@@ -7,8 +7,8 @@
 //   a/e|        a named pipe
 import file_details
 import io
-import system { At }
-import unix { FileControl, FileInfo, Metadata }
+import system { At, FileTime, OpenFile }
+import unix { FileControl, FileIdentity, FileInfo, Metadata }
 
 pub fn make(lines: [Text]) {
   top = io.Folder.open_to_edit(".")
@@ -86,6 +86,35 @@ pub SecondMount is FileInfo {
   }
 
   forward stat_of, id_of, open_parent, read_folder, read_names, read_link_in, disk_space
+  forward get_attribute, read_attributes, check_access, has_writer_in, real_path_of, take_cause
+  forward forget_causes, are_new_files_private
+}
+
+// A disk that keeps birth times, and gives new things the inode numbers of deleted ones, as ext4
+// does. Both maps go by the simulated disk's own numbers.
+pub data Recycling { numbers: Map<Int, Int> = Map(), births: Map<Int, FileTime> = Map() }
+
+fn Recycling.seen(self, real: Metadata) -> Metadata {
+  Metadata { ..real, inode: @numbers.get(real.inode) else real.inode }
+}
+
+pub Recycling is FileInfo {
+  fn stat(self, at: At, follow: Bool) -> FileInfo.stat {
+    answer = FileInfo.stat(at, follow)
+    if answer is :ok(real) { :ok(@seen(real)) } else { answer }
+  }
+
+  fn stat_of(self, file: OpenFile) -> FileInfo.stat_of {
+    answer = FileInfo.stat_of(file)
+    if answer is :ok(real) { :ok(@seen(real)) } else { answer }
+  }
+
+  fn id_of(self, file: OpenFile) -> FileInfo.id_of {
+    :ok(real) = FileInfo.stat_of(file) else return :unsupported
+    :ok(FileIdentity { mount: 1, created: @births.get(real.inode)?.to_nanos() })
+  }
+
+  forward open_parent, read_folder, read_names, read_link_in, disk_space
   forward get_attribute, read_attributes, check_access, has_writer_in, real_path_of, take_cause
   forward forget_causes, are_new_files_private
 }
