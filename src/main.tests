@@ -1544,3 +1544,27 @@ test "a file that's moved during a run never goes missing silently" with scenari
     }
   })
 }
+
+test "whenever something held is moved into the trench, it isn't copied" with scenarios {
+  set_time_limit(120s)
+  secret: Text = each("x: secret", "x/f: secret", "x -> /here/dig/secret")
+  with_tree(["dig/graves/12/{secret}", "dig/secret: plan", "dig/t/z/"], () => {
+    operation = each(1..=max_operations)
+    (run, moved) = sim.pause_at_file_operation(
+      operation,
+      1m,
+      () => run_command("{copy_trench} --hold dig/graves"),
+      _ => {
+        _ = tasks.sleep(1s)  // The disk's clock has to tick.
+        main_host().run_function(() => io.rename("dig/graves/12/x", "dig/t/z/x"))
+      },
+    )
+
+    if operation == max_operations { expect moved is none and run.exit_code == 0 }
+    if run.exit_code == 0 {
+      expect tree("out") == ["t/z/"]
+    } else {
+      expect run.exit_code == 2 and run.stderr.contains("changed") and tree("out").is_empty()
+    }
+  })
+}

@@ -96,3 +96,15 @@ test "whatever is saved, deleted, edited or moved, just what was held is held ba
     }
   }
 }
+
+test "no reason names what's new in a held folder that has been moved" {
+  moved: Text = each("t/moved", "moved")
+  trees.make(["dig/graves/", "dig/t/l -> ../{moved}/smith"])
+  graves = Archive.open("dig").metadata(["graves"])
+  held = hold_graves()
+  io.Folder.open_to_edit("dig").rename("graves", moved)
+  trees.make(["dig/{moved}/smith|"])
+  with FileInfo = trees.Recycling { births: Map.of_pairs([(graves.inode, graves.modified)]) } {
+    expect Survey.of(Archive.open("dig"), ["t"], held) fails io.Error { reason: :changed, .. }
+  }
+}
