@@ -168,13 +168,15 @@ It takes about 1 KB of memory for each name, and 330,000 names took under 20 sec
   disk's clock hasn't ticked since the folder's last change (a few milliseconds, or 2 seconds on
   FAT), if a network disk reports old times, or if the modified time is put back and the folder also
   gets a new mode, owner or group.
-- **Held folders are read once,** at the start. A file that's added to one after that, or moved
-  about in one just as it's read, is held there, but its hard links elsewhere may not be.
+- **Held folders are read once,** at the start. A file that's added to one after that, as by a save
+  that replaces the old file, is held there. It may not be if it's then moved or linked elsewhere.
 - **There's not always a way to tell whether something is held.** If a held thing loses its name
   midway, whatever has its inode number may be that thing, or a new one. Its birth time decides. The
   run fails with exit code 2 if the disk keeps none, if the thing isn't a file or folder that you may
   open, if the disk's clock disagrees with the computer's, or if it seems new but has the held one's
-  size and modified time.
+  size and modified time. It also fails if a held folder changes before it's been read, and
+  something that's to be copied may have been moved from there. A move in the run's first tick of
+  the disk's clock counts as made before the run.
 - **An overlay gives a file a new birth time when it's first changed.** So in a container's own
   image, a held file that's both edited and moved during a run can pass for a new one.
 - **A link that's broken or leads beyond the archive can't itself be held.** To keep its name out of
@@ -259,9 +261,9 @@ The rules:
   times; a disk that refuses a group or an ACL, or only pretends to set it; and ACLs that can't be
   read.
 - On a simulated disk too: the note, with a full disk, kills, power cuts and disk errors.
-- On a simulated disk too: a file that's moved within the trench, at each file operation, and
-  random changes to what's held, with reused inode numbers, and birth times that are right, wrong or
-  missing.
+- On a simulated disk too: a move within the trench, or from a held folder into it, at each file
+  operation; and random changes to what's held, with reused inode numbers, and birth times that are
+  right, wrong or missing.
 - On a real disk, in the middle of a survey: each kind of change to a name, in each kind of folder,
   and a held file that's saved, deleted, edited or moved.
 - On a real disk, when run as root: 200 random sets of groups, ACLs and default ACLs, and 200 more

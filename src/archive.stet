@@ -8,11 +8,12 @@ import unix { FileInfo, Metadata }
 import ./paths { Names, is_among }
 import ./permissions { Acl }
 
-// `place` is the archive's absolute path, with links resolved.
-pub type Archive { top: io.Folder, pub readonly place: Names }
+// `place` is the archive's absolute path, with links resolved. `opened_at` is when the run began.
+pub type Archive { top: io.Folder, pub readonly place: Names, pub readonly opened_at: Moment }
 
 pub fn Archive.open(path: Path) -> Archive {
-  Archive { top: io.Folder.open_to_read(path), place: paths.split(io.real_path(path)) }
+  opened_at = Clock.now()
+  Archive { top: io.Folder.open_to_read(path), place: paths.split(io.real_path(path)), opened_at }
 }
 
 // Describes something that was seen a moment ago. A link is described, and not followed.

@@ -29,7 +29,8 @@ type Thing { first_name: Names, metadata: Metadata }
 pub type Held {
   places: Set<Names> = Set(),              // Where each PATH leads.
   things: Map<(Int, Int), Thing> = Map(),  // By device and inode.
-  started: Moment,                         // Just before any of them was looked at.
+  // Whether a held folder changed during the run, before it was read. Something may have left it.
+  may_lack_things: Bool = false,
 }
 
 pub fn Held.of(source: Archive, trench: [Text], requests: [Request]) -> Held {
@@ -53,7 +54,7 @@ pub fn Held.of(source: Archive, trench: [Text], requests: [Request]) -> Held {
     }
   }
 
-  var held = Held { started: Clock.now() }
+  var held = Held {}
   if requests.is_empty() { return held }
 
   var resolver = Resolver(source.place, source.place + trench)
@@ -113,9 +114,8 @@ fn Held.add_tree(edit self, source: Archive, top: [Text], trench: [Text]) {
     }
 
     metadata = source.metadata(path)
-    if metadata.kind is :link {
-      if path == top { fail source.error(path, :changed) }  // It wasn't one when it was resolved.
-      continue
+    if metadata.kind is :link and path == top {
+      fail source.error(path, :changed)  // It wasn't one when it was resolved.
     }
 
     if metadata.is_same_file(trench_itself) { fail Problem.has_trench }  // It's a second mount.
@@ -123,6 +123,7 @@ fn Held.add_tree(edit self, source: Archive, top: [Text], trench: [Text]) {
     if metadata.kind is :folder {
       names = source.list(path) else fail Problem.unlisted(path)
       paths.push_children(edit waiting, path, names)
+      if has_changed_in_run(source, source.metadata(path)) { @may_lack_things = true }
     }
   }
 }
@@ -138,29 +139,55 @@ pub fn Held.is_empty(self) -> Bool { @places.is_empty() }
 pub fn Held.has(self, source: Archive, path: [Text], metadata: Metadata) -> Bool {
   if @is_empty() { return false }
   if @has_path(path) { return true }
-  thing = @things.get((metadata.device, metadata.inode)) else return false
+  if @things.get((metadata.device, metadata.inode)) is some(thing)
+      and thing.is_same_as(source, path, metadata) {
+    return true
+  }
 
-  // The number alone proves nothing, since a new thing can get that of one that was deleted.
-  before = thing.metadata
-  if metadata.kind != before.kind { return false }
-  if archive.version(metadata) == archive.version(before) { return true }
-  if source.is_at(thing.first_name, metadata) { return true }
+  if @may_lack_things and may_have_been_moved(source, path, metadata) { fail MayBeHeld { path } }
+  false
+}
+
+// What was `seen` at `path` has this thing's inode number. That alone proves nothing, since a new
+// thing can get the number of one that was deleted.
+fn Thing.is_same_as(self, source: Archive, path: [Text], seen: Metadata) -> Bool {
+  if seen.kind != @metadata.kind { return false }
+  looks_alike = seen.size == @metadata.size and seen.modified == @metadata.modified
+
+  // A hard link to a symbolic link doesn't count. But one with a single name may have been moved.
+  if seen.kind is :link {
+    if looks_alike and seen.links == 1 and @metadata.links == 1 { fail MayBeHeld { path } }
+    return false
+  }
+
+  if archive.version(seen) == archive.version(@metadata) { return true }
+  if source.is_at(@first_name, seen) { return true }
 
   // Clocks can be wrong, so the disk's has to agree with ours. And an overlay gives a file a new
   // birth time when it's first moved, so a new one also has to look different.
-  born = source.birth_time(path, metadata) else fail MayBeHeld { path }
-  if born <= before.changed and born <= FileTime.of(@started) { return true }
-  is_new = born > before.changed and is_since(born, @started - clock_slack)
-  if is_new and not looks_alike(metadata, before) { return false }
+  born = source.birth_time(path, seen) else fail MayBeHeld { path }
+  if born <= @metadata.changed and born <= FileTime.of(source.opened_at) { return true }
+  is_new = born > @metadata.changed and is_since(born, source.opened_at - clock_slack)
+  if is_new and not looks_alike { return false }
   fail MayBeHeld { path }
+}
+
+// A move changes the thing, and the folder that gets it, which may be that of another of its names.
+fn may_have_been_moved(source: Archive, path: [Text], seen: Metadata) -> Bool {
+  has_other_names = seen.kind is not :folder and seen.links > 1
+  has_changed_in_run(source, seen)
+    and (has_other_names or has_changed_in_run(source, source.metadata(paths.parent(path))))
+    and not (source.birth_time(path, seen) is some(born) and is_since(born, source.opened_at))
+}
+
+fn has_changed_in_run(source: Archive, seen: Metadata) -> Bool {
+  is_since(seen.changed, source.opened_at)
 }
 
 // A time in the future doesn't count.
 fn is_since(time: FileTime, start: Moment) -> Bool {
   FileTime.of(start) < time and time <= FileTime.of(Clock.now() + clock_slack)
 }
-
-fn looks_alike(a: Metadata, b: Metadata) -> Bool { a.size == b.size and a.modified == b.modified }
 
 // Whether `path` is at or below a PATH.
 pub fn Held.has_path(self, path: [Text]) -> Bool { paths.is_within_any(path, @places) }

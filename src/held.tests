@@ -114,3 +114,24 @@ test "a second mount of the trench counts as the trench" {
     expect hold([each("dig/2024/t", "dig/2024")]) fails CannotHold { problem: :has_trench, .. }
   }
 }
+
+test "a change to a held folder before it's read only casts doubt on what may have been moved" {
+  trees.make(["dig/graves/1: bones", "dig/all/t/a/diary: day", "dig/all/t/z/old: pot"])
+  _ = tasks.sleep(1s)
+  source = Archive.open("dig")
+  _ = tasks.sleep(1s)
+  io.rename("dig/graves/1", "dig/all/t/z/moved")
+  io.open_to_write("dig/all/t/a/diary").add("!")
+  io.save("dig/all/t/z/new", "pot")
+  held = Held.of(source, ["all", "t"], [Request { written: "g", absolute: "/here/dig/graves" }])
+
+  new = metadata_at("all/t/z/new")
+  with FileInfo = trees.Recycling { births: Map.of_pairs([(new.inode, new.modified)]) } {
+    for name in ["all/t/a/diary", "all/t/z", "all/t/z/new", "all/t/z/old"] {
+      expect not held.has(source, paths.split(name), metadata_at(name))
+    }
+
+    moved = "all/t/z/moved"
+    expect held.has(source, paths.split(moved), metadata_at(moved)) fails MayBeHeld { .. }
+  }
+}

@@ -269,6 +269,17 @@ fn Survey.follow(edit self, source: Archive, edit resolver: Resolver, link: Link
     :ancestor(path) => @to_ancestors.push((link, path))
     :beyond => @leave_out(link.omitted(:beyond(target)))
   }
+
+  if verdict is :inside(end) | :outside(end) and not @found.has(end) {
+    @fail_if_in_held_folder(source, end)
+  }
+}
+
+// A target that's left out gets named, and it could be new in a held folder that has been moved.
+fn Survey.fail_if_in_held_folder(self, source: Archive, target: [Text]) {
+  for depth in 1..target.size {
+    if @is_held(source, target[..depth]) { fail source.error(target[..depth], :changed) }
+  }
 }
 
 // Only looks at the disk if it has to.
