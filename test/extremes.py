@@ -48,6 +48,28 @@ def many_holds():
     assert report[-1] == "Made out/held: 0 files (0 bytes), 50 folders, 15,000 held back."
 
 
+def overlapping_holds():
+    nested = ["dig/burials" + "/deeper" * depth for depth in range(20)]
+    links = [f"dig/graves/{number}" for number in range(500)]
+    os.makedirs(nested[-1])
+    os.makedirs("dig/graves")
+    for number in range(5_000):
+        write(f"{nested[-1]}/{number}")
+    for link in links:
+        os.symlink("../burials", link)
+
+    def preview(holds):
+        """Measures the processor's time, which a busy machine hardly changes."""
+        before = sum(os.times()[2:4])
+        report = copy("graves", options=["--preview", *(f"--hold={hold}" for hold in holds)])
+        return report, sum(os.times()[2:4]) - before
+
+    expected, once = preview(nested[:1])
+    for holds in [links, nested, nested[::-1]]:
+        report, seconds = preview(holds)
+        assert report == expected and seconds < 3 * once + 0.3, (holds[0], seconds, once)
+
+
 def many_rounds():
     for number in range(2_000):
         os.makedirs(f"dig/round-{number}")
@@ -140,6 +162,7 @@ os.makedirs("out")
 write("dig/plan")
 many_files()
 many_holds()
+overlapping_holds()
 many_rounds()
 a_long_note()
 far_more_hops_than_the_kernel_follows()
