@@ -135,3 +135,30 @@ test "a change to a held folder before it's read only casts doubt on what may ha
     expect held.has(source, paths.split(moved), metadata_at(moved)) fails MayBeHeld { .. }
   }
 }
+
+table Overlap | path: Str {
+  outer       | "dig/p"
+  link        | "dig/all/t/l"
+  middle      | "dig/all/t/l/q"
+  inner       | "dig/p/q/r"
+  beside      | "dig/p/q/../s"
+}
+
+// Returns what's held, and how many times the disk was asked for names.
+fn hold_and_count(written: [Text]) -> (Held, Int) {
+  before = Fs.list.calls.size
+  held = hold(written)
+  (held, Fs.list.calls.size - before)
+}
+
+test "however PATHs overlap, they read and hold just what the outermost does" (
+  earlier: [Overlap?; 3],
+  later: [Overlap?; 3],
+) {
+  trees.make(["dig/all/t/l -> ../../p", "dig/p/q/r/f: one", "dig/p/s/g = dig/p/q/r/f"])
+  overlaps = earlier.filter_map(x => x) + [Overlap.outer] + later.filter_map(x => x)
+  (outermost, needed) = hold_and_count(["dig/p"])
+  (held, reads) = hold_and_count(overlaps.map(overlap => copy overlap.path))
+  expect reads == needed and needed > 0
+  expect held.things == outermost.things
+}
