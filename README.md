@@ -30,6 +30,7 @@ with the same bytes isn't held,** so a backup or an earlier copy needs a `--hold
   is treated as usual.
 - A link in a held folder borrows nothing, and doesn't make its target held.
 - The destination may be in a held folder.
+- PATHs may overlap, in any order. Each held folder is still only read once.
 - Nothing is made, and the exit code is 2, if a PATH leads nowhere, beyond the archive, or to FOLDER
   or a folder above it, or if a held folder can't be listed.
 
@@ -269,9 +270,9 @@ The rules:
 - On a real disk, when run as root: 200 random sets of groups, ACLs and default ACLs, and 200 more
   for the note, against a model of what Linux lets each person do.
 - On a real disk: holes, 300 random archives against a model in which the kernel resolves the links,
-  with and without `--hold`, `--why` and `--note`, a chain of 10,000 links, 5,000 PATHs, 2,000
-  rounds of borrowing, a note of 10,000 lines, paths over 4,096 bytes, the longest link, SIGTERM and
-  SIGHUP.
+  with and without `--hold`, `--why` and `--note`, a chain of 10,000 links, 5,000 PATHs, 500 that
+  overlap, 2,000 rounds of borrowing, a note of 10,000 lines, paths over 4,096 bytes, the longest
+  link, SIGTERM and SIGHUP.
 - Real mounts, and real disks that ignore case, aren't tested.
 
 ## The code

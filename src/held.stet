@@ -29,6 +29,7 @@ type Thing { first_name: Names, metadata: Metadata }
 pub type Held {
   places: Set<Names> = Set(),              // Where each PATH leads.
   things: Map<(Int, Int), Thing> = Map(),  // By device and inode.
+  listed: Set<Names> = Set(),              // PATHs may overlap, but each folder is only read once.
   // Whether a held folder changed during the run, before it was read. Something may have left it.
   may_lack_things: Bool = false,
 }
@@ -120,8 +121,9 @@ fn Held.add_tree(edit self, source: Archive, top: [Text], trench: [Text]) {
 
     if metadata.is_same_file(trench_itself) { fail Problem.has_trench }  // It's a second mount.
     @add_name(path, metadata)
-    if metadata.kind is :folder {
+    if metadata.kind is :folder and not @listed.has(path) {
       names = source.list(path) else fail Problem.unlisted(path)
+      @listed.add(path)
       paths.push_children(edit waiting, path, names)
       if has_changed_in_run(source, source.metadata(path)) { @may_lack_things = true }
     }

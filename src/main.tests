@@ -1568,3 +1568,61 @@ test "whenever something held is moved into the trench, it isn't copied" with sc
     }
   })
 }
+
+test "PATHs may be repeated or nested, and a bad one among them is still refused" with scenarios {
+  lines: List<Text> = [
+    "dig/t/diary.txt: day\n",
+    "dig/t/finds/17.jpg: photo\n",
+    "dig/t/burials/register.csv: grave,age\n1,40\n",
+    "dig/t/burials/grave-12/dna.csv: acgt\n",
+    "dig/t/burials-plan.txt: plan\n",
+    "out/.keep: ",
+  ]
+  with_tree(lines, () => {
+    burials = "--hold dig/t/burials"
+    plan = "--hold dig/t/burials-plan.txt"
+    nested = "{burials}/grave-12 {burials}"
+    expect run_command(
+      "{copy_trench} {nested} --hold ./dig/t/finds/../burials/ {burials} --preview"
+    )
+      == CommandResult {
+        stdout: """
+          copy      burials-plan.txt (5 bytes)
+          copy      diary.txt (4 bytes)
+          copy      finds/
+          copy      finds/17.jpg (6 bytes)
+          held      t/burials/
+          Would make out/t: 3 files (15 bytes), 1 folder, 1 held back.
+
+          """,
+      }
+
+    expect run_command("{copy_trench} {burials} {burials} {burials}/grave-13") == refusal(
+      "can't hold dig/t/burials/grave-13: it leads nowhere (broken, /here/dig/t/burials/grave-13 doesn't exist)"
+    )
+    expect run_command("{copy_trench} {burials} {burials}/grave-12/dna.csv {plan} {plan} --note")
+      == CommandResult {
+        stdout: """
+          held      t/burials/
+          held      t/burials-plan.txt
+          note      ABOUT.txt (66 bytes)
+          Made out/t: 2 files (10 bytes), 1 folder, 2 held back.
+
+          """,
+      }
+
+    expect run_command("out/t --archive out --into out --name again --note") == CommandResult {
+      stdout: "note      ABOUT-2.txt (53 bytes)\nMade out/again: 3 files (76 bytes), 1 folder.\n",
+    }
+
+    expect run_command("dig --archive dig --into dig/t/burials/grave-12 --note {nested}")
+      == CommandResult {
+        stdout: """
+          held      t/burials/
+          note      ABOUT.txt (83 bytes)
+          Made dig/t/burials/grave-12/dig: 3 files (15 bytes), 2 folders, 1 held back.
+
+          """,
+      }
+  })
+}

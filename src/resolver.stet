@@ -36,6 +36,8 @@ pub type Resolver {
   listings: Map<Names, Map<Text, List<Text>>> = Map(),
   // Each link is followed once, or a few links that name each other twice could take forever.
   outcomes: Map<Names, Outcome> = Map(),
+  // Where each step of `find` led, since its paths may share a long way down.
+  steps: Map<Names, Place> = Map(),
 }
 
 pub fn Resolver.new(archive: [Text], trench: [Text]) -> Resolver {
@@ -76,7 +78,12 @@ fn Resolver.resolve(edit self, take start: Place, names: [Str]) -> Outcome {
   var hops = List<Hop>()
   end = {
     var here = @walk(start, edit hops)
-    for name in names { here = @walk(@step(here, name), edit hops) }
+    for name in names {
+      way = paths.child(here.path, name)
+      here = @steps.get(way) else @walk(@step(here, name), edit hops)
+      @steps[way] = here
+    }
+
     here
   } catch DeadEnd(dead_end) {
     // Every link that was waiting on this one ends here too.
