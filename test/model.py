@@ -56,6 +56,14 @@ def chain_trenches(rng):
             os.symlink(os.path.relpath(target, parent), f"{parent}/l{number}")
 
 
+def add_upper_case_names():
+    """Makes the disk seem to ignore case, so that following a link lists its target's folder."""
+    for path in filter(is_file, tree("dig")):
+        folder, name = os.path.split(path)
+        if name.upper() != name:
+            os.link(path, f"{folder}/{name.upper()}")
+
+
 def final_target(path):
     try:
         fd = os.open(path, os.O_PATH)
@@ -160,6 +168,15 @@ def run_with(holds, *options):
     return subprocess.run(command, capture_output=True, text=True)
 
 
+def give_access_times():
+    """Gives each file and folder its own, which is old enough for any reading to change it."""
+    paths = [path for path in in_order(tree("dig") - {"dig"}) if not os.path.islink(path)]
+    times = {path: number * 10**9 for number, path in enumerate(paths)}
+    for path, accessed in times.items():
+        os.utime(path, ns=(accessed, os.stat(path).st_mtime_ns))
+    return times
+
+
 def check(holds):
     held = held_by(holds)
     paths, firsts = rounds(held)
@@ -170,9 +187,13 @@ def check(holds):
 
     preview = run_with(holds, "--preview")
     with_why = run_with(holds, "--preview", "--why")
+    access_times = give_access_times()
     run = run_with(holds)
     assert run.returncode == preview.returncode == (1 if dropped else 0), run
     os.rename("out/t", "moved")
+    for path, accessed in access_times.items():  # This comes before the copy is listed or read.
+        if os.path.lexists(in_copy(path)):
+            assert os.lstat(in_copy(path)).st_atime_ns == accessed, path
 
     *report, totals = run.stdout.splitlines()
     assert report[:len(held_back)] == held_back
@@ -268,6 +289,9 @@ for seed in range(300):
             chain_trenches(rng)
         check([])
         for _ in range(2):
+            check_holds(rng)
+        if seed % 5 == 0:
+            add_upper_case_names()
             check_holds(rng)
     except Exception:
         print(f"failed with seed {seed}")
