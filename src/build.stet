@@ -27,11 +27,12 @@ pub fn make_copy(source: Archive, plan: Plan, note: Note?, into: io.Folder, name
 
   // The copy only gets its name once it's complete and synced, by a rename that replaces nothing.
   claim before io.Folder.rename_new(_, _, _, _, _) {
-    last fill returned _ and last io.Folder.sync_tree returned _
+    last fill returned _ and last io.Folder.sync_tree returned _ and last finish_folders returned _
   }
 
-  claim before io.Folder.sync_tree(_, _) { fill returned _ }
-  claim before fill(_, _, filled, noted) { filled == plan and noted == note }
+  // Syncing a tree lists its folders, which would change their access times.
+  claim before io.Folder.sync_tree(_, _) { fill returned _ and finish_folders never called }
+  claim before fill(_, _, filled, noted, _) { filled == plan and noted == note }
   claim io.Folder.rename_new.calls.size <= 1
   claim succeeds == (io.Folder.rename_new returned _)
 
@@ -48,8 +49,9 @@ pub fn make_copy(source: Archive, plan: Plan, note: Note?, into: io.Folder, name
     into.make_folders(draft_name, mode: 0o700, durable: false)
     draft = into.subfolder(draft_name)
     permissions.remove_default_acl(draft)
-    lost = fill(draft, source, plan, note)
+    folders = fill(draft, source, plan, note, edit lost)
     draft.sync_tree()
+    finish_folders(draft, folders, edit lost)
     into.rename_new(draft_name, name, durable: false)
   } catch e {
     as_cleanup(() => discard(into, draft_name, plan))
@@ -67,7 +69,14 @@ pub fn other_drafts(into: io.Folder) -> List<Text> {
   names.filter(name => name.starts_with(draft_prefix))
 }
 
-fn fill(draft: io.Folder, source: Archive, plan: Plan, note: Note?) -> Losses {
+// Makes everything, and returns the folders from the top down.
+fn fill(
+  draft: io.Folder,
+  source: Archive,
+  plan: Plan,
+  note: Note?,
+  edit lost: Losses,
+) -> List<NewFolder> {
   require plan.entries.size > 0
 
   // No entry is skipped, apart from the top, which is the draft itself. No failure is ignored.
@@ -81,7 +90,7 @@ fn fill(draft: io.Folder, source: Archive, plan: Plan, note: Note?) -> Losses {
 
   claim if note is none { write_note never called }
 
-  var buffer = List.filled(chunk_size, u8(0)), lost = Losses {}
+  var buffer = List.filled(chunk_size, u8(0))
   var folders: List<NewFolder> = [NewFolder(source, plan, plan.entries[0])]
   for entry in plan.entries[1..] {
     at = paths.join(entry.at)
@@ -105,22 +114,39 @@ fn fill(draft: io.Folder, source: Archive, plan: Plan, note: Note?) -> Losses {
   }
 
   if note is some(about) { write_note(draft, about, folders) }
+  folders
+}
 
-  // Folders come last, from the bottom up. Adding a name changes a folder's time, and its own mode
-  // may not let us in.
+// Folders come last, from the bottom up. Adding a name or listing a folder changes its times, and
+// its own mode may not let us in.
+fn finish_folders(draft: io.Folder, folders: [NewFolder], edit lost: Losses) {
+  var unsynced = List<Text>()
   for folder in reverse folders {
-    at = paths.join(folder.entry.at)
-    original = folder.original()
-    mode = if at.is_empty() {
-      finish(draft, at, draft.handle, original)
+    mode = if folder.entry.at.is_empty() {
+      finish_folder(draft, folder, draft, edit unsynced)
     } else {
-      finish(draft, at, draft.subfolder(at).handle, original)
+      finish_folder(draft, folder, draft.subfolder(paths.join(folder.entry.at)), edit unsynced)
     }
 
     inspect(draft, folder.entry, mode, edit lost)
   }
 
-  lost
+  draft.sync_all(unsynced)
+}
+
+// It's far quicker to sync many folders together, so that's put off unless this one shuts us out.
+fn finish_folder(
+  draft: io.Folder,
+  folder: NewFolder,
+  made: io.Folder,
+  edit unsynced: List<Text>,
+) -> SetMode {
+  at = paths.join(folder.entry.at)
+  shuts_us_out = (folder.entry.metadata.mode & 0o500) != 0o500
+  if shuts_us_out { draft.sync_all(replace(edit unsynced, [])) }
+  mode = finish(draft, at, made.handle, folder.original())
+  if shuts_us_out { made.sync() } else { unsynced.push(at) }
+  mode
 }
 
 // A folder of the copy that's still private. Its original's ACL is read when it's made, since the

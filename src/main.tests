@@ -1626,3 +1626,23 @@ test "PATHs may be repeated or nested, and a bad one among them is still refused
       }
   })
 }
+
+test "folders' modes and times survive a power cut, even if they shut out their owner"
+    with scenarios {
+  mode = each(0o755, 0o075)
+  with_tree(List.filled_by(each(1, 40), n => "dig/t/a/{n}/"), () => {
+    set_owner("dig/t/a", 1000, 0)
+    set_mode("dig/t/a", mode)
+    time = FileTime.from_seconds(1)
+    for name in ["t", "t/a", "t/a/0"] { set_time(system.any_path("dig/{name}"), time) }
+    expect run_command(copy_trench).exit_code == 0
+    power_loss()
+
+    expect metadata("out/t/a").mode == mode
+    set_mode("out/t/a", 0o755)
+    for name in ["t", "t/a", "t/a/0"] {
+      made = metadata(system.any_path("out/{name}"))
+      expect (made.mode, made.modified, made.accessed) == (0o755, time, time)
+    }
+  })
+}
