@@ -184,6 +184,9 @@ It takes about 1 KB of memory for each name, and 330,000 names took under 20 sec
   the note, hold the folder that it's in.
 - **The permissions of folders above FOLDER don't protect the copy.** A file that only they kept
   private may be open to whoever can reach DESTINATION.
+- **The copy has the access times that the run found.** Reading can change those of the originals, so
+  an earlier run or a preview may already have done that. A symbolic link's may be that of the run,
+  if a PATH or another link passes through it.
 - **Only POSIX ACLs count.** A disk that doesn't offer them is taken to have no ACLs. Those of NFSv4
   and SMB are neither copied nor removed, so there a copy could let more people in.
 - **Paths over 4,095 bytes are very slow.** 500 nested folders of 20 letters take over a minute.

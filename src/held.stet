@@ -3,7 +3,7 @@ import system { FileTime }
 import unix { Metadata }
 import ./archive { Archive, was_listed, was_read }
 import ./paths { Names, holds }
-import ./resolver { DeadEnd, Resolver }
+import ./resolver { AccessTimes, DeadEnd, Resolver }
 
 const clock_slack = 1s  // How far a disk's clock may be from ours, and still agree.
 
@@ -32,6 +32,7 @@ pub type Held {
   listed: Set<Names> = Set(),              // PATHs may overlap, but each folder is only read once.
   // Whether a held folder changed during the run, before it was read. Something may have left it.
   may_lack_things: Bool = false,
+  pub readonly access_times: AccessTimes = Map(),  // Of the folders on the way to the PATHs.
 }
 
 pub fn Held.of(source: Archive, trench: [Text], requests: [Request]) -> Held {
@@ -79,6 +80,7 @@ pub fn Held.of(source: Archive, trench: [Text], requests: [Request]) -> Held {
     }
   }
 
+  held.access_times = resolver.access_times
   held
 }
 

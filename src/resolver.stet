@@ -6,7 +6,7 @@
 // one that the survey knows it by.
 import file_details
 import io
-import system { FileKind, FsError }
+import system { FileKind, FileTime, FsError }
 import unicode
 import unix { Metadata }
 import ./archive { as_change }
@@ -23,6 +23,9 @@ pub type Outcome = reached(Place) | dead_end(DeadEnd)
 // A link that's being followed, and the names of its text that remain, with the next one last.
 type Hop { link: Names, remaining: List<Text> }
 
+// The access times that folders had before they were listed, by their paths in the archive.
+pub type AccessTimes = Map<Names, FileTime>
+
 pub type Resolver {
   root: io.Folder,
   archive: Names,
@@ -34,13 +37,19 @@ pub type Resolver {
   own_paths: Map<Names, Names> = Map(),
   // The names in each folder that had to be listed, by `unicode.name_key`.
   listings: Map<Names, Map<Text, List<Text>>> = Map(),
+  pub readonly access_times: AccessTimes,
   // Each link is followed once, or a few links that name each other twice could take forever.
   outcomes: Map<Names, Outcome> = Map(),
   // Where each step of `find` led, since its paths may share a long way down.
   steps: Map<Names, Place> = Map(),
 }
 
-pub fn Resolver.new(archive: [Text], trench: [Text]) -> Resolver {
+// `access_times` are those of the folders that an earlier resolver listed.
+pub fn Resolver.new(
+  archive: [Text],
+  trench: [Text],
+  take access_times: AccessTimes = Map(),
+) -> Resolver {
   root = io.Folder.open_to_read("/")
   var landmarks = Map<(Int, Int), Names>()
   for depth in 1..=trench.size {
@@ -49,7 +58,7 @@ pub fn Resolver.new(archive: [Text], trench: [Text]) -> Resolver {
     landmarks[(folder.device, folder.inode)] = trench[..depth]
   }
 
-  Resolver { root, archive, landmarks }
+  Resolver { root, archive, landmarks, access_times }
 }
 
 pub fn Resolver.follow(edit self, link: [Text]) -> Outcome {
@@ -165,7 +174,15 @@ fn Resolver.listed_name(edit self, folder: Names, name: Str, thing: Metadata) ->
     return name
   }
 
-  if not @listings.has(folder) { @listings[folder] = @list(folder) }
+  if not @listings.has(folder) {
+    before = file_details.metadata_in(@root, paths.join(folder)) catch e { fail as_change(e) }
+    if before is some(seen) {
+      _ = @access_times.get_or_insert(folder[@archive.size..], seen.accessed)
+    }
+
+    @listings[folder] = @list(folder)
+  }
+
   alike = @listings.get(folder)?.get(unicode.name_key(name)) else return name
   if alike.has(name) { return name }
   alike.first_where(other => @is_at(paths.child(folder, other), thing)) else name

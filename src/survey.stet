@@ -5,7 +5,7 @@ import unix { Metadata }
 import ./archive { Archive, was_listed, was_read }
 import ./held { Held }
 import ./paths { Names, holds }
-import ./resolver { DeadEnd, Resolver }
+import ./resolver { AccessTimes, DeadEnd, Resolver }
 import ./rules
 
 part proofs/survey
@@ -99,8 +99,9 @@ pub fn Survey.of(source: Archive, trench: [Text], take held: Held) -> Survey {
     }
   }
 
-  var survey = Survey { trench, held }, resolver = Resolver(source.place, source.place + trench)
-  survey.add_tree(source, trench)
+  var resolver = Resolver(source.place, source.place + trench, held.access_times)
+  var survey = Survey { trench, held }
+  survey.add_tree(source, trench, resolver.access_times)
   if survey.left_out.has(trench) { fail source.error(trench, :denied) }
   if survey.found.get(trench)?.kind != :folder { fail source.error(trench, :changed) }
 
@@ -146,7 +147,7 @@ pub fn Survey.of(source: Archive, trench: [Text], take held: Held) -> Survey {
 
 // Adds `top` and everything below it that isn't held, without following any link. No path is added
 // twice.
-fn Survey.add_tree(edit self, source: Archive, top: [Text]) {
+fn Survey.add_tree(edit self, source: Archive, top: [Text], access_times: AccessTimes) {
   proved require @may_hold(top)
   claim if succeeds {
     every path, _ in @found {
@@ -185,7 +186,7 @@ fn Survey.add_tree(edit self, source: Archive, top: [Text]) {
     }
 
     if @found.has(path) or @left_out.has(path) { continue }
-    metadata = source.metadata(path)
+    metadata = look_at(source, path, access_times)
     if @held.has(source, path, metadata) {
       if path == top { fail source.error(path, :changed) }  // It wasn't held a moment ago.
       @hold_back(path, form_of(path, metadata, @held))
@@ -216,7 +217,7 @@ fn Survey.follow(edit self, source: Archive, edit resolver: Resolver, link: Link
   proved require @may_keep(link)
 
   // A link never brings in a folder that it's in.
-  claim before Survey.borrow(_, _, target) { not holds(target, link.source) }
+  claim before Survey.borrow(_, _, target, _) { not holds(target, link.source) }
 
   claim if succeeds {
     every path, _ in @found { (old @found).has(path) or @has_parent(path) }
@@ -263,7 +264,7 @@ fn Survey.follow(edit self, source: Archive, edit resolver: Resolver, link: Link
   match verdict {
     :inside(path) => @keep_if_found(link, path, :target_left_out(path))
     :outside(path) => {
-      @borrow(source, path)
+      @borrow(source, path, resolver.access_times)
       @keep_if_found(link, path, :target_left_out(path))
     }
     :ancestor(path) => @to_ancestors.push((link, path))
@@ -288,7 +289,7 @@ fn Survey.is_held(self, source: Archive, target: [Text]) -> Bool {
   @held.has(source, target, source.metadata(target))
 }
 
-fn Survey.borrow(edit self, source: Archive, target: [Text]) {
+fn Survey.borrow(edit self, source: Archive, target: [Text], access_times: AccessTimes) {
   proved require not holds(@trench, target) and not holds(target, @trench)
   claim if succeeds {
     every path, _ in @found { (old @found).has(path) or @has_parent(path) }
@@ -305,7 +306,7 @@ fn Survey.borrow(edit self, source: Archive, target: [Text]) {
     }
   }
 
-  @add_tree(source, target)
+  @add_tree(source, target, access_times)
   if not @found.has(target) { return }
 
   for depth in 1..target.size {
@@ -313,7 +314,7 @@ fn Survey.borrow(edit self, source: Archive, target: [Text]) {
 
     folder = target[..depth]
     if @on_the_way.has(folder) { continue }
-    metadata = source.metadata(folder)
+    metadata = look_at(source, folder, access_times)
     if metadata.kind is not :folder or @held.has(source, folder, metadata) {
       fail source.error(folder, :changed)
     }
@@ -333,6 +334,12 @@ fn Survey.leave_out(edit self, omission: Omission) { @left_out[omission.source] 
 
 fn Survey.hold_back(edit self, path: [Text], take form: Form) {
   @held_back[path] = HeldBack { source: path, form }
+}
+
+// Following a link may have listed a folder already, and so changed its access time.
+fn look_at(source: Archive, path: [Text], access_times: AccessTimes) -> Metadata {
+  now = source.metadata(path)
+  Metadata { ..now, accessed: access_times.get(path) else now.accessed }
 }
 
 fn form_of(path: [Text], metadata: Metadata, held: Held) -> Form {

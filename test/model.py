@@ -170,8 +170,8 @@ def run_with(holds, *options):
 
 def give_access_times():
     """Gives each file and folder its own, which is old enough for any reading to change it."""
-    paths = [path for path in in_order(tree("dig") - {"dig"}) if not os.path.islink(path)]
-    times = {path: number * 10**9 for number, path in enumerate(paths)}
+    paths = [path for path in tree("dig") - {"dig"} if not os.path.islink(path)]
+    times = {path: os.stat(path).st_ino % 10**9 * 10**9 for path in paths}
     for path, accessed in times.items():
         os.utime(path, ns=(accessed, os.stat(path).st_mtime_ns))
     return times
