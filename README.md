@@ -207,13 +207,15 @@ The rules:
   that listing is planned, held back or left out. Nothing in the plan is skipped, and the exit code
   is 0 only if nothing is left out. That a thing is left out only for a good reason, and that the
   report names it, are only tested.
-- **Nothing held is in the plan.** Nothing in it is at or below where a PATH led, or is another name
-  for a file or folder that was found there. Every folder there was listed, and each of its names
-  looked at. Finding where a PATH leads, and refusing a bad one, are only tested. So is that the
-  note gives no path in a held folder.
-- **A name is only held back** if it was seen to be held, or is a link to something that was. It's
-  only tested that no other file is mistaken for a held one's hard link, and that all the rest is
-  still borrowed.
+- **Nothing held is in the plan.** Nothing in it is at or below where a PATH led. Nor has it the
+  kind, disk and inode number of a file or folder that was found there, unless the disk said that it
+  was born after that one's last change. Every folder there was listed, and each of its names looked
+  at. Finding where a PATH leads, and refusing a bad one, are only tested. So are noticing a moved
+  symbolic link, or a move before its folder was read, and that the note gives no held path.
+- **A name is only held back** if it was seen to be held, or is a link to something that was. An
+  inode number is never enough: it also has the held thing's size and times, or a held name still
+  has that number, or it was born by the time of that thing's last change. That all the rest is
+  still borrowed is only tested.
 - **Every link that's kept leads to its target,** which is in the archive, and is a file or a folder
   of the plan. The link's new text never climbs out of the copy, and fits in 4,095 bytes. Finding
   where the original link really ends, and that Linux reads the new text as meant, are only tested.
@@ -248,6 +250,7 @@ The rules:
 - A file that's replaced or changed while it's being copied fails the run, as does a name that the
   survey sees as two kinds of thing. A change is known by the file's size and times, so one that
   leaves even its change time as it was, as a write through a memory mapping can, goes unnoticed.
+- Each folder that's copied whole is looked at and listed again at the end of the survey.
 - A name that's already in the unfinished copy, as on a disk that ignores case, fails the run.
 - Each item's group, ACL, mode and modified time are read back from the destination. A disk that
   reports one thing and stores another goes unnoticed.

@@ -1,7 +1,7 @@
 // Finds what `--hold` keeps out of the copy. Paths here start at the top of the archive.
 import system { FileTime }
 import unix { Metadata }
-import ./archive { Archive, was_listed, was_read }
+import ./archive { Archive, is_unchanged, was_listed, was_read }
 import ./paths { Names, holds }
 import ./resolver { AccessTimes, DeadEnd, Resolver }
 
@@ -56,6 +56,10 @@ pub fn Held.of(source: Archive, trench: [Text], requests: [Request]) -> Held {
     }
   }
 
+  claim if succeeds {
+    every folder in result.listed { was_read(folder) }
+  }
+
   var held = Held {}
   if requests.is_empty() { return held }
 
@@ -69,6 +73,7 @@ pub fn Held.of(source: Archive, trench: [Text], requests: [Request]) -> Held {
       any earlier in requests { led_to(source, earlier, place) }
     }
 
+    invariant every folder in held.listed { was_read(folder) }
     invariant every path: Names {
       held.has_noted(path) or not (held.places.has(path) or was_listed(path))
     }
@@ -103,6 +108,8 @@ fn Held.add_tree(edit self, source: Archive, top: [Text], trench: [Text]) {
   }
 
   claim every id, _ in old @things { @things.has(id) }
+  claim every folder in old @listed { @listed.has(folder) }
+  claim every folder in @listed { (old @listed).has(folder) or was_read(folder) }
   claim if succeeds {
     every path: Names { @has_noted(path) or not (path == top or was_listed(path)) }
   }
@@ -112,6 +119,8 @@ fn Held.add_tree(edit self, source: Archive, top: [Text], trench: [Text]) {
   var waiting: List<Names> = [top]
   while waiting.pop() is some(path) {
     invariant every id, _ in old @things { @things.has(id) }
+    invariant every folder in old @listed { @listed.has(folder) }
+    invariant every folder in @listed { (old @listed).has(folder) or was_read(folder) }
     invariant every known: Names {
       @has_noted(known) or waiting.has(known) or not (known == top or was_listed(known))
     }
@@ -141,6 +150,11 @@ pub fn Held.is_empty(self) -> Bool { @places.is_empty() }
 
 // Whether the thing with this `metadata`, which was seen at `path`, is held.
 pub fn Held.has(self, source: Archive, path: [Text], metadata: Metadata) -> Bool {
+  claim if succeeds and result { @was_recognized(path, metadata) }
+  claim if succeeds and not result {
+    not @covers(path, metadata) and @was_told_apart(path, metadata)
+  }
+
   if @is_empty() { return false }
   if @has_path(path) { return true }
   if @things.get((metadata.device, metadata.inode)) is some(thing)
@@ -202,9 +216,48 @@ pub fn Held.first_name(self, metadata: Metadata) -> read Names? {
 
 // The rest defines the terms in the claims above.
 
-pub spec fn Held.covers(self, path: [Text], metadata: Metadata) -> Bool {
+// Whether it's plainly held: it's in a held place, or it's a held thing that hasn't been edited.
+pub spec fn Held.covers(self, path: [Text], seen: Metadata) -> Bool {
+  opaque
   (any place in @places { holds(place, path) })
-    or (not @places.is_empty() and @things.has((metadata.device, metadata.inode)))
+    or (@numbered_like(seen) is some(thing)
+      and seen.size == thing.metadata.size
+      and seen.modified == thing.metadata.modified)
+}
+
+// Whether no held thing has its number, or else it was born after that thing's last change.
+pub spec fn Held.was_told_apart(self, path: [Text], seen: Metadata) -> Bool {
+  if @numbered_like(seen) is some(thing) {
+    any Archive.birth_time(_, asked, _) returned time {
+      asked == path and time is some(born) and born > thing.metadata.changed
+    }
+  }
+}
+
+pub spec fn Held.was_recognized(self, path: [Text], seen: Metadata) -> Bool {
+  (any place in @places { holds(place, path) })
+    or (@numbered_like(seen) is some(thing) and was_shown_to_be(thing, path, seen))
+}
+
+// Whether there was more to go on than its number.
+spec fn was_shown_to_be(thing: Thing, path: [Text], seen: Metadata) -> Bool {
+  is_unchanged(seen, thing.metadata)
+    or (any Archive.is_at(_, asked, sought) returned is_there {
+      is_there and asked == thing.first_name and sought.is_same_file(seen)
+    })
+    or any Archive.birth_time(_, asked, _) returned time {
+      asked == path and time is some(born) and born <= thing.metadata.changed
+    }
+}
+
+// The held thing of the same kind, disk and inode number. Symbolic links don't count.
+spec fn Held.numbered_like(self, seen: Metadata) -> Thing? {
+  thing = try @things.get((seen.device, seen.inode))
+  if @places.is_empty() or seen.kind != thing.metadata.kind or seen.kind is :link {
+    none
+  } else {
+    thing
+  }
 }
 
 // Whether the resolver said that `request` leads to `place`, which is in the archive.
@@ -214,12 +267,11 @@ spec fn led_to(source: Archive, request: Request, place: [Text]) -> Bool {
   }
 }
 
-// Whether `path` was looked at. If it's a folder, it was listed, and unless it's a symbolic link,
-// it's held under any name.
+// Whether `path` was looked at, and is known by its inode number. If it's a folder, it was listed.
 spec fn Held.has_noted(self, path: [Text]) -> Bool {
   any Archive.metadata(_, asked) returned seen {
     asked == path
-      and (seen.kind is :link or @things.has((seen.device, seen.inode)))
-      and (seen.kind is not :folder or was_read(path))
+      and @things.has((seen.device, seen.inode))
+      and (seen.kind is not :folder or @listed.has(path))
   }
 }

@@ -80,6 +80,9 @@ pub fn Survey.of(source: Archive, trench: [Text], take held: Held) -> Survey {
   claim if succeeds { result.trench == trench and result.is_finished() }
   claim if succeeds { identical(result.held, old held) }
 
+  // Even if a held thing has been edited and moved, it isn't to be copied.
+  claim if succeeds { result.was_told_from_held() }
+
   // Nothing is held back but what's held, and the links that lead to it.
   claim if succeeds {
     every path, _ in result.held_back { had_to_be_held(source, result.held, path) }
@@ -98,6 +101,9 @@ pub fn Survey.of(source: Archive, trench: [Text], take held: Held) -> Survey {
       if was_listed(path) { result.accounts_for(path) }
     }
   }
+
+  // Each folder that's copied whole was looked at again, and was still as it was listed.
+  claim if succeeds { result.was_confirmed() }
 
   var resolver = Resolver(source.place, source.place + trench, held.access_times)
   var survey = Survey { trench, held }
@@ -118,6 +124,12 @@ pub fn Survey.of(source: Archive, trench: [Text], take held: Held) -> Survey {
     }
 
     invariant every path, _ in survey.found { survey.has_parent(path) }
+    invariant survey.was_told_from_held()
+    invariant every path, metadata in survey.found {
+      survey.may_hold(path) and metadata.kind is :file | :folder
+    }
+
+    invariant every path, metadata in survey.found { metadata.kind is :file or was_read(path) }
 
     survey.follow(source, edit resolver, link)
   }
@@ -169,6 +181,13 @@ fn Survey.add_tree(edit self, source: Archive, top: [Text], access_times: Access
   var waiting: List<Names> = [top]
   while waiting.pop() is some(path) {
     invariant @extends(old self)
+    invariant every known: Names {
+      if (old self).accounts_for(known) { @accounts_for(known) }
+    }
+
+    invariant every link in old @unfollowed { @unfollowed.has(link) }
+    invariant every link in @unfollowed { @may_keep(link) }
+    invariant every known, metadata in @found { not @held.covers(known, metadata) }
     invariant every known, _ in @held_back {
       (old @held_back).has(known) or was_seen_held(@held, known)
     }
@@ -182,7 +201,7 @@ fn Survey.add_tree(edit self, source: Archive, top: [Text], access_times: Access
     }
 
     invariant every known: Names {
-      if (old self).has_seen(known) or was_listed(known) { @has_seen(known) or waiting.has(known) }
+      if was_listed(known) { @has_seen(known) or waiting.has(known) }
     }
 
     if @found.has(path) or @left_out.has(path) { continue }
@@ -193,6 +212,8 @@ fn Survey.add_tree(edit self, source: Archive, top: [Text], access_times: Access
       continue
     }
 
+    prove @may_hold(path) and (path == top or @is_in_found_folder(path))
+    prove not @held.covers(path, metadata)
     match metadata.kind {
       :file if source.can_read(path) => @found[path] = metadata
       :file => @leave_out(Omission { source: path, reason: :unreadable })
@@ -211,6 +232,13 @@ fn Survey.add_tree(edit self, source: Archive, top: [Text], access_times: Access
         @leave_out(Omission { source: path, reason: :special })
     }
   }
+
+  prove every path: Names {
+    if (old self).accounts_for(path) { @accounts_for(path) }
+  }
+
+  prove every link in old @unfollowed { @unfollowed.has(link) }
+  prove @to_ancestors == old @to_ancestors
 }
 
 fn Survey.follow(edit self, source: Archive, edit resolver: Resolver, link: Link) {
@@ -313,14 +341,19 @@ fn Survey.borrow(edit self, source: Archive, target: [Text], access_times: Acces
     invariant depth == 1 or @on_the_way.has(target[..depth - 1])
 
     folder = target[..depth]
-    if @on_the_way.has(folder) { continue }
-    metadata = look_at(source, folder, access_times)
-    if metadata.kind is not :folder or @held.has(source, folder, metadata) {
-      fail source.error(folder, :changed)
-    }
-
-    @on_the_way[folder] = metadata
+    if not @on_the_way.has(folder) { @add_to_way(source, folder, access_times) }
   }
+}
+
+fn Survey.add_to_way(edit self, source: Archive, folder: [Text], access_times: AccessTimes) {
+  proved require folder.size > 0 and not holds(@trench, folder) and @has_way_down(folder)
+
+  metadata = look_at(source, folder, access_times)
+  if metadata.kind is not :folder or @held.has(source, folder, metadata) {
+    fail source.error(folder, :changed)
+  }
+
+  @on_the_way[folder] = metadata
 }
 
 fn Survey.keep_if_found(edit self, link: Link, target: [Text], otherwise: Reason) {
@@ -373,6 +406,8 @@ fn Survey.fail_if_seen_as_two_kinds(self, source: Archive) {
 
 // Folders are listed one at a time, so what's moved between two may be in neither listing.
 fn Survey.fail_if_names_changed(self, source: Archive) {
+  claim if succeeds { @was_confirmed() }
+
   for path, metadata in @found {
     if metadata.kind is not :folder { continue }
     names = @listings.get(path) else panic("a folder is only found by listing it")
@@ -446,6 +481,20 @@ pub spec fn Survey.accounts_for(self, path: [Text]) -> Bool {
   @found.has(path) or @links.has(path) or @left_out.has(path) or @held_back.has(path)
 }
 
+spec fn Survey.was_confirmed(self) -> Bool {
+  every path, metadata in @found {
+    metadata.kind is not :folder
+      or any Archive.is_as_listed(_, asked, seen, _) returned is_so {
+        is_so and asked == path and seen == metadata
+      }
+  }
+}
+
+spec fn Survey.was_told_from_held(self) -> Bool {
+  (every path, metadata in @found { @held.was_told_apart(path, metadata) })
+    and (every path, metadata in @on_the_way { @held.was_told_apart(path, metadata) })
+}
+
 // Whether `path` was seen to be held, or is a link to something that was.
 spec fn had_to_be_held(source: Archive, held: Held, path: [Text]) -> Bool {
   was_seen_held(held, path) or any target: Names {
@@ -454,7 +503,7 @@ spec fn had_to_be_held(source: Archive, held: Held, path: [Text]) -> Bool {
 }
 
 spec fn was_seen_held(held: Held, path: [Text]) -> Bool {
-  any Archive.metadata(_, asked) returned seen { asked == path and held.covers(path, seen) }
+  any Archive.metadata(_, asked) returned seen { asked == path and held.was_recognized(path, seen) }
 }
 
 // Whether the resolver said that `link` finally leads to `target`, which is in the archive.

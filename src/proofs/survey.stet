@@ -8,8 +8,8 @@ spec fn Survey.has_seen(self, path: [Text]) -> Bool {
     or (any waiting in @to_ancestors { waiting.0.source == path })
 }
 
-// What has been found is never dropped or changed, a folder is only found by listing it, and the
-// trench is only listed once.
+// What has been found is never dropped or changed, a folder is only found by listing it, what's new
+// was told from what's held, and the trench is only listed once.
 spec fn Survey.extends(self, earlier: Survey) -> Bool {
   @trench == earlier.trench
     and identical(@held, earlier.held)
@@ -17,6 +17,12 @@ spec fn Survey.extends(self, earlier: Survey) -> Bool {
     and (every path, metadata in earlier.found { @found.get(path) == metadata })
     and (every path, metadata in @found {
       earlier.found.has(path) or metadata.kind is :file or was_read(path)
+    })
+    and (every path, metadata in @found {
+      earlier.found.has(path) or @held.was_told_apart(path, metadata)
+    })
+    and (every path, metadata in @on_the_way {
+      earlier.on_the_way.get(path) == metadata or @held.was_told_apart(path, metadata)
     })
     and (not earlier.found.has(@trench) or @top_names == earlier.top_names)
 }
