@@ -60,6 +60,11 @@ pub fn Held.of(source: Archive, trench: [Text], requests: [Request]) -> Held {
     every folder in result.listed { was_read(folder) }
   }
 
+  // Nothing else is. Each thing is as it was seen there, and goes by a name that's there.
+  claim if succeeds {
+    every id, thing in result.things { result.was_seen_in_place(id, thing) }
+  }
+
   var held = Held {}
   if requests.is_empty() { return held }
 
@@ -74,6 +79,7 @@ pub fn Held.of(source: Archive, trench: [Text], requests: [Request]) -> Held {
     }
 
     invariant every folder in held.listed { was_read(folder) }
+    invariant every id, thing in held.things { held.was_seen_in_place(id, thing) }
     invariant every path: Names {
       held.has_noted(path) or not (held.places.has(path) or was_listed(path))
     }
@@ -103,8 +109,13 @@ fn place_of(request: Request, source: Archive, trench: [Text], edit resolver: Re
 
 // Holds `top` and everything below it, without following any link.
 fn Held.add_tree(edit self, source: Archive, top: [Text], trench: [Text]) {
+  proved require every _, thing in @things { @has_place_for(thing.first_name) }
   claim every path: Names {
     @places.has(path) == (path == top or (old @places).has(path))
+  }
+
+  claim every path: Names {
+    if (old self).has_place_for(path) { @has_place_for(path) }
   }
 
   claim every id, _ in old @things { @things.has(id) }
@@ -114,6 +125,10 @@ fn Held.add_tree(edit self, source: Archive, top: [Text], trench: [Text]) {
     every path: Names { @has_noted(path) or not (path == top or was_listed(path)) }
   }
 
+  claim every id, thing in @things {
+    (old @things).get(id) == thing or @was_seen_in_place(id, thing)
+  }
+
   @places.add(top)
   trench_itself = source.metadata(trench)
   var waiting: List<Names> = [top]
@@ -121,6 +136,12 @@ fn Held.add_tree(edit self, source: Archive, top: [Text], trench: [Text]) {
     invariant every id, _ in old @things { @things.has(id) }
     invariant every folder in old @listed { @listed.has(folder) }
     invariant every folder in @listed { (old @listed).has(folder) or was_read(folder) }
+    invariant every next in waiting { holds(top, next) }
+    invariant every _, thing in @things { @has_place_for(thing.first_name) }
+    invariant every id, thing in @things {
+      (old @things).get(id) == thing or @was_seen_in_place(id, thing)
+    }
+
     invariant every known: Names {
       @has_noted(known) or waiting.has(known) or not (known == top or was_listed(known))
     }
@@ -216,10 +237,15 @@ pub fn Held.first_name(self, metadata: Metadata) -> read Names? {
 
 // The rest defines the terms in the claims above.
 
+spec fn Held.has_place_for(self, path: [Text]) -> Bool {
+  opaque
+  any place in @places { holds(place, path) }
+}
+
 // Whether it's plainly held: it's in a held place, or it's a held thing that hasn't been edited.
 pub spec fn Held.covers(self, path: [Text], seen: Metadata) -> Bool {
   opaque
-  (any place in @places { holds(place, path) })
+  @has_place_for(path)
     or (@numbered_like(seen) is some(thing)
       and seen.size == thing.metadata.size
       and seen.modified == thing.metadata.modified)
@@ -235,7 +261,7 @@ pub spec fn Held.was_told_apart(self, path: [Text], seen: Metadata) -> Bool {
 }
 
 pub spec fn Held.was_recognized(self, path: [Text], seen: Metadata) -> Bool {
-  (any place in @places { holds(place, path) })
+  @has_place_for(path)
     or (@numbered_like(seen) is some(thing) and was_shown_to_be(thing, path, seen))
 }
 
@@ -274,4 +300,12 @@ spec fn Held.has_noted(self, path: [Text]) -> Bool {
       and @things.has((seen.device, seen.inode))
       and (seen.kind is not :folder or @listed.has(path))
   }
+}
+
+spec fn Held.was_seen_in_place(self, id: (Int, Int), thing: Thing) -> Bool {
+  id == (thing.metadata.device, thing.metadata.inode)
+    and @has_place_for(thing.first_name)
+    and any Archive.metadata(_, asked) returned seen {
+      seen == thing.metadata and @has_place_for(asked)
+    }
 }

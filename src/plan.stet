@@ -70,6 +70,9 @@ pub fn Plan.of(survey: Survey) -> Plan {
   plan.omissions.sort_with((a, b) => a.source < b.source)
   share_files(edit plan.entries)
   proof targets_are_planned(plan, survey)
+
+  // The shelf is the one entry that the survey didn't see as such.
+  proof nothing_held_is_planned(plan, survey)
   plan
 }
 
