@@ -1,5 +1,8 @@
 # Reviews
 
+Each review is of the commit that it names. All four bugs have since been fixed, as have gap 2 and
+the note's part of gap 3. The other gaps are under the limits in README.md.
+
 ## 2027-01-06, of 77ed6d5
 
 One small bug. I found no way to get something held or beyond the archive into a copy, and no wrong
