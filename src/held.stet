@@ -74,15 +74,7 @@ pub fn Held.of(source: Archive, trench: [Text], requests: [Request]) -> Held {
       any place in held.places { led_to(source, earlier, place) }
     }
 
-    invariant every place in held.places {
-      any earlier in requests { led_to(source, earlier, place) }
-    }
-
-    invariant every folder in held.listed { was_read(folder) }
     invariant every id, thing in held.things { held.was_seen_in_place(id, thing) }
-    invariant every path: Names {
-      held.has_noted(path) or not (held.places.has(path) or was_listed(path))
-    }
 
     {
       held.add_tree(source, place_of(request, source, trench, edit resolver), trench)

@@ -52,10 +52,11 @@ pub fn Plan.of(survey: Survey) -> Plan {
 
   var plan = Plan.unsorted(survey)
 
-  // The sources differ, and each avoids the shelf, so their places differ.
+  // No two entries have the same place.
   prove every i in 0..plan.entries.size {
     every j in 0..i { plan.entries[i].at != plan.entries[j].at }
   } by {
+    // The sources differ, and each avoids the shelf.
     layout.places_differ(plan.layout, plan.entries[i].source, plan.entries[j].source)
   }
 

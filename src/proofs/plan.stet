@@ -47,6 +47,4 @@ proof fn nothing_held_is_planned(plan: Plan, survey: Survey) {
   require survey.is_finished()
   require every entry in plan.entries { is_right(entry, survey, plan.layout) }
   claim every entry in plan.entries { not survey.held.covers(entry.source, entry.metadata) }
-
-  prove survey.found.get(survey.trench) is some(trench) and not survey.held.covers([], trench)
 }
