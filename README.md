@@ -169,6 +169,17 @@ It takes about 1 KB of memory for each name, and 330,000 names took under 20 sec
   disk's clock hasn't ticked since the folder's last change (a few milliseconds, or 2 seconds on
   FAT), if a network disk reports old times, or if the modified time is put back and the folder also
   gets a new mode, owner or group.
+- **The permissions of folders above FOLDER don't protect the copy.** A file that only they kept
+  private may be open to whoever can reach DESTINATION.
+- **The copy has the access times that the run found.** Reading can change those of the originals, so
+  an earlier run or a preview may already have done that. A symbolic link's may be that of the run,
+  if a PATH or another link passes through it.
+- **Only POSIX ACLs count.** A disk that doesn't offer them is taken to have no ACLs. Those of NFSv4
+  and SMB are neither copied nor removed, so there a copy could let more people in.
+- **Paths over 4,095 bytes are very slow.** 500 nested folders of 20 letters take over a minute.
+
+### Limits on holding
+
 - **Held folders are read once,** at the start. A file that's added to one after that, as by a save
   that replaces the old file, is held there. It may not be if it's then moved or linked elsewhere.
 - **There's not always a way to tell whether something is held.** If a held thing loses its name
@@ -182,14 +193,6 @@ It takes about 1 KB of memory for each name, and 330,000 names took under 20 sec
   image, a held file that's both edited and moved during a run can pass for a new one.
 - **A link that's broken or leads beyond the archive can't itself be held.** To keep its name out of
   the note, hold the folder that it's in.
-- **The permissions of folders above FOLDER don't protect the copy.** A file that only they kept
-  private may be open to whoever can reach DESTINATION.
-- **The copy has the access times that the run found.** Reading can change those of the originals, so
-  an earlier run or a preview may already have done that. A symbolic link's may be that of the run,
-  if a PATH or another link passes through it.
-- **Only POSIX ACLs count.** A disk that doesn't offer them is taken to have no ACLs. Those of NFSv4
-  and SMB are neither copied nor removed, so there a copy could let more people in.
-- **Paths over 4,095 bytes are very slow.** 500 nested folders of 20 letters take over a minute.
 
 ## How far it's checked
 
