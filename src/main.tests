@@ -5,21 +5,77 @@ import system { FileTime, OpenFile }
 import tasks
 import unix { FileControl, Metadata }
 import server/scenarios { CommandResult, main_host, power_loss, run_command, start_command }
+import ./disks { earliest, latest }
 import ./trees
 
 const copy_trench = "dig/t --archive dig --into out"
 
+const small_dig: List<Text> = [
+  "dig/t/a/f: one",
+  "dig/t/g = dig/t/a/f",
+  "dig/t/l -> ../p/h",
+  "dig/p/h: two",
+]
+
+const small_copy: List<Text> = ["_borrowed/p/h: two", "a/f: one", "g = a/f", "l -> _borrowed/p/h"]
+
+// Every command that's paused takes fewer file operations than this, as each such test checks.
+const max_operations = 320
+
+// Plays `scene` on a machine that has an empty out/ and these `lines`, as trees.tests writes them.
 fn with_tree(lines: [Text], scene: fn()) {
-  scenarios.run(main, autostart: false, () => {
-    make(["out/"])
-    make(lines)
-    scene()
-  })
+  scenarios.run(main, autostart: false, () => play(lines, scene))
 }
+
+// The same, but the program can only set the times that ext4 can keep.
+fn with_tree_on_ext4(lines: [Text], scene: fn()) {
+  scenarios.run(main_on_ext4, autostart: false, () => play(lines, scene))
+}
+
+fn main_on_ext4() -> u8 {
+  with FileControl = disks.Ext4Times {} { main() }
+}
+
+fn play(lines: [Text], scene: fn()) {
+  make(["out/"])
+  make(lines)
+  scene()
+}
+
+// Repeats the test for each file operation of `first`, with `second` done just before it. The
+// program waits for `second`, but no longer than `pause`. In the last repeats `first` ends sooner,
+// and then `second` has no result.
+fn at_each_file_operation<A, B>(
+  first: concurrent fn() -> A,
+  second: concurrent fn() -> B,
+  pause: Duration = 1m,
+) -> (A, B?) {
+  operation = each(1..=max_operations)
+  results = sim.pause_at_file_operation(operation, pause, first, _ => second())
+  if operation == max_operations { expect results.1 is none }  // So no operation was left out.
+  results
+}
+
+// Has someone `meddle` at each of the command's file operations in turn, and also returns whether
+// they did.
+fn run_and_meddle(command: Str, meddle: concurrent fn()) -> (CommandResult, Bool) {
+  (run, meddled) = at_each_file_operation(() => run_command(command), meddle)
+  (run, meddled is not none)
+}
+
+// These change the machine.
 
 fn make(lines: [Text]) { main_host().run_function(() => trees.make(lines)) }
 
-fn tree(path: Str) -> List<Text> { main_host().run_function(() => trees.describe(path)) }
+fn move(from: Path, to: Path) { main_host().run_function(() => io.rename(from, to)) }
+
+fn remove(path: Path) { main_host().run_function(() => io.remove(path)) }
+
+fn remove_tree(path: Path) { main_host().run_function(() => io.remove_tree(path)) }
+
+fn set_time(path: Path, time: FileTime) {
+  main_host().run_function(() => file_details.set_times(path, time, time))
+}
 
 fn set_mode(path: Path, mode: Int) {
   main_host().run_function(() => file_details.chmod(path, mode))
@@ -32,8 +88,23 @@ fn set_owner(path: Path, user: Int, group: Int) {
 // From here on the program isn't root, so it can only give a file to its own group, which is 0.
 fn give_up_root() { main_host().edit_disk(disk => disk.user = 1000) }
 
+// These look at it.
+
+fn tree(path: Str) -> List<Text> { main_host().run_function(() => trees.describe(path)) }
+
+fn names_in(path: Path) -> List<Text> { main_host().run_function(() => io.list_names(path)) }
+
+fn text_of(path: Path) -> Text { main_host().run_function(() => io.read_text(path)) }
+
 fn metadata(path: Path) -> Metadata {
   main_host().run_function(() => file_details.metadata(path, false)) else panic("it's missing")
+}
+
+// These are what the program is expected to print.
+
+fn warning(what: Str, items: [Text]) -> Text {
+  first = items.first() else return ""
+  "standalone: {what} of {items.size} item{if items.size > 1 { "s" } else { "" }}, first {first}\n"
 }
 
 fn refusal(message: Str) -> CommandResult {
@@ -215,7 +286,7 @@ test "a file keeps its group, or else its group and others get what both had" wi
 
 test "someone else's folder is copied, even if its mode shuts out the copy's owner" with scenarios {
   with_tree(["dig/t/a/b/c: one"], () => {
-    main_host().run_function(() => file_details.chown("dig/t/a", 1000, 0))
+    set_owner("dig/t/a", 1000, 0)
     set_mode("dig/t/a", 0o075)
     set_mode("dig/t/a/b", 0o751)
     expect run_command(copy_trench)
@@ -232,11 +303,8 @@ test "the shelf gets the trench's mode and time, and a folder on the way keeps i
   with_tree(["dig/t/l -> ../p/f", "dig/p/f: one"], () => {
     set_mode("dig/t", 0o751)
     set_mode("dig/p", 0o705)
-    main_host().run_function(() => {
-      file_details.set_times("dig/t", FileTime.from_seconds(1), FileTime.from_seconds(1))
-      file_details.set_times("dig/p", FileTime.from_seconds(2), FileTime.from_seconds(2))
-    })
-
+    set_time("dig/t", FileTime.from_seconds(1))
+    set_time("dig/p", FileTime.from_seconds(2))
     expect run_command(copy_trench).exit_code == 0
     shelf = metadata("out/t/_borrowed")
     expect shelf.mode == 0o751 and shelf.modified == FileTime.from_seconds(1)
@@ -529,19 +597,6 @@ test "a report that can't be printed isn't taken for success" with scenarios {
   })
 }
 
-const small_dig: List<Text> = [
-  "dig/t/a/f: one",
-  "dig/t/g = dig/t/a/f",
-  "dig/t/l -> ../p/h",
-  "dig/p/h: two",
-]
-
-const small_copy: List<Text> = ["_borrowed/p/h: two", "a/f: one", "g = a/f", "l -> _borrowed/p/h"]
-
-const max_operations = 240  // A copy of `small_dig` takes fewer file operations than this.
-
-fn names_in(path: Path) -> List<Text> { main_host().run_function(() => io.list_names(path)) }
-
 test "after a kill, a power cut or a disk error, the copy is whole or absent" with scenarios {
   with_tree(small_dig, () => {
     before = tree("dig")
@@ -561,16 +616,9 @@ test "after a kill, a power cut or a disk error, the copy is whole or absent" wi
 
 test "Ctrl-C at any moment leaves no draft" with scenarios {
   with_tree(small_dig, () => {
-    operation = each(1..=max_operations)
     process = start_command(copy_trench)
-    (code, sent) = sim.pause_at_file_operation(
-      operation,
-      1m,
-      () => process.wait_for_exit(10m),
-      _ => process.signal(:int),
-    )
-
-    if operation == max_operations { expect sent is none }  // So no operation was left out.
+    (code, sent) =
+      at_each_file_operation(() => process.wait_for_exit(10m), () => process.signal(:int))
     expect code == if sent is none { 0 } else { 130 }
     if not names_in("out").is_empty() {
       expect names_in("out") == ["t"]
@@ -581,15 +629,12 @@ test "Ctrl-C at any moment leaves no draft" with scenarios {
 
 test "of two runs to one destination, exactly one makes the copy" with scenarios {
   with_tree(small_dig, () => {
-    operation = each(1..=max_operations)
-    (first, second) = sim.pause_at_file_operation(
-      operation,
-      0s,
+    (first, second) = at_each_file_operation(
       () => run_command(copy_trench).exit_code,
-      _ => run_command(copy_trench).exit_code,
+      () => run_command(copy_trench).exit_code,
+      pause: 0s,
     )
 
-    if operation == max_operations { expect second is none }
     expect (first, second) is (0, none) | (0, some(2)) | (2, some(0))
     expect names_in("out") == ["t"]
     expect tree("out/t") == small_copy
@@ -600,21 +645,12 @@ test "nobody else can get into the draft until it's complete" with scenarios {
   with_tree(small_dig, () => {
     set_mode("dig/t", 0o777)
     main_host().edit_disk(disk => disk.default_umask = 0)
-    operation = each(1..=max_operations)
-    (run, looked) = sim.pause_at_file_operation(
-      operation,
-      1m,
-      () => run_command(copy_trench),
-      _ => {
-        for name in names_in("out") {
-          if metadata("out/{name}").mode != 0o700 { expect tree("out/{name}") == small_copy }
-        }
+    (run, _) = run_and_meddle(copy_trench, () => {
+      for name in names_in("out") {
+        if metadata("out/{name}").mode != 0o700 { expect tree("out/{name}") == small_copy }
+      }
+    })
 
-        true
-      },
-    )
-
-    if operation == max_operations { expect looked is none }
     expect run.exit_code == 0 and metadata("out/t").mode == 0o777
   })
 }
@@ -643,7 +679,7 @@ table Swap        | victim: Str | target: Str {
 }
 
 fn Swap.perform(self) {
-  main_host().run_function(() => io.rename(system.any_path(@victim), "dig/moved"))
+  move(system.any_path(@victim), "dig/moved")
   make(["{@victim} -> {@target}"])
 }
 
@@ -651,15 +687,7 @@ test "whenever a name is swapped for a link, nothing beyond the archive is copie
   set_time_limit(120s)
   with_tree(small_dig + ["private/f: secret", "private/h: secret"], () => {
     swap = each(Swap.all)
-    operation = each(1..=max_operations)
-    (run, swapped) = sim.pause_at_file_operation(
-      operation,
-      1m,
-      () => run_command(copy_trench),
-      _ => swap.perform(),
-    )
-
-    if operation == max_operations { expect swapped is none }
+    (run, _) = run_and_meddle(copy_trench, () => swap.perform())
     expect not tree("out").any(line => line.contains("secret") or line.contains("private"))
     match run.exit_code {
       0 => expect tree("out/t") == small_copy
@@ -689,18 +717,11 @@ test "a name that's seen as two kinds of thing is reported as changed" with scen
     "dig/{change.before}",
   ]
   with_tree(lines, () => {
-    operation = each(1..=max_operations)
-    (run, replaced) = sim.pause_at_file_operation(
-      operation,
-      1m,
-      () => run_command(copy_trench),
-      _ => {
-        main_host().run_function(() => io.remove("dig/p/n"))
-        make(["dig/{change.after}"])
-      },
-    )
+    (run, _) = run_and_meddle(copy_trench, () => {
+      remove("dig/p/n")
+      make(["dig/{change.after}"])
+    })
 
-    if operation == max_operations { expect replaced is none }
     if run.exit_code is not 0 | 1 {
       // If the name was only seen once, the change shows in its folder.
       expect run.stderr.ends_with(`p/n": it has changed since it was read` + "\n")
@@ -712,17 +733,10 @@ test "a name that's seen as two kinds of thing is reported as changed" with scen
 
 test "a file that's rewritten midway is never copied half and half" with scenarios {
   with_tree(["dig/t/f: {"a".repeat(1 << 20)}a"], () => {
-    operation = each(1..=80)
-    (run, rewritten) = sim.pause_at_file_operation(
-      operation,
-      1m,
-      () => run_command(copy_trench),
-      _ => main_host().run_function(() => {
-        io.open_to_write("dig/t/f").write_at(0, "b".repeat((1 << 20) + 1))
-      }),
-    )
+    (run, _) = run_and_meddle(copy_trench, () => main_host().run_function(() => {
+      io.open_to_write("dig/t/f").write_at(0, "b".repeat((1 << 20) + 1))
+    }))
 
-    if operation == 80 { expect rewritten is none }
     if run.exit_code == 0 {
       [line] = tree("out") else panic("there should be one file")
       expect line.starts_with("t/f: a") == line.ends_with("a")
@@ -731,51 +745,6 @@ test "a file that's rewritten midway is never copied half and half" with scenari
       expect tree("out").is_empty()
     }
   })
-}
-
-// A disk that keeps the nearest time that it can, and says nothing, as ext4 does.
-type Ext4Times {}
-
-const earliest = -2_147_483_648  // In 1901.
-const latest = 15_032_385_535    // In 2446.
-
-Ext4Times is FileControl {
-  fn set_times_in(
-    self,
-    at: OpenFile,
-    name: [u8],
-    modified: FileTime,
-    accessed: FileTime,
-  ) -> FileControl.set_times_in {
-    kept = if earliest <= modified.seconds < latest {
-      modified
-    } else {
-      FileTime.from_seconds(modified.seconds.clamp(earliest, latest))
-    }
-
-    FileControl.set_times_in(at, name, kept, accessed)
-  }
-
-  forward reopen, check_write_access_in, open_append, append, set_crash_log, set_crash_file
-  forward make_pipe_in, remove_in, remove_folder_in, rename_new_in, swap_in, link_in, symlink_in
-  forward any_link_in, chmod_in, chown_in, flock, sync_filesystem, send_to_drive, set_attribute
-  forward clone_file
-}
-
-fn main_on_ext4() -> u8 {
-  with FileControl = Ext4Times {} { main() }
-}
-
-fn with_tree_on_ext4(lines: [Text], scene: fn()) {
-  scenarios.run(main_on_ext4, autostart: false, () => {
-    make(["out/"])
-    make(lines)
-    scene()
-  })
-}
-
-fn set_time(path: Path, time: FileTime) {
-  main_host().run_function(() => file_details.set_times(path, time, time))
 }
 
 const year_2500 = FileTime.from_seconds(16_725_225_600)
@@ -840,11 +809,6 @@ const told_dig: List<Text> = [
   "dig/t/b = dig/p/f",
 ]
 
-fn line_about(what: Str, items: [Text]) -> Text {
-  first = items.first() else return ""
-  "standalone: {what} of {items.size} item{if items.size > 1 { "s" } else { "" }}, first {first}\n"
-}
-
 test "I'm told of just what was narrowed or not kept" (
   originals: [Original; 6],
   has_fixed_modes: Bool,
@@ -881,9 +845,9 @@ test "I'm told of just what was narrowed or not kept" (
     if has_fixed_modes { main_host().edit_disk(disk => disk.fixed_mode = 0o700) }
     expect run_command(copy_trench) == CommandResult {
       stdout: "Made out/t: 2 files (6 bytes), 3 folders, 1 hard link, 1 symbolic link, 1 borrowed in _borrowed.\n",
-      stderr: line_about("narrowed the permissions", narrowed)
-        + line_about("the disk didn't keep the mode", modes)
-        + line_about("the disk didn't keep the time", times),
+      stderr: warning("narrowed the permissions", narrowed)
+        + warning("the disk didn't keep the mode", modes)
+        + warning("the disk didn't keep the time", times),
     }
   })
 }
@@ -1041,7 +1005,7 @@ test "--why adds its lines before the held ones, and changes nothing else" with 
     command = "{copy_trench} --hold dig/t2/register.csv {each("", "--preview")}"
     plain = run_command(command)
     made = tree("out")
-    main_host().run_function(() => io.remove_tree("out/t"))
+    remove_tree("out/t")
     expect plain.stdout.count("held      ") == 1
     expect run_command("{command} --why")
       == CommandResult { ..plain, stdout: plain.stdout.replace("held      ", "{why}held      ") }
@@ -1135,8 +1099,6 @@ test "a copy of the whole archive borrows nothing" with scenarios {
   })
 }
 
-const max_held_operations = 320  // The same as `max_operations`, with `small_graves` held.
-
 const small_graves: List<Text> = [
   "dig/graves/f: secret",
   "dig/graves/h: secret",
@@ -1145,18 +1107,10 @@ const small_graves: List<Text> = [
 ]
 
 // Holds the graves, and has someone `meddle` at each file operation in turn.
-fn check_graves_stay_out(meddle: fn()) {
+fn check_graves_stay_out(meddle: concurrent fn()) {
   with_tree(small_dig + small_graves, () => {
-    operation = each(1..=max_held_operations)
-    (run, meddled) = sim.pause_at_file_operation(
-      operation,
-      1m,
-      () => run_command("{copy_trench} --hold dig/graves"),
-      _ => meddle(),
-    )
-
-    if operation == max_held_operations { expect meddled is none }
-    if meddled is none { expect run.exit_code == 0 and tree("out/t") == small_copy }
+    (run, has_meddled) = run_and_meddle("{copy_trench} --hold dig/graves", meddle)
+    if not has_meddled { expect run.exit_code == 0 and tree("out/t") == small_copy }
     expect not tree("out").any(line => line.contains("secret") or line.contains("graves"))
     if run.exit_code != 0 {
       expect run.exit_code == 2 and tree("out").is_empty()
@@ -1175,7 +1129,7 @@ test "whenever a file is swapped for a hard link to a held one, that isn't copie
   set_time_limit(120s)
   victim: Text = each("dig/t/a/f", "dig/t/l", "dig/p/h")
   check_graves_stay_out(() => {
-    main_host().run_function(() => io.remove(system.any_path(victim)))
+    remove(system.any_path(victim))
     make(["{victim} = dig/graves/h"])
   })
 }
@@ -1272,8 +1226,6 @@ test "the destination may be in a held folder" with scenarios {
   )
 }
 
-fn text_of(path: Path) -> Text { main_host().run_function(() => io.read_text(path)) }
-
 test "the note says what's borrowed and left out, and the report gains one line" with scenarios {
   lines: List<Text> = [
     "dig/burials/register.csv: bones",
@@ -1297,7 +1249,7 @@ test "the note says what's borrowed and left out, and the report gains one line"
 
     plain = run_command(command)
     made = tree("out")
-    main_host().run_function(() => io.remove_tree("out/trench-1"))
+    remove_tree("out/trench-1")
     expect run_command("{command} --note")
       == CommandResult { ..plain, stdout: plain.stdout.replace("Made", "{line}Made") }
     expect tree("out")[1..] == made
@@ -1389,13 +1341,13 @@ test "the warnings don't count the note" with scenarios {
     set_owner("dig/t", 1000, 50)
     set_mode("dig/t", 0o750)
     give_up_root()
-    narrowed = line_about("narrowed the permissions", ["."])
+    narrowed = warning("narrowed the permissions", ["."])
     expect run_command("{copy_trench} --note").stderr == narrowed
     expect metadata("out/t/ABOUT.txt").mode == 0o600
 
     main_host().edit_disk(disk => disk.fixed_mode = 0o711)
     expect run_command("{copy_trench} --note --name fixed").stderr
-      == narrowed + line_about("the disk didn't keep the mode", ["."])
+      == narrowed + warning("the disk didn't keep the mode", ["."])
   })
 }
 
@@ -1527,15 +1479,9 @@ test "the note doesn't say where a link that's left out led, but the report does
 
 test "a file that's moved during a run never goes missing silently" with scenarios {
   with_tree(["dig/t/a/", "dig/t/m/f: one", "dig/t/z/find.jpg: photo"], () => {
-    operation = each(1..=max_operations)
-    (run, moved) = sim.pause_at_file_operation(
-      operation,
-      1m,
-      () => run_command(copy_trench),
-      _ => main_host().run_function(() => io.rename("dig/t/z/find.jpg", "dig/t/a/find.jpg")),
-    )
-
-    if operation == max_operations { expect moved is none and run.exit_code == 0 }
+    (run, has_moved) =
+      run_and_meddle(copy_trench, () => move("dig/t/z/find.jpg", "dig/t/a/find.jpg"))
+    if not has_moved { expect run.exit_code == 0 }
     if run.exit_code == 0 {
       expect tree("out").count(line => line.ends_with("/find.jpg: photo")) == 1
     } else {
@@ -1549,18 +1495,12 @@ test "whenever something held is moved into the trench, it isn't copied" with sc
   set_time_limit(120s)
   secret: Text = each("x: secret", "x/f: secret", "x -> /here/dig/secret")
   with_tree(["dig/graves/12/{secret}", "dig/secret: plan", "dig/t/z/"], () => {
-    operation = each(1..=max_operations)
-    (run, moved) = sim.pause_at_file_operation(
-      operation,
-      1m,
-      () => run_command("{copy_trench} --hold dig/graves"),
-      _ => {
-        _ = tasks.sleep(1s)  // The disk's clock has to tick.
-        main_host().run_function(() => io.rename("dig/graves/12/x", "dig/t/z/x"))
-      },
-    )
+    (run, has_moved) = run_and_meddle("{copy_trench} --hold dig/graves", () => {
+      _ = tasks.sleep(1s)  // The disk's clock has to tick.
+      move("dig/graves/12/x", "dig/t/z/x")
+    })
 
-    if operation == max_operations { expect moved is none and run.exit_code == 0 }
+    if not has_moved { expect run.exit_code == 0 }
     if run.exit_code == 0 {
       expect tree("out") == ["t/z/"]
     } else {
