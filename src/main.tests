@@ -8,27 +8,29 @@ import server/scenarios { CommandResult, main_host, power_loss, run_command, sta
 import ./disks { earliest, latest }
 import ./trees
 
-const copy_trench = "dig/t --archive dig --into out"
+pub const copy_trench = "dig/t --archive dig --into out"
 
-const small_dig: List<Text> = [
+pub const small_dig: List<Text> = [
   "dig/t/a/f: one",
   "dig/t/g = dig/t/a/f",
   "dig/t/l -> ../p/h",
   "dig/p/h: two",
 ]
 
-const small_copy: List<Text> = ["_borrowed/p/h: two", "a/f: one", "g = a/f", "l -> _borrowed/p/h"]
+pub const small_copy: List<Text> = [
+  "_borrowed/p/h: two", "a/f: one", "g = a/f", "l -> _borrowed/p/h",
+]
 
 // Every command that's paused takes fewer file operations than this, as each such test checks.
 const max_operations = 320
 
 // Plays `scene` on a machine that has an empty out/ and these `lines`, as trees.tests writes them.
-fn with_tree(lines: [Text], scene: fn()) {
+pub fn with_tree(lines: [Text], scene: fn()) {
   scenarios.run(main, autostart: false, () => play(lines, scene))
 }
 
 // The same, but the program can only set the times that ext4 can keep.
-fn with_tree_on_ext4(lines: [Text], scene: fn()) {
+pub fn with_tree_on_ext4(lines: [Text], scene: fn()) {
   scenarios.run(main_on_ext4, autostart: false, () => play(lines, scene))
 }
 
@@ -45,7 +47,7 @@ fn play(lines: [Text], scene: fn()) {
 // Repeats the test for each file operation of `first`, with `second` done just before it. The
 // program waits for `second`, but no longer than `pause`. In the last repeats `first` ends sooner,
 // and then `second` has no result.
-fn at_each_file_operation<A, B>(
+pub fn at_each_file_operation<A, B>(
   first: concurrent fn() -> A,
   second: concurrent fn() -> B,
   pause: Duration = 1m,
@@ -58,129 +60,61 @@ fn at_each_file_operation<A, B>(
 
 // Has someone `meddle` at each of the command's file operations in turn, and also returns whether
 // they did.
-fn run_and_meddle(command: Str, meddle: concurrent fn()) -> (CommandResult, Bool) {
+pub fn run_and_meddle(command: Str, meddle: concurrent fn()) -> (CommandResult, Bool) {
   (run, meddled) = at_each_file_operation(() => run_command(command), meddle)
   (run, meddled is not none)
 }
 
 // These change the machine.
 
-fn make(lines: [Text]) { main_host().run_function(() => trees.make(lines)) }
+pub fn make(lines: [Text]) { main_host().run_function(() => trees.make(lines)) }
 
-fn move(from: Path, to: Path) { main_host().run_function(() => io.rename(from, to)) }
+pub fn move(from: Path, to: Path) { main_host().run_function(() => io.rename(from, to)) }
 
-fn remove(path: Path) { main_host().run_function(() => io.remove(path)) }
+pub fn remove(path: Path) { main_host().run_function(() => io.remove(path)) }
 
-fn remove_tree(path: Path) { main_host().run_function(() => io.remove_tree(path)) }
+pub fn remove_tree(path: Path) { main_host().run_function(() => io.remove_tree(path)) }
 
-fn set_time(path: Path, time: FileTime) {
+pub fn set_time(path: Path, time: FileTime) {
   main_host().run_function(() => file_details.set_times(path, time, time))
 }
 
-fn set_mode(path: Path, mode: Int) {
+pub fn set_mode(path: Path, mode: Int) {
   main_host().run_function(() => file_details.chmod(path, mode))
 }
 
-fn set_owner(path: Path, user: Int, group: Int) {
+pub fn set_owner(path: Path, user: Int, group: Int) {
   main_host().run_function(() => file_details.chown(path, user, group))
 }
 
 // From here on the program isn't root, so it can only give a file to its own group, which is 0.
-fn give_up_root() { main_host().edit_disk(disk => disk.user = 1000) }
+pub fn give_up_root() { main_host().edit_disk(disk => disk.user = 1000) }
 
 // These look at it.
 
-fn tree(path: Str) -> List<Text> { main_host().run_function(() => trees.describe(path)) }
+pub fn tree(path: Str) -> List<Text> { main_host().run_function(() => trees.describe(path)) }
 
-fn names_in(path: Path) -> List<Text> { main_host().run_function(() => io.list_names(path)) }
+pub fn names_in(path: Path) -> List<Text> { main_host().run_function(() => io.list_names(path)) }
 
-fn text_of(path: Path) -> Text { main_host().run_function(() => io.read_text(path)) }
+pub fn text_of(path: Path) -> Text { main_host().run_function(() => io.read_text(path)) }
 
-fn metadata(path: Path) -> Metadata {
+pub fn metadata(path: Path) -> Metadata {
   main_host().run_function(() => file_details.metadata(path, false)) else panic("it's missing")
 }
 
 // These are what the program is expected to print.
 
-fn warning(what: Str, items: [Text]) -> Text {
+pub fn warning(what: Str, items: [Text]) -> Text {
   first = items.first() else return ""
   "standalone: {what} of {items.size} item{if items.size > 1 { "s" } else { "" }}, first {first}\n"
 }
 
-fn refusal(message: Str) -> CommandResult {
+pub fn refusal(message: Str) -> CommandResult {
   CommandResult { exit_code: 2, stderr: "standalone: {message}\n" }
 }
 
-fn has_changed(path: Str) -> CommandResult {
+pub fn has_changed(path: Str) -> CommandResult {
   refusal("\"{path}\": it has changed since it was read")
-}
-
-test "copies the files and folders of the trench, and no others" with scenarios {
-  with_tree(["dig/t/a/b: one", "dig/t/c: ", "dig/t/empty/", "dig/other: two"], () => {
-    expect run_command(copy_trench)
-      == CommandResult { stdout: "Made out/t: 2 files (3 bytes), 2 folders.\n" }
-    expect tree("out") == ["t/a/b: one", "t/c: ", "t/empty/"]
-  })
-}
-
-test "the copy can have another name, and can be of the whole archive" with scenarios {
-  with_tree(["dig/t/a: one"], () => {
-    expect run_command("dig/t/.. --archive dig/ --into out --name all").exit_code == 0
-    expect tree("out") == ["all/t/a: one"]
-    expect run_command("{copy_trench} --name ../up").exit_code == 2
-  })
-}
-
-test "a preview, a copy and a copy of that print nothing more when all is kept" with scenarios {
-  lines: List<Text> = [
-    "dig/t/burials.csv: grave,age\n1,40\n",
-    "dig/t/finds/17.jpg: photo\n",
-    "dig/plans/site.pdf: plan\n",
-    "out/.keep: ",
-  ]
-  with_tree(lines, () => {
-    expect run_command("{copy_trench} --preview") == CommandResult {
-      stdout: """
-        copy      burials.csv (15 bytes)
-        copy      finds/
-        copy      finds/17.jpg (6 bytes)
-        Would make out/t: 2 files (21 bytes), 1 folder.
-
-        """,
-    }
-
-    expect run_command("dig/t --archive dig/plans --into out")
-      == refusal("the folder to copy isn't in the archive")
-    expect run_command(copy_trench)
-      == CommandResult { stdout: "Made out/t: 2 files (21 bytes), 1 folder.\n" }
-    expect run_command(copy_trench) == refusal(`"out/t": it already exists`)
-    expect run_command("out/t --archive out --into dig/plans --name again")
-      == CommandResult { stdout: "Made dig/plans/again: 2 files (21 bytes), 1 folder.\n" }
-  })
-}
-
-test "what can't be copied is explained" with scenarios {
-  with_tree(
-    ["dig/t/a: one", "dig/t/b: two", "dig/t/c/d: three", "dig/t/e/f: 4", "dig/t/p|"],
-    () => {
-      set_mode("dig/t/b", 0o200)
-      set_mode("dig/t/c", 0o300)
-      set_mode("dig/t/e", 0o600)
-      expect run_command(copy_trench) == CommandResult {
-        exit_code: 1,
-        stdout: """
-          left out  t/b: you don't have permission to read it
-          left out  t/c: you don't have permission to read it
-          left out  t/e: you don't have permission to read it
-          left out  t/p: it's a pipe, a socket or a device
-          Made out/t: 1 file (3 bytes), 4 left out.
-
-          """,
-      }
-
-      expect tree("out") == ["t/a: one"]
-    },
-  )
 }
 
 test "nothing at the destination is replaced" with scenarios {
@@ -188,34 +122,6 @@ test "nothing at the destination is replaced" with scenarios {
   with_tree(["dig/t/a: one", "out/{taken}"], () => {
     expect run_command(copy_trench) == refusal(`"out/t": it already exists`)
     expect tree("out") == [taken]
-  })
-}
-
-test "a request that makes no sense is refused" with scenarios {
-  with_tree(["dig/t/a/b: one", "dig/exit -> ../dig2", "dig2/c: two"], () => {
-    beyond = refusal("the folder to copy isn't in the archive")
-    expect run_command("dig2 --archive dig --into out") == beyond
-    expect run_command("dig/exit --archive dig --into out") == beyond
-    expect run_command("dig/t/a/b --archive dig --into out")
-      == refusal(`"dig/t/a/b": it isn't a folder`)
-    expect run_command("dig/t --archive dig --into dig/t/a")
-      == refusal("the destination is inside a folder that would be copied")
-    expect tree("out").is_empty()
-  })
-}
-
-test "a trench that can't be entered is refused, and not copied as empty" with scenarios {
-  with_tree(["dig/t/a: one"], () => {
-    set_mode("dig/t", 0o600)
-    expect run_command(copy_trench) == refusal(`"dig/t": access is denied`)
-    expect tree("out").is_empty()
-  })
-}
-
-test "the root folder's copy needs a name" with scenarios {
-  with_tree([], () => {
-    expect run_command("/ --archive / --into out")
-      == refusal("the root folder has no name, so give the copy one with --name")
   })
 }
 
@@ -320,280 +226,6 @@ test "a failure at the very end removes read-only folders too" with scenarios {
     main_host().edit_disk(disk => disk.failing_syncs = 1)
     expect run_command(copy_trench).exit_code == 2
     expect tree("out").is_empty()
-  })
-}
-
-test "hard links stay shared, and files that only look alike don't" with scenarios {
-  lines: List<Text> = [
-    "dig/t/layers/1: photo",
-    "dig/t/finds/17 = dig/t/layers/1",
-    "dig/t/finds/18: photo",
-    "dig/t/z = dig/t/layers/1",
-    "dig/elsewhere = dig/t/layers/1",
-  ]
-  with_tree(lines, () => {
-    expect run_command(copy_trench).stdout
-      == "Made out/t: 2 files (10 bytes), 2 folders, 2 hard links.\n"
-    expect tree("out/t")
-      == ["finds/17: photo", "finds/18: photo", "layers/1 = finds/17", "z = finds/17"]
-    expect metadata("out/t/z").links == 3
-    expect metadata("dig/t/z").links == 4
-  })
-}
-
-test "a link that ends inside is rewritten to work anywhere, whatever way it took" with scenarios {
-  lines: List<Text> = [
-    "dig/t/a/f: one",
-    "dig/t/absolute -> /here/dig/t/a/f",
-    "dig/t/b/around -> ../../t/a",
-    "dig/t/b/self -> ../b",
-    "dig/t/b/top -> /here/dig/t/",
-    "dig/t/far -> ../hop",
-    "dig/hop -> ../shortcut/a/f",
-    "shortcut -> dig/t",
-  ]
-  with_tree(lines, () => {
-    expect run_command("shortcut --archive dig --into out")
-      == CommandResult { stdout: "Made out/t: 1 file (3 bytes), 2 folders, 5 symbolic links.\n" }
-    expect tree("out/t") == [
-      "a/f: one", "absolute -> a/f", "b/around -> ../a", "b/self -> .", "b/top -> ..", "far -> a/f",
-    ]
-    expect metadata("out/t/far").modified == metadata("dig/t/far").modified
-  })
-}
-
-test "every broken or refused link is explained" with scenarios {
-  lines: List<Text> = [
-    "dig/all/t/f: one",
-    "dig/all/t/a -> gone",
-    "dig/all/t/b -> f/x",
-    "dig/all/t/c -> c",
-    "dig/all/t/d -> ..",
-    "dig/all/t/e -> ../..",
-    "dig/all/t/g -> ../../innocent",
-    "dig/all/t/h -> /",
-    "dig/all/t/i -> ../../locked/f",
-    "dig/all/t/j -> pipe",
-    "dig/all/t/pipe|",
-    "dig/innocent -> ../dig-private/pay",
-    "dig/locked/f: two",
-    "dig-private/pay: secret",
-  ]
-  with_tree(lines, () => {
-    set_mode("dig/locked", 0)
-    expect run_command("dig/all/t --archive dig --into out") == CommandResult {
-      exit_code: 1,
-      stdout: """
-        left out  all/t/a -> gone: broken, /here/dig/all/t/gone doesn't exist
-        left out  all/t/b -> f/x: broken, /here/dig/all/t/f isn't a folder
-        left out  all/t/c -> c: broken, it goes in a circle through /here/dig/all/t/c
-        left out  all/t/d -> ..: refused, it leads back up to all
-        left out  all/t/e -> ../..: refused, it leads back up to the whole archive
-        left out  all/t/g -> ../../innocent: refused, it leads beyond the archive, to /here/dig-private/pay
-        left out  all/t/h -> /: refused, it leads beyond the archive, to /
-        left out  all/t/i -> ../../locked/f: it can't be followed at /here/dig/locked/f (access is denied)
-        left out  all/t/j -> pipe: it leads to all/t/pipe, which couldn't be copied
-        left out  all/t/pipe: it's a pipe, a socket or a device
-        Made out/t: 1 file (3 bytes), 10 left out.
-
-        """,
-    }
-
-    expect tree("out") == ["t/f: one"]
-  })
-}
-
-test "outside targets become real files, each copied once" with scenarios {
-  lines: List<Text> = [
-    "dig/plans/site: plan",
-    "dig/plans/same = dig/plans/site",
-    "dig/plans/unwanted: no",
-    "dig/plans/latest -> site",
-    "dig/maps/site: map",
-    "dig/t/a -> ../plans/latest",
-    "dig/t/b/c -> /here/dig/plans/site",
-    "dig/t/d -> ../plans/same",
-    "dig/t/e -> ../maps/site",
-  ]
-  with_tree(lines, () => {
-    set_mode("dig/plans", 0o710)
-    expect run_command(copy_trench).exit_code == 0
-    expect tree("out/t") == [
-      "_borrowed/maps/site: map",
-      "_borrowed/plans/same: plan",
-      "_borrowed/plans/site = _borrowed/plans/same",
-      "a -> _borrowed/plans/site",
-      "b/c -> ../_borrowed/plans/site",
-      "d -> _borrowed/plans/same",
-      "e -> _borrowed/maps/site",
-    ]
-    expect metadata("out/t/_borrowed/plans").mode == 0o710
-  })
-}
-
-test "a borrowed folder comes whole, and its links are followed too" with scenarios {
-  lines: List<Text> = [
-    "dig/t/photo: one",
-    "dig/t/plans -> ../plans/2024",
-    "dig/plans/2024/back -> ../../t",
-    "dig/plans/2024/key -> ../key",
-    "dig/plans/2024/photo = dig/t/photo",
-    "dig/plans/2024/up -> ..",
-    "dig/plans/2023/unwanted: no",
-    "dig/plans/key: two",
-  ]
-  with_tree(lines, () => {
-    expect run_command(copy_trench) == CommandResult {
-      exit_code: 1,
-      stdout: """
-        left out  plans/2024/up -> ..: refused, it leads back up to plans
-        Made out/t: 2 files (6 bytes), 3 folders, 1 hard link, 3 symbolic links, 2 borrowed in _borrowed, 1 left out.
-
-        """,
-    }
-
-    expect tree("out/t") == [
-      "_borrowed/plans/2024/back -> ../../..",
-      "_borrowed/plans/2024/key -> ../key",
-      "_borrowed/plans/2024/photo: one",
-      "_borrowed/plans/key: two",
-      "photo = _borrowed/plans/2024/photo",
-      "plans -> _borrowed/plans/2024",
-    ]
-  })
-}
-
-test "a link up to a folder that's borrowed anyway is kept, in either order" with scenarios {
-  whole = each("a", "z")
-  with_tree(["dig/t/m -> ../p/q", "dig/t/{whole} -> ../p", "dig/p/q/up -> .."], () => {
-    expect run_command(copy_trench).exit_code == 0
-    expect tree("out/t/_borrowed") == ["p/q/up -> .."]
-  })
-}
-
-test "on a disk that ignores case, a link works however it spells its target" with scenarios {
-  lines: List<Text> = [
-    "dig/t/finds/17.jpg: photo",
-    "dig/t/a -> Finds/17.JPG",
-    "dig/t/b -> ../Plans/Site",
-    "dig/t/c -> ../plans/site",
-    "dig/t/d -> ../maps/new",
-    "dig/plans/site: plan",
-    "dig/maps/new/up -> /here/dig/MAPS",
-    "dig/maps/unwanted: no",
-  ]
-  with_tree(lines, () => {
-    main_host().edit_disk(disk => disk.ignores_case = true)
-    run = run_command(copy_trench)
-    expect run.stderr == "" and run.exit_code == 1
-    expect run.stdout.starts_with(
-      "left out  maps/new/up -> /here/dig/MAPS: refused, it leads back up to maps\nMade"
-    )
-
-    expect tree("out/t") == [
-      "_borrowed/maps/new/",
-      "_borrowed/plans/site: plan",
-      "a -> finds/17.jpg",
-      "b -> _borrowed/plans/site",
-      "c -> _borrowed/plans/site",
-      "d -> _borrowed/maps/new",
-      "finds/17.jpg: photo",
-    ]
-  })
-}
-
-test "the trench keeps its own names, and the borrowed files make way" with scenarios {
-  with_tree(["dig/t/_Borrowed/f: mine", "dig/t/_borrowed-2 -> ../f", "dig/f: theirs"], () => {
-    expect run_command(copy_trench).exit_code == 0
-    expect tree("out/t")
-      == ["_Borrowed/f: mine", "_borrowed-2 -> _borrowed-3/f", "_borrowed-3/f: theirs"]
-  })
-}
-
-test "a target that can't be borrowed is explained, and leaves no empty folders" with scenarios {
-  with_tree(["dig/t/a -> ../p/f", "dig/t/b -> ../p/f", "dig/p/f: one"], () => {
-    set_mode("dig/p/f", 0)
-    expect run_command(copy_trench).stdout == """
-      left out  p/f: you don't have permission to read it
-      left out  t/a -> ../p/f: it leads to p/f, which couldn't be copied
-      left out  t/b -> ../p/f: it leads to p/f, which couldn't be copied
-      Made out/t: 0 files (0 bytes), 3 left out.
-
-      """
-    expect tree("out") == ["t/"]
-  })
-}
-
-test "the copy may go elsewhere in the archive, but not in a borrowed folder" with scenarios {
-  with_tree(["dig/t/a -> ../plans", "dig/plans/", "dig/outbox/"], () => {
-    expect run_command("dig/t --archive dig --into dig/outbox").exit_code == 0
-    expect run_command("dig/t --archive dig --into dig/plans")
-      == refusal("the destination is inside a folder that would be copied")
-  })
-}
-
-test "a preview lists the whole copy, and makes nothing" with scenarios {
-  lines: List<Text> = [
-    "dig/t/finds/17: photo",
-    "dig/t/layer = dig/t/finds/17",
-    "dig/t/old -> gone",
-    "dig/t/plan -> /here/dig/plans/site",
-    "dig/plans/site: {"x".repeat(1200)}",
-  ]
-  with_tree(lines, () => {
-    changes = main_host().edit_disk(disk => disk.changes_tried)
-    expect run_command("{copy_trench} --preview") == CommandResult {
-      exit_code: 1,
-      stdout: """
-        borrow    _borrowed/
-        borrow    _borrowed/plans/
-        borrow    _borrowed/plans/site (1,200 bytes)
-        copy      finds/
-        copy      finds/17 (5 bytes)
-        copy      layer = finds/17
-        copy      plan -> _borrowed/plans/site
-        left out  t/old -> gone: broken, /here/dig/t/gone doesn't exist
-        Would make out/t: 2 files (1,205 bytes), 3 folders, 1 hard link, 1 symbolic link, 1 borrowed in _borrowed, 1 left out.
-
-        """,
-    }
-
-    expect main_host().edit_disk(disk => disk.changes_tried) == changes
-  })
-}
-
-test "no name or link can forge a line of the report" with scenarios {
-  lines: List<Text> = [
-    "dig/t/a\nb: 1",
-    "dig/t/c = dig/t/a\nb",
-    "dig/t/d -> a\nb",
-    "dig/t/e -> gone\n",
-    "dig/t/f -> /here/private\n",
-    "dig/t/g -> p\n",
-    "dig/t/p\n|",
-    "private\n/",
-  ]
-  with_tree(lines, () => {
-    expect run_command("{copy_trench} --preview --name t\u{1b}").stdout.lines() == [
-      `copy      a\x0ab (1 byte)`,
-      `copy      c = a\x0ab`,
-      `copy      d -> a\x0ab`,
-      `left out  t/e -> gone\x0a: broken, /here/dig/t/gone\x0a doesn't exist`,
-      `left out  t/f -> /here/private\x0a: refused, it leads beyond the archive, to /here/private\x0a`,
-      `left out  t/g -> p\x0a: it leads to t/p\x0a, which couldn't be copied`,
-      `left out  t/p\x0a: it's a pipe, a socket or a device`,
-      `Would make out/t\x1b: 1 file (1 byte), 1 hard link, 1 symbolic link, 4 left out.`,
-    ]
-  })
-}
-
-test "a report that can't be printed isn't taken for success" with scenarios {
-  with_tree(["dig/t/a: one", "dig/t/l -> gone"], () => {
-    process = start_command(copy_trench, has_piped_output: true)
-    process.close_output()
-    expect process.wait_for_exit(1m) == 3
-    expect process.stderr().starts_with("standalone: the report couldn't be printed")
-    expect tree("out") == ["t/a: one"]
   })
 }
 
