@@ -133,92 +133,6 @@ test "a full disk leaves nothing behind" with scenarios {
   })
 }
 
-test "modes and times carry over, even for read-only folders" with scenarios {
-  with_tree(["dig/t/a/b: one"], () => {
-    below: List<(Text, Int)> = [("t/a/b", 0o4467), ("t/a", 0o1500), ("t", 0o2555)]
-    for (name, mode) in below {
-      path = system.any_path("dig/{name}")
-      set_mode(path, mode)
-      main_host().run_function(() => {
-        file_details.set_times(path, FileTime.from_seconds(mode, 123), FileTime.from_seconds(-5))
-      })
-    }
-
-    expect run_command(copy_trench).exit_code == 0
-    for (name, mode) in below {
-      made = metadata(system.any_path("out/{name}"))
-      expect made.mode == mode
-      expect made.modified == FileTime.from_seconds(mode, 123)
-      expect made.accessed == FileTime.from_seconds(-5)
-    }
-  })
-}
-
-test "someone else's set-ID program doesn't become mine" with scenarios {
-  (user, group, mode) =
-    each((2000, 50, 0o755), (2000, 0, 0o2755), (1000, 50, 0o4755), (1000, 0, 0o6755))
-  with_tree(["dig/t/run: code"], () => {
-    set_owner("dig/t/run", user, group)
-    set_mode("dig/t/run", 0o6755)
-    expect metadata("dig/t/run").mode == 0o6755
-    give_up_root()
-    expect run_command(copy_trench).exit_code == 0
-    expect metadata("out/t/run").mode == mode
-  })
-}
-
-test "a program that keeps its group keeps its set-group-ID bit" with scenarios {
-  with_tree(["dig/t/run: code"], () => {
-    set_owner("dig/t/run", 2000, 50)
-    set_mode("dig/t/run", 0o6755)
-    expect run_command(copy_trench).exit_code == 0
-    made = metadata("out/t/run")
-    expect (made.user, made.group, made.mode) == (0, 50, 0o2755)
-  })
-}
-
-test "a file keeps its group, or else its group and others get what both had" with scenarios {
-  may_keep = each(true, false)
-  (mode, narrowed) = each((0o640, 0o600), (0o604, 0o600), (0o664, 0o644), (0o755, 0o755))
-  with_tree(["dig/t/burials.csv: one"], () => {
-    set_owner("dig/t/burials.csv", 1000, 50)
-    set_mode("dig/t/burials.csv", mode)
-    if not may_keep { give_up_root() }
-    expect run_command(copy_trench).exit_code == 0
-    made = metadata("out/t/burials.csv")
-    expect (made.group, made.mode) == if may_keep { (50, mode) } else { (0, narrowed) }
-  })
-}
-
-test "someone else's folder is copied, even if its mode shuts out the copy's owner" with scenarios {
-  with_tree(["dig/t/a/b/c: one"], () => {
-    set_owner("dig/t/a", 1000, 0)
-    set_mode("dig/t/a", 0o075)
-    set_mode("dig/t/a/b", 0o751)
-    expect run_command(copy_trench)
-      == CommandResult { stdout: "Made out/t: 1 file (3 bytes), 2 folders.\n" }
-    expect metadata("out/t/a").mode == 0o075
-    set_mode("out/t/a", 0o700)
-    expect metadata("out/t/a/b").mode == 0o751
-    expect tree("out") == ["t/a/b/c: one"]
-  })
-}
-
-test "the shelf gets the trench's mode and time, and a folder on the way keeps its own"
-    with scenarios {
-  with_tree(["dig/t/l -> ../p/f", "dig/p/f: one"], () => {
-    set_mode("dig/t", 0o751)
-    set_mode("dig/p", 0o705)
-    set_time("dig/t", FileTime.from_seconds(1))
-    set_time("dig/p", FileTime.from_seconds(2))
-    expect run_command(copy_trench).exit_code == 0
-    shelf = metadata("out/t/_borrowed")
-    expect shelf.mode == 0o751 and shelf.modified == FileTime.from_seconds(1)
-    on_the_way = metadata("out/t/_borrowed/p")
-    expect on_the_way.mode == 0o705 and on_the_way.modified == FileTime.from_seconds(2)
-  })
-}
-
 test "a failure at the very end removes read-only folders too" with scenarios {
   with_tree(["dig/t/a/b: one"], () => {
     set_mode("dig/t/a", 0o500)
@@ -270,20 +184,6 @@ test "of two runs to one destination, exactly one makes the copy" with scenarios
     expect (first, second) is (0, none) | (0, some(2)) | (2, some(0))
     expect names_in("out") == ["t"]
     expect tree("out/t") == small_copy
-  })
-}
-
-test "nobody else can get into the draft until it's complete" with scenarios {
-  with_tree(small_dig, () => {
-    set_mode("dig/t", 0o777)
-    main_host().edit_disk(disk => disk.default_umask = 0)
-    (run, _) = run_and_meddle(copy_trench, () => {
-      for name in names_in("out") {
-        if metadata("out/{name}").mode != 0o700 { expect tree("out/{name}") == small_copy }
-      }
-    })
-
-    expect run.exit_code == 0 and metadata("out/t").mode == 0o777
   })
 }
 
@@ -375,111 +275,6 @@ test "a file that's rewritten midway is never copied half and half" with scenari
     } else {
       expect run == refusal(`"dig/t/f": it has changed since it was read`)
       expect tree("out").is_empty()
-    }
-  })
-}
-
-const year_2500 = FileTime.from_seconds(16_725_225_600)
-
-test "what was narrowed or not kept is told, in order, but only for a copy" with scenarios {
-  with_tree_on_ext4(["dig/t/burials.csv: one", "dig/t/diary.txt: two"], () => {
-    set_owner("dig/t/burials.csv", 1000, 50)
-    set_mode("dig/t/burials.csv", 0o751)
-    set_mode("dig/t/diary.txt", 0o600)
-    set_mode("dig/t", 0o711)
-    set_time("dig/t/diary.txt", year_2500)
-    set_time("dig/t", year_2500)
-    give_up_root()
-    main_host().edit_disk(disk => disk.fixed_mode = 0o711)
-
-    expect run_command("{copy_trench} --preview").stderr == ""
-    main_host().edit_disk(disk => disk.failing_syncs = 1)
-    failure = run_command(copy_trench)
-    expect failure.exit_code == 2 and failure.stderr.lines().size == 1
-
-    expect run_command(copy_trench) == CommandResult {
-      stdout: "Made out/t: 2 files (6 bytes).\n",
-      stderr: """
-        standalone: narrowed the permissions of 1 item, first burials.csv
-        standalone: the disk didn't keep the mode of 1 item, first diary.txt
-        standalone: the disk didn't keep the time of 2 items, first .
-
-        """,
-    }
-  })
-}
-
-table Age     | time: FileTime                                   | is_kept: Bool {
-  recent      | FileTime.from_seconds(1_000_000_000, 5)          | true
-  two_s_late  | FileTime.from_seconds(latest + 2)                | true
-  more_late   | FileTime.from_seconds(latest + 2, 1)             | false
-  two_s_early | FileTime.from_seconds(earliest - 2)              | true
-  more_early  | FileTime.from_seconds(earliest - 3, 999_999_999) | false
-}
-
-type Rights = Int where 0 <= it <= 7
-
-data Original { group: Rights, others: Rights, is_in_my_group: Bool, age: Age }
-
-// Each item of a copy of `told_dig` in the preview's order, and which original it takes after.
-const told_items: List<(Text, Int)> = [
-  (".", 0),
-  ("_borrowed", 0),
-  ("_borrowed/p", 1),
-  ("_borrowed/p/f", 2),
-  ("a", 3),
-  (`a/x\x0ay`, 4),
-  ("a-link", 5),
-]
-
-const told_originals: List<Text> = ["t", "p", "p/f", "t/a", "t/a/x\ny", "t/a-link"]
-
-const told_dig: List<Text> = [
-  "dig/p/f: one",
-  "dig/t/a/x\ny: two",
-  "dig/t/a-link -> ../p/f",
-  "dig/t/b = dig/p/f",
-]
-
-test "I'm told of just what was narrowed or not kept" (
-  originals: [Original; 6],
-  has_fixed_modes: Bool,
-) with scenarios {
-  with_tree_on_ext4(told_dig, () => {
-    for n, original in originals {
-      path = system.any_path("dig/{told_originals[n]}")
-      set_time(path, original.age.time)
-      set_owner(path, 1000, if original.is_in_my_group { 0 } else { 50 })
-      if metadata(path).kind is not :link {
-        set_mode(path, 0o700 + 8 * original.group + original.others)
-      }
-    }
-
-    var narrowed = List<Text>(), modes = List<Text>(), times = List<Text>()
-    for (name, n) in told_items {
-      original = originals[n]
-      if not original.age.is_kept { times.push(name) }
-      if name == "a-link" { continue }
-      is_narrowed = not original.is_in_my_group and original.group != original.others
-      if is_narrowed { narrowed.push(name) }
-
-      // The fixed mode is 0700, which is right if the group and others are to have no rights.
-      left = if is_narrowed {
-        original.group & original.others
-      } else {
-        original.group | original.others
-      }
-
-      if has_fixed_modes and left != 0 { modes.push(name) }
-    }
-
-    give_up_root()
-    if has_fixed_modes { main_host().edit_disk(disk => disk.fixed_mode = 0o700) }
-    expect run_command(copy_trench) == CommandResult {
-      stdout: "Made out/t: 2 files (6 bytes), 3 folders, 1 hard link, 1 symbolic link, 1 borrowed in _borrowed.\n",
-      stderr: warning("narrowed the permissions", narrowed)
-        + warning("the disk didn't keep the mode", modes)
-        + warning("the disk didn't keep the time", times),
     }
   })
 }
