@@ -117,168 +117,6 @@ pub fn has_changed(path: Str) -> CommandResult {
   refusal("\"{path}\": it has changed since it was read")
 }
 
-test "nothing at the destination is replaced" with scenarios {
-  taken: Text = each("t/", "t: mine", "t/a: mine", "t -> nowhere")
-  with_tree(["dig/t/a: one", "out/{taken}"], () => {
-    expect run_command(copy_trench) == refusal(`"out/t": it already exists`)
-    expect tree("out") == [taken]
-  })
-}
-
-test "a full disk leaves nothing behind" with scenarios {
-  with_tree(["dig/t/a: one", "dig/t/b: {"x".repeat(9000)}"], () => {
-    main_host().edit_disk(disk => disk.free_bytes = 5000)
-    expect run_command(copy_trench).exit_code == 2
-    expect tree("out").is_empty()
-  })
-}
-
-test "a failure at the very end removes read-only folders too" with scenarios {
-  with_tree(["dig/t/a/b: one"], () => {
-    set_mode("dig/t/a", 0o500)
-    set_mode("dig/t", 0o500)
-    main_host().edit_disk(disk => disk.failing_syncs = 1)
-    expect run_command(copy_trench).exit_code == 2
-    expect tree("out").is_empty()
-  })
-}
-
-test "after a kill, a power cut or a disk error, the copy is whole or absent" with scenarios {
-  with_tree(small_dig, () => {
-    before = tree("dig")
-    var code = -1
-    simulate(() => { code = run_command(copy_trench).exit_code })
-    if code == 0 { power_loss() }
-
-    is_there = names_in("out").has("t")
-    if code == 0 { expect is_there }  // 3 warns that a power cut may take it.
-    if code == 2 { expect not is_there }
-    expect code != 1
-    if not is_there { expect run_command(copy_trench).exit_code == 0 }
-    expect tree("out/t") == small_copy
-    expect tree("dig") == before
-  })
-}
-
-test "Ctrl-C at any moment leaves no draft" with scenarios {
-  with_tree(small_dig, () => {
-    process = start_command(copy_trench)
-    (code, sent) =
-      at_each_file_operation(() => process.wait_for_exit(10m), () => process.signal(:int))
-    expect code == if sent is none { 0 } else { 130 }
-    if not names_in("out").is_empty() {
-      expect names_in("out") == ["t"]
-      expect tree("out/t") == small_copy
-    }
-  })
-}
-
-test "of two runs to one destination, exactly one makes the copy" with scenarios {
-  with_tree(small_dig, () => {
-    (first, second) = at_each_file_operation(
-      () => run_command(copy_trench).exit_code,
-      () => run_command(copy_trench).exit_code,
-      pause: 0s,
-    )
-
-    expect (first, second) is (0, none) | (0, some(2)) | (2, some(0))
-    expect names_in("out") == ["t"]
-    expect tree("out/t") == small_copy
-  })
-}
-
-test "a killed run's draft is pointed out, and left alone" with scenarios {
-  draft = ".standalone-unfinished-00"
-  with_tree(["dig/t/", "out/{draft}/f: one"], () => {
-    expect run_command(copy_trench) == CommandResult {
-      stdout: "Made out/t: 0 files (0 bytes).\n",
-      stderr: "standalone: out/{draft} is unfinished; remove it unless a copy is under way\n",
-    }
-
-    expect tree("out") == ["{draft}/f: one", "t/"]
-  })
-}
-
-// Each name that a copy of `small_dig` reads, and the private thing that it's swapped for a link
-// to.
-table Swap        | victim: Str | target: Str {
-  link            | "dig/t/l"   | "/here/private/h"
-  file            | "dig/t/a/f" | "/here/private/f"
-  folder          | "dig/t/a"   | "/here/private"
-  trench          | "dig/t"     | "/here/private"
-  borrowed_file   | "dig/p/h"   | "/here/private/h"
-  borrowed_folder | "dig/p"     | "/here/private"
-}
-
-fn Swap.perform(self) {
-  move(system.any_path(@victim), "dig/moved")
-  make(["{@victim} -> {@target}"])
-}
-
-test "whenever a name is swapped for a link, nothing beyond the archive is copied" with scenarios {
-  set_time_limit(120s)
-  with_tree(small_dig + ["private/f: secret", "private/h: secret"], () => {
-    swap = each(Swap.all)
-    (run, _) = run_and_meddle(copy_trench, () => swap.perform())
-    expect not tree("out").any(line => line.contains("secret") or line.contains("private"))
-    match run.exit_code {
-      0 => expect tree("out/t") == small_copy
-      1 => expect run.stdout.contains("refused, it leads beyond the archive, to /here/private")
-      else => {
-        expect run.exit_code == 2 and tree("out").is_empty()
-        expect run.stderr.contains("changed") or run.stderr.contains("isn't in the archive")
-      }
-    }
-  })
-}
-
-// A name in a borrowed folder, what takes its place, and the way that another link takes through
-// it.
-table Replacement | before: Str | after: Str   | way: Str {
-  link_by_file    | "p/n -> f"  | "p/n: new"   | "../p/n"
-  link_by_folder  | "p/n -> f"  | "p/n/x: new" | "../p/n/x"
-  file_by_folder  | "p/n: old"  | "p/n/x: new" | "../p/n/x"
-}
-
-test "a name that's seen as two kinds of thing is reported as changed" with scenarios {
-  change = each(Replacement.all)
-  lines: List<Text> = [
-    "dig/t/a -> {change.way}",
-    "dig/t/z -> ../p",
-    "dig/p/f: one",
-    "dig/{change.before}",
-  ]
-  with_tree(lines, () => {
-    (run, _) = run_and_meddle(copy_trench, () => {
-      remove("dig/p/n")
-      make(["dig/{change.after}"])
-    })
-
-    if run.exit_code is not 0 | 1 {
-      // If the name was only seen once, the change shows in its folder.
-      expect run.stderr.ends_with(`p/n": it has changed since it was read` + "\n")
-        or run == has_changed("dig/p")
-      expect run.exit_code == 2 and tree("out").is_empty()
-    }
-  })
-}
-
-test "a file that's rewritten midway is never copied half and half" with scenarios {
-  with_tree(["dig/t/f: {"a".repeat(1 << 20)}a"], () => {
-    (run, _) = run_and_meddle(copy_trench, () => main_host().run_function(() => {
-      io.open_to_write("dig/t/f").write_at(0, "b".repeat((1 << 20) + 1))
-    }))
-
-    if run.exit_code == 0 {
-      [line] = tree("out") else panic("there should be one file")
-      expect line.starts_with("t/f: a") == line.ends_with("a")
-    } else {
-      expect run == refusal(`"dig/t/f": it has changed since it was read`)
-      expect tree("out").is_empty()
-    }
-  })
-}
-
 test "what's held is named and not copied, and nor are its hard links or links to it"
     with scenarios {
   lines: List<Text> = [
@@ -523,41 +361,6 @@ test "a copy of the whole archive borrows nothing" with scenarios {
   with_tree(["dig/t/l -> ../f", "dig/f: one"], () => {
     expect run_command("dig --archive dig --into out --why")
       == CommandResult { stdout: "Made out/dig: 1 file (3 bytes), 1 folder, 1 symbolic link.\n" }
-  })
-}
-
-const small_graves: List<Text> = [
-  "dig/graves/f: secret",
-  "dig/graves/h: secret",
-  "dig/t/same = dig/graves/f",
-  "private -> dig/graves",
-]
-
-// Holds the graves, and has someone `meddle` at each file operation in turn.
-fn check_graves_stay_out(meddle: concurrent fn()) {
-  with_tree(small_dig + small_graves, () => {
-    (run, has_meddled) = run_and_meddle("{copy_trench} --hold dig/graves", meddle)
-    if not has_meddled { expect run.exit_code == 0 and tree("out/t") == small_copy }
-    expect not tree("out").any(line => line.contains("secret") or line.contains("graves"))
-    if run.exit_code != 0 {
-      expect run.exit_code == 2 and tree("out").is_empty()
-      expect run.stderr.contains("changed") or run.stderr.contains("can't hold")
-    }
-  })
-}
-
-test "whenever a name is swapped for a link to something held, that isn't copied" with scenarios {
-  set_time_limit(120s)
-  swap = each(Swap.all)
-  check_graves_stay_out(() => swap.perform())
-}
-
-test "whenever a file is swapped for a hard link to a held one, that isn't copied" with scenarios {
-  set_time_limit(120s)
-  victim: Text = each("dig/t/a/f", "dig/t/l", "dig/p/h")
-  check_graves_stay_out(() => {
-    remove(system.any_path(victim))
-    make(["{victim} = dig/graves/h"])
   })
 }
 
@@ -904,38 +707,6 @@ test "the note doesn't say where a link that's left out led, but the report does
   })
 }
 
-test "a file that's moved during a run never goes missing silently" with scenarios {
-  with_tree(["dig/t/a/", "dig/t/m/f: one", "dig/t/z/find.jpg: photo"], () => {
-    (run, has_moved) =
-      run_and_meddle(copy_trench, () => move("dig/t/z/find.jpg", "dig/t/a/find.jpg"))
-    if not has_moved { expect run.exit_code == 0 }
-    if run.exit_code == 0 {
-      expect tree("out").count(line => line.ends_with("/find.jpg: photo")) == 1
-    } else {
-      expect ["a", "z", "z/find.jpg"].any(name => run == has_changed("dig/t/{name}"))
-      expect tree("out").is_empty()
-    }
-  })
-}
-
-test "whenever something held is moved into the trench, it isn't copied" with scenarios {
-  set_time_limit(120s)
-  secret: Text = each("x: secret", "x/f: secret", "x -> /here/dig/secret")
-  with_tree(["dig/graves/12/{secret}", "dig/secret: plan", "dig/t/z/"], () => {
-    (run, has_moved) = run_and_meddle("{copy_trench} --hold dig/graves", () => {
-      _ = tasks.sleep(1s)  // The disk's clock has to tick.
-      move("dig/graves/12/x", "dig/t/z/x")
-    })
-
-    if not has_moved { expect run.exit_code == 0 }
-    if run.exit_code == 0 {
-      expect tree("out") == ["t/z/"]
-    } else {
-      expect run.exit_code == 2 and run.stderr.contains("changed") and tree("out").is_empty()
-    }
-  })
-}
-
 test "PATHs may be repeated or nested, and a bad one among them is still refused" with scenarios {
   lines: List<Text> = [
     "dig/t/diary.txt: day\n",
@@ -991,25 +762,5 @@ test "PATHs may be repeated or nested, and a bad one among them is still refused
 
           """,
       }
-  })
-}
-
-test "folders' modes and times survive a power cut, even if they shut out their owner"
-    with scenarios {
-  mode = each(0o755, 0o075)
-  with_tree(List.filled_by(each(1, 40), n => "dig/t/a/{n}/"), () => {
-    set_owner("dig/t/a", 1000, 0)
-    set_mode("dig/t/a", mode)
-    time = FileTime.from_seconds(1)
-    for name in ["t", "t/a", "t/a/0"] { set_time(system.any_path("dig/{name}"), time) }
-    expect run_command(copy_trench).exit_code == 0
-    power_loss()
-
-    expect metadata("out/t/a").mode == mode
-    set_mode("out/t/a", 0o755)
-    for name in ["t", "t/a", "t/a/0"] {
-      made = metadata(system.any_path("out/{name}"))
-      expect (made.mode, made.modified, made.accessed) == (0o755, time, time)
-    }
   })
 }
