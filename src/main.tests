@@ -11,6 +11,15 @@ import ./trees
 
 pub const copy_trench = "dig/t --archive dig --into out"
 
+// A dig with no links.
+pub const plain_dig: List<Text> = [
+  "dig/t/burials.csv: grave,age\n1,40\n",
+  "dig/t/finds/17.jpg: photo\n",
+  "dig/plans/site.pdf: plan\n",
+  "out/.keep: ",
+]
+
+// A dig with a link of each kind, and then its trench's copy.
 pub const small_dig: List<Text> = [
   "dig/t/a/f: one",
   "dig/t/g = dig/t/a/f",

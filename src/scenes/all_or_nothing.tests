@@ -2,8 +2,8 @@
 import system { FileTime }
 import server/scenarios { CommandResult, main_host, power_loss, run_command, start_command }
 import /src/main {
-  at_each_file_operation, copy_trench, metadata, names_in, refusal, set_mode, set_owner, set_time,
-  small_copy, small_dig, tree, with_tree,
+  at_each_file_operation, copy_trench, metadata, names_in, plain_dig, refusal, set_mode, set_owner,
+  set_time, small_copy, small_dig, tree, with_tree,
 }
 
 with scenarios
@@ -13,6 +13,16 @@ test "nothing at the destination is replaced" {
   with_tree(["dig/t/a: one", "out/{taken}"], () => {
     expect run_command(copy_trench) == refusal(`"out/t": it already exists`)
     expect tree("out") == [taken]
+  })
+}
+
+test "an earlier copy isn't replaced, whatever options it was made with" {
+  (first, second) = each(("", ""), ("--hold dig/t/burials.csv --note", "--note"))
+  (naming, name) = each(("", "t"), ("--name for-review", "for-review"))
+  with_tree(plain_dig, () => {
+    expect run_command("{copy_trench} {naming} {first}").exit_code == 0
+    expect run_command("{copy_trench} {naming} {second}")
+      == refusal("\"out/{name}\": it already exists")
   })
 }
 

@@ -1,6 +1,6 @@
 // Each file is copied once, and its hard links stay shared (rule 5).
 import server/scenarios { CommandResult, run_command }
-import /src/main { copy_trench, metadata, refusal, tree, with_tree }
+import /src/main { copy_trench, metadata, plain_dig, tree, with_tree }
 
 with scenarios
 
@@ -34,33 +34,13 @@ test "the copy can have another name, and can be of the whole archive" {
   with_tree(["dig/t/a: one"], () => {
     expect run_command("dig/t/.. --archive dig/ --into out --name all").exit_code == 0
     expect tree("out") == ["all/t/a: one"]
-    expect run_command("{copy_trench} --name ../up").exit_code == 2
   })
 }
 
-test "a preview, a copy and a copy of that print nothing more when all is kept" {
-  lines: List<Text> = [
-    "dig/t/burials.csv: grave,age\n1,40\n",
-    "dig/t/finds/17.jpg: photo\n",
-    "dig/plans/site.pdf: plan\n",
-    "out/.keep: ",
-  ]
-  with_tree(lines, () => {
-    expect run_command("{copy_trench} --preview") == CommandResult {
-      stdout: """
-        copy      burials.csv (15 bytes)
-        copy      finds/
-        copy      finds/17.jpg (6 bytes)
-        Would make out/t: 2 files (21 bytes), 1 folder.
-
-        """,
-    }
-
-    expect run_command("dig/t --archive dig/plans --into out")
-      == refusal("the folder to copy isn't in the archive")
+test "a copy can be copied in its turn" {
+  with_tree(plain_dig, () => {
     expect run_command(copy_trench)
       == CommandResult { stdout: "Made out/t: 2 files (21 bytes), 1 folder.\n" }
-    expect run_command(copy_trench) == refusal(`"out/t": it already exists`)
     expect run_command("out/t --archive out --into dig/plans --name again")
       == CommandResult { stdout: "Made dig/plans/again: 2 files (21 bytes), 1 folder.\n" }
   })

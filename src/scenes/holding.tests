@@ -15,6 +15,17 @@ const holding_dig: List<Text> = [
   "out/.keep: ",
 ]
 
+const burials_dig: List<Text> = [
+  "dig/t/diary.txt: day\n",
+  "dig/t/finds/17.jpg: photo\n",
+  "dig/t/burials/register.csv: grave,age\n1,40\n",
+  "dig/t/burials/grave-12/dna.csv: acgt\n",
+  "dig/t/burials-plan.txt: plan\n",
+  "out/.keep: ",
+]
+
+const hold_burials = "--hold dig/t/burials"
+
 test "what's held is named and not copied, and nor are its hard links or links to it" {
   lines: List<Text> = [
     "dig/burials/register.csv: bones",
@@ -136,10 +147,25 @@ test "the destination may be in a held folder" {
   )
 }
 
-test "a preview lists what's held, and a mistaken PATH makes nothing" {
+test "the destination may be below two held folders" {
+  with_tree(burials_dig, () => {
+    holds = "{hold_burials}/grave-12 {hold_burials}"
+    expect run_command("dig --archive dig --into dig/t/burials/grave-12 --note {holds}")
+      == CommandResult {
+        stdout: """
+          held      t/burials/
+          note      ABOUT.txt (83 bytes)
+          Made dig/t/burials/grave-12/dig: 3 files (15 bytes), 2 folders, 1 held back.
+
+          """,
+      }
+  })
+}
+
+test "a preview lists what's held" {
   with_tree(holding_dig, () => {
-    hold_drafts = "{copy_trench} --hold dig/t/finds/drafts"
-    expect run_command("{hold_drafts} --hold dig/t/burials.csv --preview") == CommandResult {
+    holds = "--hold dig/t/finds/drafts --hold dig/t/burials.csv"
+    expect run_command("{copy_trench} {holds} --preview") == CommandResult {
       stdout: """
         copy      burials.csv.bak (15 bytes)
         copy      finds/
@@ -151,10 +177,15 @@ test "a preview lists what's held, and a mistaken PATH makes nothing" {
 
         """,
     }
+  })
+}
 
-    expect run_command("{hold_drafts} --hold dig/t/burial.csv") == refusal(
-      "can't hold dig/t/burial.csv: it leads nowhere (broken, /here/dig/t/burial.csv doesn't exist)"
-    )
+test "a mistaken PATH makes nothing" {
+  with_tree(holding_dig, () => {
+    expect run_command("{copy_trench} --hold dig/t/finds/drafts --hold dig/t/burial.csv")
+      == refusal(
+        "can't hold dig/t/burial.csv: it leads nowhere (broken, /here/dig/t/burial.csv doesn't exist)"
+      )
     expect run_command("{copy_trench} --hold dig/t/finds/.. --preview") == refusal(
       "can't hold dig/t/finds/..: it leads to the folder to copy, or to a folder above it"
     )
@@ -185,7 +216,7 @@ test "a PATH that can't be held is given as it was written, with the reason" {
   })
 }
 
-test "PATHs may overlap, and those that the copy never meets get no line" {
+test "PATHs may overlap, and each held name in the copy's folders gets one line" {
   holds: List<Text> = [
     "dig/t/finds-list.txt",
     "dig/t/finds/drafts/a.txt",
@@ -214,66 +245,54 @@ test "PATHs may overlap, and those that the copy never meets get no line" {
 
         """,
     }
+  })
+}
 
+test "a PATH that the copy never meets gets no line" {
+  with_tree(holding_dig, () => {
     expect run_command("{copy_trench} --name whole --why --hold dig/plans/site.pdf")
       == CommandResult { stdout: "Made out/whole: 6 files (44 bytes), 3 folders.\n" }
   })
 }
 
-test "PATHs may be repeated or nested, and a bad one among them is still refused" {
-  lines: List<Text> = [
-    "dig/t/diary.txt: day\n",
-    "dig/t/finds/17.jpg: photo\n",
-    "dig/t/burials/register.csv: grave,age\n1,40\n",
-    "dig/t/burials/grave-12/dna.csv: acgt\n",
-    "dig/t/burials-plan.txt: plan\n",
-    "out/.keep: ",
-  ]
-  with_tree(lines, () => {
-    burials = "--hold dig/t/burials"
+test "PATHs may be repeated or nested" {
+  with_tree(burials_dig, () => {
+    holds = "{hold_burials}/grave-12 {hold_burials} --hold ./dig/t/finds/../burials/ {hold_burials}"
+    expect run_command("{copy_trench} {holds} --preview") == CommandResult {
+      stdout: """
+        copy      burials-plan.txt (5 bytes)
+        copy      diary.txt (4 bytes)
+        copy      finds/
+        copy      finds/17.jpg (6 bytes)
+        held      t/burials/
+        Would make out/t: 3 files (15 bytes), 1 folder, 1 held back.
+
+        """,
+    }
+  })
+}
+
+test "what's held twice is counted once" {
+  with_tree(burials_dig, () => {
     plan = "--hold dig/t/burials-plan.txt"
-    nested = "{burials}/grave-12 {burials}"
-    expect run_command(
-      "{copy_trench} {nested} --hold ./dig/t/finds/../burials/ {burials} --preview"
-    )
-      == CommandResult {
-        stdout: """
-          copy      burials-plan.txt (5 bytes)
-          copy      diary.txt (4 bytes)
-          copy      finds/
-          copy      finds/17.jpg (6 bytes)
-          held      t/burials/
-          Would make out/t: 3 files (15 bytes), 1 folder, 1 held back.
+    holds = "{hold_burials} {hold_burials}/grave-12/dna.csv {plan} {plan}"
+    expect run_command("{copy_trench} {holds} --note") == CommandResult {
+      stdout: """
+        held      t/burials/
+        held      t/burials-plan.txt
+        note      ABOUT.txt (66 bytes)
+        Made out/t: 2 files (10 bytes), 1 folder, 2 held back.
 
-          """,
-      }
+        """,
+    }
+  })
+}
 
-    expect run_command("{copy_trench} {burials} {burials} {burials}/grave-13") == refusal(
+test "a bad PATH is refused, even in a folder that's already held" {
+  with_tree(burials_dig, () => {
+    holds = "{hold_burials} {hold_burials} {hold_burials}/grave-13"
+    expect run_command("{copy_trench} {holds}") == refusal(
       "can't hold dig/t/burials/grave-13: it leads nowhere (broken, /here/dig/t/burials/grave-13 doesn't exist)"
     )
-    expect run_command("{copy_trench} {burials} {burials}/grave-12/dna.csv {plan} {plan} --note")
-      == CommandResult {
-        stdout: """
-          held      t/burials/
-          held      t/burials-plan.txt
-          note      ABOUT.txt (66 bytes)
-          Made out/t: 2 files (10 bytes), 1 folder, 2 held back.
-
-          """,
-      }
-
-    expect run_command("out/t --archive out --into out --name again --note") == CommandResult {
-      stdout: "note      ABOUT-2.txt (53 bytes)\nMade out/again: 3 files (76 bytes), 1 folder.\n",
-    }
-
-    expect run_command("dig --archive dig --into dig/t/burials/grave-12 --note {nested}")
-      == CommandResult {
-        stdout: """
-          held      t/burials/
-          note      ABOUT.txt (83 bytes)
-          Made dig/t/burials/grave-12/dig: 3 files (15 bytes), 2 folders, 1 held back.
-
-          """,
-      }
   })
 }

@@ -2,11 +2,15 @@
 import system { FileTime }
 import server/scenarios { CommandResult, main_host, power_loss, run_command }
 import /src/main {
-  copy_trench, give_up_root, make, metadata, names_in, refusal, remove_tree, set_mode, set_owner,
+  copy_trench, give_up_root, make, metadata, names_in, plain_dig, remove_tree, set_mode, set_owner,
   set_time, text_of, tree, warning, with_tree,
 }
 
 with scenarios
+
+const diary_dig: List<Text> = plain_dig + ["dig/t/diary.txt: day\n"]
+
+const copy_for_review = copy_trench + " --name for-review --hold dig/t/burials.csv --note"
 
 test "the note says what's borrowed and left out, and the report gains one line" {
   lines: List<Text> = [
@@ -96,15 +100,8 @@ test "the note doesn't say where a link that's left out led, but the report does
   })
 }
 
-test "a note is previewed, made, and then copied like any other file" {
-  lines: List<Text> = [
-    "dig/plans/site.pdf: plan\n",
-    "dig/t/burials.csv: grave,age\n1,40\n",
-    "dig/t/diary.txt: day\n",
-    "dig/t/finds/17.jpg: photo\n",
-    "out/.keep: ",
-  ]
-  with_tree(lines, () => {
+test "a preview gives the note's size, but doesn't list or count it" {
+  with_tree(diary_dig, () => {
     expect run_command("{copy_trench} --note --preview") == CommandResult {
       stdout: """
         copy      burials.csv (15 bytes)
@@ -116,9 +113,12 @@ test "a note is previewed, made, and then copied like any other file" {
 
         """,
     }
+  })
+}
 
-    for_review = "{copy_trench} --name for-review"
-    expect run_command("{for_review} --hold dig/t/burials.csv --note") == CommandResult {
+test "the note's line comes after the held ones" {
+  with_tree(diary_dig, () => {
+    expect run_command(copy_for_review) == CommandResult {
       stdout: """
         held      t/burials.csv
         note      ABOUT.txt (66 bytes)
@@ -126,8 +126,12 @@ test "a note is previewed, made, and then copied like any other file" {
 
         """,
     }
+  })
+}
 
-    expect run_command("{for_review} --note") == refusal(`"out/for-review": it already exists`)
+test "a note is only in the copy that asked for it, and is then copied like any other file" {
+  with_tree(diary_dig, () => {
+    expect run_command(copy_for_review).exit_code == 0
     expect run_command(copy_trench)
       == CommandResult { stdout: "Made out/t: 3 files (25 bytes), 1 folder.\n" }
     expect run_command("out --archive out --into dig/plans --preview") == CommandResult {
@@ -147,7 +151,11 @@ test "a note is previewed, made, and then copied like any other file" {
 
         """,
     }
+  })
+}
 
+test "the note says so if the copy is of the whole archive" {
+  with_tree(diary_dig, () => {
     expect run_command("dig --archive dig --into out --why --note") == CommandResult {
       stdout: "note      ABOUT.txt (70 bytes)\nMade out/dig: 4 files (30 bytes), 3 folders.\n",
     }
@@ -165,6 +173,15 @@ test "the trench keeps its own ABOUT.txt, and the note makes way" {
     expect run.exit_code == 0 and text.starts_with("Copied from t.\nIn all: ")
     expect run.stdout.starts_with("note      ABOUT-3.txt ({text.size} bytes)\nMade")
     expect tree("out/t")[1..] == [own, "about-2.txt: two", "b/ABOUT-3.txt: three"]
+  })
+}
+
+test "an earlier copy's note is kept, and the new one makes way" {
+  with_tree(diary_dig, () => {
+    expect run_command("{copy_trench} --hold dig/t/burials.csv --note").exit_code == 0
+    expect run_command("out/t --archive out --into out --name again --note") == CommandResult {
+      stdout: "note      ABOUT-2.txt (53 bytes)\nMade out/again: 3 files (76 bytes), 1 folder.\n",
+    }
   })
 }
 

@@ -1,6 +1,6 @@
 // What a preview and a report print.
 import server/scenarios { CommandResult, main_host, run_command, start_command }
-import /src/main { copy_trench, tree, with_tree }
+import /src/main { copy_trench, plain_dig, tree, with_tree }
 
 with scenarios
 
@@ -31,6 +31,20 @@ test "a preview lists the whole copy, and makes nothing" {
     }
 
     expect main_host().edit_disk(disk => disk.changes_tried) == changes
+  })
+}
+
+test "a preview prints just its list and the totals when all can be copied" {
+  with_tree(plain_dig, () => {
+    expect run_command("{copy_trench} --preview") == CommandResult {
+      stdout: """
+        copy      burials.csv (15 bytes)
+        copy      finds/
+        copy      finds/17.jpg (6 bytes)
+        Would make out/t: 2 files (21 bytes), 1 folder.
+
+        """,
+    }
   })
 }
 
