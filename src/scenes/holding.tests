@@ -296,3 +296,12 @@ test "a bad PATH is refused, even in a folder that's already held" {
     )
   })
 }
+
+test "of several bad PATHs, the first is the one that's given" {
+  with_tree(["dig/t/a/scan.raw: x"], () => {
+    holds = "--hold dig/t/a --hold dig/t/lost-2 --hold dig/t/lost-1"
+    expect run_command("{copy_trench} {holds}") == refusal(
+      "can't hold dig/t/lost-2: it leads nowhere (broken, /here/dig/t/lost-2 doesn't exist)"
+    )
+  })
+}

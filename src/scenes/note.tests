@@ -10,6 +10,15 @@ with scenarios
 
 const diary_dig: List<Text> = plain_dig + ["dig/t/diary.txt: day\n"]
 
+// The trench has both of the note's first two names, and a killed run has left its draft.
+const crowded_dig: List<Text> = [
+  "dig/t/about.TXT: mine\n",
+  "dig/t/About-2.txt/page: p\n",
+  "out/.standalone-unfinished-00/f: old\n",
+]
+
+const hold_abouts = "--hold dig/t/about.TXT --hold dig/t/About-2.txt"
+
 const copy_for_review = copy_trench + " --name for-review --hold dig/t/burials.csv --note"
 
 test "the note says what's borrowed and left out, and the report gains one line" {
@@ -173,6 +182,53 @@ test "the trench keeps its own ABOUT.txt, and the note makes way" {
     expect run.exit_code == 0 and text.starts_with("Copied from t.\nIn all: ")
     expect run.stdout.starts_with("note      ABOUT-3.txt ({text.size} bytes)\nMade")
     expect tree("out/t")[1..] == [own, "about-2.txt: two", "b/ABOUT-3.txt: three"]
+  })
+}
+
+test "the note makes way for a file and for a folder, in any case" {
+  with_tree(crowded_dig, () => {
+    run = run_command("{copy_trench} --note")
+    expect run.exit_code == 0 and run.stderr.contains("unfinished")
+    expect run.stdout
+      == "note      ABOUT-3.txt (52 bytes)\nMade out/t: 2 files (7 bytes), 1 folder.\n"
+    expect text_of("out/t/ABOUT-3.txt") == "Copied from t.\nIn all: 2 files (7 bytes), 1 folder.\n"
+  })
+}
+
+test "the note needn't make way for a file or a folder that's held" {
+  with_tree(crowded_dig, () => {
+    run = run_command("{copy_trench} --name b --note {hold_abouts}")
+    expect run.exit_code == 0 and run.stderr.contains("unfinished")
+    expect run.stdout == """
+      held      t/About-2.txt/
+      held      t/about.TXT
+      note      ABOUT.txt (55 bytes)
+      Made out/b: 0 files (0 bytes), 2 held back.
+
+      """
+    expect text_of("out/b/ABOUT.txt") == "Copied from t.\nIn all: 0 files (0 bytes), 2 held back.\n"
+  })
+}
+
+test "notes and drafts are nothing special in a folder that's being copied" {
+  with_tree(crowded_dig, () => {
+    expect run_command("{copy_trench} --note").exit_code == 0
+    expect run_command("{copy_trench} --name b --note {hold_abouts}").exit_code == 0
+    expect run_command("out --archive out --into dig -n") == CommandResult {
+      stdout: """
+        copy      .standalone-unfinished-00/
+        copy      .standalone-unfinished-00/f (4 bytes)
+        copy      b/
+        copy      b/ABOUT.txt (55 bytes)
+        copy      t/
+        copy      t/ABOUT-3.txt (52 bytes)
+        copy      t/About-2.txt/
+        copy      t/About-2.txt/page (2 bytes)
+        copy      t/about.TXT (5 bytes)
+        Would make dig/out: 5 files (118 bytes), 4 folders.
+
+        """,
+    }
   })
 }
 

@@ -48,6 +48,28 @@ test "a preview prints just its list and the totals when all can be copied" {
   })
 }
 
+test "a preview goes by bytes, and lists a folder's contents before the next name" {
+  lines: List<Text> = [
+    "dig/t/Zone.txt: z\n",
+    "dig/t/a/scan.raw: {"x".repeat(1200)}",
+    "dig/t/a-b.txt: ",
+    "dig/t/tab\there.txt: x",
+  ]
+  with_tree(lines, () => {
+    expect run_command("{copy_trench} -n") == CommandResult {
+      stdout: """
+        copy      Zone.txt (2 bytes)
+        copy      a/
+        copy      a/scan.raw (1,200 bytes)
+        copy      a-b.txt (0 bytes)
+        copy      tab\\x09here.txt (1 byte)
+        Would make out/t: 4 files (1,203 bytes), 1 folder.
+
+        """,
+    }
+  })
+}
+
 test "no name or link can forge a line of the report" {
   lines: List<Text> = [
     "dig/t/a\nb: 1",

@@ -39,7 +39,8 @@ test "the root folder's copy needs a name" {
 
 test "the copy's name can't be a path" {
   with_tree(["dig/t/a: one"], () => {
-    expect run_command("{copy_trench} --name ../up").exit_code == 2
+    run = run_command("{copy_trench} --name ../up")
+    expect run.exit_code == 2 and run.stdout == "" and run.stderr.contains("must be one name")
   })
 }
 
