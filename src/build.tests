@@ -1,15 +1,10 @@
-import system { At, FakeDisk, OpenFile }
+import system { FakeDisk, OpenFile }
 import unix { FileControl, FileInfo }
-import ./held { Held }
-import ./survey { Survey }
+import ./disks
+import ./plan { plan_of_trench }
 import ./trees
 
 with Fs, Disk, FileInfo, FileControl = FakeDisk.new()
-
-fn plan_of_trench() -> Plan {
-  source = Archive.open("dig")
-  Plan.of(Survey.of(source, ["t"], Held.of(source, ["t"], [])))
-}
 
 fn build(plan: Plan) {
   made = make_copy(Archive.open("dig"), plan, none, io.Folder.open_to_edit("out"), "t")
@@ -54,33 +49,11 @@ test "a read that comes up short fails the copy, even if the file seems unchange
   expect trees.describe("out").is_empty()
 }
 
-// Makes it seem that dig/t/scan has this size, and is all hole.
-type VastScan { inode: Int, size: Int }
-
-fn VastScan.seen(self, real: Metadata) -> Metadata {
-  if real.inode == @inode { Metadata { ..real, size: @size, blocks: 0 } } else { real }
-}
-
-VastScan is FileInfo {
-  fn stat(self, at: At, follow: Bool) -> FileInfo.stat {
-    answer = FileInfo.stat(at, follow)
-    if answer is :ok(real) { :ok(@seen(real)) } else { answer }
-  }
-
-  fn stat_of(self, file: OpenFile) -> FileInfo.stat_of {
-    answer = FileInfo.stat_of(file)
-    if answer is :ok(real) { :ok(@seen(real)) } else { answer }
-  }
-
-  forward id_of, open_parent, read_folder, read_names, read_link_in, disk_space
-  forward get_attribute, read_attributes, check_access, has_writer_in, real_path_of, take_cause
-  forward forget_causes, are_new_files_private
-}
-
 test "a file that's too large to write fails the copy, and leaves no draft" {
   trees.make(["out/", "dig/t/scan: "])
-  inode = Archive.open("dig").metadata(["t", "scan"]).inode
-  with FileInfo = VastScan { inode, size: each(1 << 62, (1 << 62) + 1, Int.max_value()) } {
+  size = each(1 << 62, (1 << 62) + 1, Int.max_value())
+  hole_sizes = Map.of_pairs([(trees.inode_of("dig/t/scan"), size)])
+  with FileInfo = disks.Disguise { hole_sizes } {
     expect build(plan_of_trench()) fails io.Error { reason: :too_large, .. }
   }
 

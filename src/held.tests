@@ -2,6 +2,7 @@ import file_details
 import io
 import system { FakeDisk }
 import tasks
+import ./disks
 import ./trees
 
 with Fs, Disk, FileInfo, FileControl = FakeDisk.new()
@@ -45,9 +46,7 @@ test "a thing stays held when it's moved, and so is what takes its place" {
   io.rename("dig/graves", "dig/moved")
   trees.make(["dig/graves/2: more"])
   names: List<Text> = ["moved", "moved/1", "graves", "graves/2"]
-  with FileInfo = trees.Recycling { births: Map.of_pairs([(graves.inode, graves.modified)]) } {
-    expect held.among(names) == names
-  }
+  with FileInfo = disks.with_birth(graves, graves.modified) { expect held.among(names) == names }
 
   // Without a birth time, the folder could be a new one that has the same number.
   expect held.among(["moved"]) fails MayBeHeld { path: ["moved"] }
@@ -66,7 +65,7 @@ test "a held file that's moved isn't let go because of a birth time that can't b
   (born, is_edited) =
     each((Clock.now() - 30s, true), (Clock.now() + 1h, true), (Clock.now(), false))
   if is_edited { io.open_to_write("dig/moved").add("!") }
-  with FileInfo = trees.Recycling { births: Map.of_pairs([(register.inode, FileTime.of(born))]) } {
+  with FileInfo = disks.with_birth(register, FileTime.of(born)) {
     expect held.among(["moved"]) fails MayBeHeld { .. }
   }
 }
@@ -108,7 +107,7 @@ test "a PATH that can't be held is refused" {
 }
 
 test "a second mount of the trench counts as the trench" {
-  mount = trees.SecondMount("dig/all/t", "dig/2024/t", ["f: one"])
+  mount = disks.second_mount("dig/all/t", "dig/2024/t", ["f: one"])
   with FileInfo = mount {
     expect hold(["dig/2024/t/f"]).has_path(paths.split("all/t/f"))
     expect hold([each("dig/2024/t", "dig/2024")]) fails CannotHold { problem: :has_trench, .. }
@@ -126,7 +125,7 @@ test "a change to a held folder before it's read only casts doubt on what may ha
   held = Held.of(source, ["all", "t"], [Request { written: "g", absolute: "/here/dig/graves" }])
 
   new = metadata_at("all/t/z/new")
-  with FileInfo = trees.Recycling { births: Map.of_pairs([(new.inode, new.modified)]) } {
+  with FileInfo = disks.with_birth(new, new.modified) {
     for name in ["all/t/a/diary", "all/t/z", "all/t/z/new", "all/t/z/old"] {
       expect not held.has(source, paths.split(name), metadata_at(name))
     }

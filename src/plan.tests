@@ -2,13 +2,20 @@ import io
 import system { At, FakeDisk, FileTime }
 import unix { FileInfo }
 import ./archive { Archive }
+import ./disks
 import ./held { Held }
 import ./survey { Reason }
 import ./trees
 
 with Fs, Disk, FileInfo, FileControl = FakeDisk.new()
 
-fn survey_of(source: Archive) -> Survey { Survey.of(source, ["t"], Held.of(source, ["t"], [])) }
+fn survey_of_trench() -> Survey {
+  source = Archive.open("dig")
+  Survey.of(source, ["t"], Held.of(source, ["t"], []))
+}
+
+// The plan for dig/t, with nothing held.
+pub fn plan_of_trench() -> Plan { Plan.of(survey_of_trench()) }
 
 fn Plan.content_at(self, path: Str) -> Content? {
   @entries.first_where(entry => entry.at == paths.split(path))?.content
@@ -37,7 +44,7 @@ test "things on two disks aren't taken for one, however alike they are" {
   ])
   with FileInfo = ManyDisks {} {
     source = Archive.open("dig")
-    survey = survey_of(source)
+    survey = survey_of_trench()
     expect source.metadata(["t", "a"]).inode == source.metadata(["t", "b"]).inode
     expect not survey.includes(Archive.open(".").metadata(["out"]))
 
@@ -49,7 +56,7 @@ test "things on two disks aren't taken for one, however alike they are" {
 }
 
 test "a link that leaves a second mount of the trench leads where it does for the system" {
-  mount = trees.SecondMount("dig/t", "dig/2024/t", ["f: one"])
+  mount = disks.second_mount("dig/t", "dig/2024/t", ["f: one"])
   trees.make([
     "dig/site: this year's",
     "dig/2024/site: last year's",
@@ -57,7 +64,7 @@ test "a link that leaves a second mount of the trench leads where it does for th
     "dig/t/out -> ../2024/t/../site",
   ])
   with FileInfo = mount {
-    plan = Plan.of(survey_of(Archive.open("dig")))
+    plan = plan_of_trench()
     expect plan.content_at("in") == Content.link("f")
     expect plan.content_at("out") == Content.link("_borrowed/2024/site")
   }
@@ -101,7 +108,7 @@ fn plan_with_links(texts: [Text]) -> (List<(Names, Content)>, List<(Names, Reaso
     trees.make(["{link} -> {texts[n]}"])
   }
 
-  plan = Plan.of(survey_of(Archive.open("dig")))
+  plan = plan_of_trench()
   made = plan.entries.map(entry => (entry.at, entry.content))
   (made, plan.omissions.map(omission => (omission.source, omission.reason)))
 }
@@ -122,7 +129,7 @@ test "how the links spell their targets makes no difference" (links: [SpelledLin
 test "a file is borrowed even if another spelling of its name is too long for the disk" {
   name = "{"\u{e9}".repeat(100)}.pdf"  // 204 bytes, or 304 with the accents apart.
   trees.make(["dig/plans/{name}: plan", "dig/t/plan.pdf -> ../plans/{name}"])
-  plan = Plan.of(survey_of(Archive.open("dig")))
+  plan = plan_of_trench()
   expect plan.content_at("plan.pdf") == Content.link("_borrowed/plans/{name}")
   expect plan.content_at("_borrowed/plans/{name}") == Content.file
 }
@@ -134,7 +141,7 @@ test "of two hard links that differ only in case, the one that the link names is
     "dig/plans/SITE.PDF = dig/plans/site.pdf",
     "dig/t/plan.pdf -> ../plans/{named}",
   ])
-  plan = Plan.of(survey_of(Archive.open("dig")))
+  plan = plan_of_trench()
   expect plan.content_at("plan.pdf") == Content.link("_borrowed/plans/{named}")
   expect plan.content_at("_borrowed/plans/{named}") == Content.file
   expect plan.content_at("_borrowed/plans/{other}") is none

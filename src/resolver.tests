@@ -1,4 +1,5 @@
 import system { FakeDisk }
+import ./disks
 import ./trees
 
 with Fs, Disk, FileInfo, FileControl = FakeDisk.new()
@@ -105,7 +106,7 @@ test "a path's last link is followed, and a slash after a file leads nowhere" {
 
 test "agrees with the system when the trench is mounted in a second place" (texts: [LinkText; 4]) {
   in_trench: List<Text> = ["f: two", "p -> {texts[0].text()}", "q -> {texts[1].text()}"]
-  mount = trees.SecondMount("d", "e/m", in_trench)
+  mount = disks.second_mount("d", "e/m", in_trench)
   trees.make(["f: one", "e/f: three", "p -> {texts[2].text()}", "q -> {texts[3].text()}"])
   with FileInfo = mount {
     var resolver = Resolver(["here"], paths.split("here/d"))
@@ -121,7 +122,7 @@ test "agrees with the system when the trench is mounted in a second place" (text
 }
 
 test "what's only in a second mount of the trench isn't taken for the trench's" {
-  mount = trees.SecondMount("d", "e/m", ["f: one"])
+  mount = disks.second_mount("d", "e/m", ["f: one"])
   trees.make(["d/sub/f: two", "e/m/sub/f: three", "l -> e/m/sub/f"])
   with FileInfo = mount {
     var resolver = Resolver(["here"], paths.split("here/d"))

@@ -2,6 +2,7 @@ import file_details
 import system { FakeDisk, FileTime }
 import tasks
 import unix { FileControl, FileInfo }
+import ./disks
 import ./held { MayBeHeld, Request }
 import ./trees
 
@@ -57,7 +58,7 @@ test "whatever is saved, deleted, edited or moved, just what was held is held ba
 
   // While these are open, the simulated disk doesn't reuse their numbers.
   _originals = (dig.open("graves/register"), dig.subfolder("graves/12"), dig.open("t/diary"))
-  var disk = trees.Recycling {}
+  var disk = disks.Disguise {}
   for thing in things_at(Spot.all, dig) { disk.births[thing.inode] = thing.modified }
   secrets = things_at([:register, :grave], dig).map(thing => thing.inode)
 
@@ -104,7 +105,7 @@ test "no reason names what's new in a held folder that has been moved" {
   held = hold_graves()
   io.Folder.open_to_edit("dig").rename("graves", moved)
   trees.make(["dig/{moved}/smith|"])
-  with FileInfo = trees.Recycling { births: Map.of_pairs([(graves.inode, graves.modified)]) } {
+  with FileInfo = disks.with_birth(graves, graves.modified) {
     expect Survey.of(Archive.open("dig"), ["t"], held) fails io.Error { reason: :changed, .. }
   }
 }
