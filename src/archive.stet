@@ -131,6 +131,16 @@ pub fn Archive.error(self, path: [Text], reason: FsError) -> io.Error {
   @top.error(paths.join(path), reason)
 }
 
+// What all of a thing's names have in common. Once it's deleted, a new thing may get the same.
+pub data FileId { device: Int, inode: Int }
+
+pub fn FileId.of(thing: Metadata) -> FileId { FileId { device: thing.device, inode: thing.inode } }
+
+// Claims use `FileId.of` too, so this checks it against the system's own test.
+pub proof fn ids_tell_files_apart(a: Metadata, b: Metadata) {
+  claim (FileId.of(a) == FileId.of(b)) == a.is_same_file(b)
+}
+
 // A file's identity, with enough of its state to tell when it has been rewritten, or when its
 // inode has gone to a new file.
 pub data Version { device: Int, inode: Int, size: Int, modified: FileTime, changed: FileTime }

@@ -1,7 +1,7 @@
 // Finds what `--hold` keeps out of the copy. Paths here start at the top of the archive.
 import system { FileTime }
 import unix { Metadata }
-import ./archive { Archive, is_unchanged, was_listed, was_read }
+import ./archive { Archive, FileId, is_unchanged, was_listed, was_read }
 import ./paths { Names, holds }
 import ./resolver { AccessTimes, DeadEnd, Resolver }
 
@@ -27,9 +27,9 @@ type Thing { first_name: Names, metadata: Metadata }
 // A thing is known both by where it is and by what it is. So it stays held if it's moved, and so is
 // whatever takes its place.
 pub type Held {
-  places: Set<Names> = Set(),              // Where each PATH leads.
-  things: Map<(Int, Int), Thing> = Map(),  // By device and inode.
-  listed: Set<Names> = Set(),              // PATHs may overlap, but each folder is only read once.
+  places: Set<Names> = Set(),  // Where each PATH leads.
+  things: Map<FileId, Thing> = Map(),
+  listed: Set<Names> = Set(),  // PATHs may overlap, but each folder is only read once.
   // Whether a held folder changed during the run, before it was read. Something may have left it.
   may_lack_things: Bool = false,
   pub readonly access_times: AccessTimes = Map(),  // Of the folders on the way to the PATHs.
@@ -156,7 +156,7 @@ fn Held.add_tree(edit self, source: Archive, top: [Text], trench: [Text]) {
 
 fn Held.add_name(edit self, path: Names, metadata: Metadata) {
   first_name = if @first_name(metadata) is some(other) and other < path { other } else { path }
-  @things[(metadata.device, metadata.inode)] = Thing { first_name, metadata }
+  @things[FileId.of(metadata)] = Thing { first_name, metadata }
 }
 
 pub fn Held.is_empty(self) -> Bool { @places.is_empty() }
@@ -170,8 +170,7 @@ pub fn Held.has(self, source: Archive, path: [Text], metadata: Metadata) -> Bool
 
   if @is_empty() { return false }
   if @has_path(path) { return true }
-  if @things.get((metadata.device, metadata.inode)) is some(thing)
-      and thing.is_same_as(source, path, metadata) {
+  if @things.get(FileId.of(metadata)) is some(thing) and thing.is_same_as(source, path, metadata) {
     return true
   }
 
@@ -224,7 +223,7 @@ fn is_since(time: FileTime, start: Moment) -> Bool {
 pub fn Held.has_path(self, path: [Text]) -> Bool { paths.is_within_any(path, @places) }
 
 pub fn Held.first_name(self, metadata: Metadata) -> read Names? {
-  @things.get((metadata.device, metadata.inode))?.first_name
+  @things.get(FileId.of(metadata))?.first_name
 }
 
 // The rest defines the terms in the claims above.
@@ -270,7 +269,7 @@ spec fn was_shown_to_be(thing: Thing, path: [Text], seen: Metadata) -> Bool {
 
 // The held thing of the same kind, disk and inode number. Symbolic links don't count.
 spec fn Held.numbered_like(self, seen: Metadata) -> Thing? {
-  thing = try @things.get((seen.device, seen.inode))
+  thing = try @things.get(FileId.of(seen))
   if @places.is_empty() or seen.kind != thing.metadata.kind or seen.kind is :link {
     none
   } else {
@@ -289,13 +288,13 @@ spec fn led_to(source: Archive, request: Request, place: [Text]) -> Bool {
 spec fn Held.has_noted(self, path: [Text]) -> Bool {
   any Archive.metadata(_, asked) returned seen {
     asked == path
-      and @things.has((seen.device, seen.inode))
+      and @things.has(FileId.of(seen))
       and (seen.kind is not :folder or @listed.has(path))
   }
 }
 
-spec fn Held.was_seen_in_place(self, id: (Int, Int), thing: Thing) -> Bool {
-  id == (thing.metadata.device, thing.metadata.inode)
+spec fn Held.was_seen_in_place(self, id: FileId, thing: Thing) -> Bool {
+  id == FileId.of(thing.metadata)
     and @has_place_for(thing.first_name)
     and any Archive.metadata(_, asked) returned seen {
       seen == thing.metadata and @has_place_for(asked)

@@ -9,7 +9,7 @@ import io
 import system { FileKind, FileTime, FsError }
 import unicode
 import unix { Metadata }
-import ./archive { as_change }
+import ./archive { FileId, as_change }
 import ./paths { Names, holds }
 
 // No name in `path` is a link.
@@ -29,9 +29,9 @@ pub type AccessTimes = Map<Names, FileTime>
 pub type Resolver {
   root: io.Folder,
   archive: Names,
-  // The trench and the folders above it, by device and inode. They're recognized under any other
-  // spelling, such as through a bind mount or on a disk that ignores case.
-  landmarks: Map<(Int, Int), Names>,
+  // The trench and the folders above it. They're recognized under any other spelling, such
+  // as through a bind mount or on a disk that ignores case.
+  landmarks: Map<FileId, Names>,
   // The own path of each thing that was reached by another. A walk keeps to the path that it took,
   // since `..` goes up from there.
   own_paths: Map<Names, Names> = Map(),
@@ -51,11 +51,11 @@ pub fn Resolver.new(
   take access_times: AccessTimes = Map(),
 ) -> Resolver {
   root = io.Folder.open_to_read("/")
-  var landmarks = Map<(Int, Int), Names>()
+  var landmarks = Map<FileId, Names>()
   for depth in 1..=trench.size {
     path = paths.join(trench[..depth])
     folder = file_details.metadata_in(root, path) else fail root.error(path, :changed)
-    landmarks[(folder.device, folder.inode)] = trench[..depth]
+    landmarks[FileId.of(folder)] = trench[..depth]
   }
 
   Resolver { root, archive, landmarks, access_times }
@@ -156,7 +156,7 @@ fn Resolver.step(edit self, take here: Place, name: Str) -> Place {
   }
 
   metadata = found else fail DeadEnd { obstacle: :missing, at: path }
-  own = @landmarks.get((metadata.device, metadata.inode))
+  own = @landmarks.get(FileId.of(metadata))
     else paths.child(folder, @listed_name(folder, name, metadata))
 
   // Two mounts of a folder may differ further down, where something else is mounted in just one.
