@@ -27,11 +27,16 @@ pub fn make_copy(source: Archive, plan: Plan, note: Note?, into: io.Folder, name
 
   // The copy only gets its name once it's complete and synced, by a rename that replaces nothing.
   claim before io.Folder.rename_new(_, _, _, _, _) {
-    last fill returned _ and last io.Folder.sync_tree returned _ and last finish_folders returned _
+    last fill returned _
+      and last io.Folder.sync_tree returned _
+      and last set_folder_permissions_and_sync returned _
   }
 
   // Syncing a tree lists its folders, which would change their access times.
-  claim before io.Folder.sync_tree(_, _) { fill returned _ and finish_folders never called }
+  claim before io.Folder.sync_tree(_, _) {
+    fill returned _ and set_folder_permissions_and_sync never called
+  }
+
   claim before fill(_, _, filled, noted, _) { filled == plan and noted == note }
   claim io.Folder.rename_new.calls.size <= 1
   claim succeeds == (io.Folder.rename_new returned _)
@@ -51,7 +56,7 @@ pub fn make_copy(source: Archive, plan: Plan, note: Note?, into: io.Folder, name
     permissions.remove_default_acl(draft)
     folders = fill(draft, source, plan, note, edit lost)
     draft.sync_tree()
-    finish_folders(draft, folders, edit lost)
+    set_folder_permissions_and_sync(draft, folders, edit lost)
     into.rename_new(draft_name, name, durable: false)
   } catch e {
     as_cleanup(() => discard(into, draft_name, plan))
@@ -117,15 +122,16 @@ fn fill(
   folders
 }
 
-// Folders come last, from the bottom up. Adding a name or listing a folder changes its times, and
-// its own mode may not let us in.
-fn finish_folders(draft: io.Folder, folders: [NewFolder], edit lost: Losses) {
+// Gives each folder its permissions and times, and syncs those. This comes last, from the bottom
+// up, since adding a name or listing a folder changes its times, and its mode may not let us in.
+fn set_folder_permissions_and_sync(draft: io.Folder, folders: [NewFolder], edit lost: Losses) {
   var unsynced = List<Text>()
   for folder in reverse folders {
     mode = if folder.entry.at.is_empty() {
-      finish_folder(draft, folder, draft, edit unsynced)
+      set_permissions_and_queue_sync(draft, folder, draft, edit unsynced)
     } else {
-      finish_folder(draft, folder, draft.subfolder(paths.join(folder.entry.at)), edit unsynced)
+      made = draft.subfolder(paths.join(folder.entry.at))
+      set_permissions_and_queue_sync(draft, folder, made, edit unsynced)
     }
 
     inspect(draft, folder.entry, mode, edit lost)
@@ -134,8 +140,9 @@ fn finish_folders(draft: io.Folder, folders: [NewFolder], edit lost: Losses) {
   draft.sync_all(unsynced)
 }
 
-// It's far quicker to sync many folders together, so that's put off unless this one shuts us out.
-fn finish_folder(
+// It's far quicker to sync many folders together, so this one joins `unsynced`. But if it shuts us
+// out, it and those in the queue are synced now.
+fn set_permissions_and_queue_sync(
   draft: io.Folder,
   folder: NewFolder,
   made: io.Folder,
@@ -144,7 +151,7 @@ fn finish_folder(
   at = paths.join(folder.entry.at)
   shuts_us_out = (folder.entry.metadata.mode & 0o500) != 0o500
   if shuts_us_out { draft.sync_all(replace(edit unsynced, [])) }
-  mode = finish(draft, at, made.handle, folder.original())
+  mode = set_permissions_and_times(draft, at, made.handle, folder.original())
   if shuts_us_out { made.sync() } else { unsynced.push(at) }
   mode
 }
@@ -193,7 +200,7 @@ fn copy_file(draft: io.Folder, source: Archive, entry: Entry, edit buffer: [u8])
     copy_bytes(from, to, original, edit buffer)
   })
 
-  mode = finish(draft, at, to.handle, Permissions { metadata: original, acl })
+  mode = set_permissions_and_times(draft, at, to.handle, Permissions { metadata: original, acl })
   to.close()
   mode
 }
@@ -234,13 +241,18 @@ fn write_note(draft: io.Folder, note: Note, folders: [NewFolder]) {
   to = draft.create_new(note.name, replacing: none, mode: 0o600)
   to.write_at(0, note.text)
   wanted = modes.for_note(folders.map(folder => folder.original()), file_details.metadata_of(to))
-  _ = finish(draft, note.name, to.handle, wanted)
+  _ = set_permissions_and_times(draft, note.name, to.handle, wanted)
   to.close()
 }
 
 // Gives the file or folder that was `made` its original's times, and as much of its permissions as
 // is safe.
-fn finish(draft: io.Folder, at: Str, made: OpenFile, original: Permissions) -> SetMode {
+fn set_permissions_and_times(
+  draft: io.Folder,
+  at: Str,
+  made: OpenFile,
+  original: Permissions,
+) -> SetMode {
   {
     kept = permissions.pass_on(original, made)
     whole = if original.metadata.kind is :folder {
@@ -267,7 +279,7 @@ fn stamp(opened: any file_details.Opened, path: Str, original: Metadata, mode: m
 fn inspect(draft: io.Folder, entry: Entry, mode: SetMode?, edit lost: Losses) {
   at = paths.join(entry.at)
   arrived = file_details.metadata_in(draft, at) else fail draft.error(at, :changed)
-  lost.note(entry.at, entry.metadata, mode, arrived)
+  lost.count(entry.at, entry.metadata, mode, arrived)
 }
 
 fn discard(into: io.Folder, draft_name: Str, plan: Plan) {

@@ -52,7 +52,7 @@ pub fn Held.of(source: Archive, trench: [Text], requests: [Request]) -> Held {
   // All that's there is known by what it is too, so that its other names are held.
   claim if succeeds {
     every path: Names {
-      result.has_noted(path) or not (result.places.has(path) or was_listed(path))
+      result.has_recorded(path) or not (result.places.has(path) or was_listed(path))
     }
   }
 
@@ -114,7 +114,7 @@ fn Held.add_tree(edit self, source: Archive, top: [Text], trench: [Text]) {
   claim every folder in old @listed { @listed.has(folder) }
   claim every folder in @listed { (old @listed).has(folder) or was_read(folder) }
   claim if succeeds {
-    every path: Names { @has_noted(path) or not (path == top or was_listed(path)) }
+    every path: Names { @has_recorded(path) or not (path == top or was_listed(path)) }
   }
 
   claim every id, thing in @things {
@@ -135,7 +135,7 @@ fn Held.add_tree(edit self, source: Archive, top: [Text], trench: [Text]) {
     }
 
     invariant every known: Names {
-      @has_noted(known) or waiting.has(known) or not (known == top or was_listed(known))
+      @has_recorded(known) or waiting.has(known) or not (known == top or was_listed(known))
     }
 
     metadata = source.metadata(path)
@@ -165,7 +165,7 @@ pub fn Held.is_empty(self) -> Bool { @places.is_empty() }
 pub fn Held.has(self, source: Archive, path: [Text], metadata: Metadata) -> Bool {
   claim if succeeds and result { @was_recognized(path, metadata) }
   claim if succeeds and not result {
-    not @covers(path, metadata) and @was_told_apart(path, metadata)
+    not @plainly_has(path, metadata) and @was_told_apart(path, metadata)
   }
 
   if @is_empty() { return false }
@@ -234,7 +234,7 @@ spec fn Held.has_place_for(self, path: [Text]) -> Bool {
 }
 
 // Whether it's plainly held: it's in a held place, or it's a held thing that hasn't been edited.
-pub spec fn Held.covers(self, path: [Text], seen: Metadata) -> Bool {
+pub spec fn Held.plainly_has(self, path: [Text], seen: Metadata) -> Bool {
   opaque
   @has_place_for(path)
     or (@numbered_like(seen) is some(thing)
@@ -285,7 +285,7 @@ spec fn led_to(source: Archive, request: Request, place: [Text]) -> Bool {
 }
 
 // Whether `path` was looked at, and is known by its inode number. If it's a folder, it was listed.
-spec fn Held.has_noted(self, path: [Text]) -> Bool {
+spec fn Held.has_recorded(self, path: [Text]) -> Bool {
   any Archive.metadata(_, asked) returned seen {
     asked == path
       and @things.has(FileId.of(seen))

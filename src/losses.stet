@@ -14,7 +14,7 @@ pub data Losses { narrowed: Tally? = none, mode: Tally? = none, time: Tally? = n
 pub data SetMode { bits: u16, is_narrowed: Bool }
 
 // Counts what the item `at` has lost, given how it `arrived`. A link has no mode.
-pub fn Losses.note(edit self, at: Names, original: Metadata, mode: SetMode?, arrived: Metadata) {
+pub fn Losses.count(edit self, at: Names, original: Metadata, mode: SetMode?, arrived: Metadata) {
   if mode is some(set) {
     if set.is_narrowed { add(edit @narrowed, at) }
     if arrived.mode != set.bits { add(edit @mode, at) }
@@ -24,7 +24,7 @@ pub fn Losses.note(edit self, at: Names, original: Metadata, mode: SetMode?, arr
   if drift.abs() > max_drift_nanos { add(edit @time, at) }
 }
 
-// Items come in any order, since folders are finished last.
+// Items come in any order, since folders get their permissions last.
 fn add(edit tally: Tally?, at: Names) {
   if edit tally is some(known) {
     known.count += 1

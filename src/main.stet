@@ -125,7 +125,7 @@ fn run(options: Options) -> u8 {
   }
 
   if options.preview {
-    return finish(report.preview(plan, explained, note, into.name_of(name)), plan)
+    return print_report(report.preview(plan, explained, note, into.name_of(name)), plan)
   }
 
   // A signal cancels the work, which then removes its draft.
@@ -135,7 +135,7 @@ fn run(options: Options) -> u8 {
 
   if received is some(signal) { Signals.exit_with_signal(signal) }
 
-  code = finish(report.outcome(plan, explained, note, into.name_of(name)), plan)
+  code = print_report(report.outcome(plan, explained, note, into.name_of(name)), plan)
   for line in report.warnings(made.losses) { io.print_error("standalone: {line}") }
   problem = made.sync_failure else return code
   io.report(unconfirmed, "standalone: the copy may not survive a power cut: {problem}")
@@ -153,7 +153,7 @@ fn request_for(file: cli.File) -> Request {
 }
 
 // Prints the report, and returns the exit code.
-fn finish(text: Str, plan: Plan) -> u8 {
+fn print_report(text: Str, plan: Plan) -> u8 {
   io.write_stdout(text) catch e {
     return io.report(unconfirmed, "standalone: the report couldn't be printed: {e}")
   }

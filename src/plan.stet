@@ -31,11 +31,11 @@ pub fn Plan.of(survey: Survey) -> Plan {
   proved require survey.is_finished()
 
   // Nothing that was surveyed goes missing, and nothing else gets in.
-  claim result.covers(survey)
+  claim result.accounts_for_all(survey)
   claim every entry in result.entries { is_right(entry, survey, result.layout) }
 
   // Nothing that's held is in the plan.
-  claim every entry in result.entries { not survey.held.covers(entry.source, entry.metadata) }
+  claim every entry in result.entries { not survey.held.plainly_has(entry.source, entry.metadata) }
 
   // No two entries have the same name.
   claim has_distinct_names(result.entries)
@@ -80,7 +80,7 @@ pub fn Plan.of(survey: Survey) -> Plan {
 // Has an entry or an omission for each name, in no order, and with no hard links yet.
 fn Plan.unsorted(survey: Survey) -> Plan {
   proved require survey.is_finished()
-  claim result.covers(survey)
+  claim result.accounts_for_all(survey)
   claim result.is_sound(survey)
   claim result.layout.trench == survey.trench and result.has_shelf_if_needed()
 
@@ -226,7 +226,7 @@ fn share_files(edit entries: [Entry]) {
 
 // The rest defines the terms in the claims above.
 
-pub spec fn Plan.covers(self, survey: Survey) -> Bool {
+pub spec fn Plan.accounts_for_all(self, survey: Survey) -> Bool {
   (every source, _ in survey.found { @has(source) })
     and (every source, _ in survey.on_the_way { @has(source) })
     and (every source, _ in survey.links { @has(source) or @explains(source) })

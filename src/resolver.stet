@@ -29,8 +29,8 @@ pub type AccessTimes = Map<Names, FileTime>
 pub type Resolver {
   root: io.Folder,
   archive: Names,
-  // The trench and the folders above it. They're recognized under any other spelling, such
-  // as through a bind mount or on a disk that ignores case.
+  // The trench and the folders above it. They're recognized under any other spelling, such as
+  // through a bind mount or on a disk that ignores case.
   landmarks: Map<FileId, Names>,
   // The own path of each thing that was reached by another. A walk keeps to the path that it took,
   // since `..` goes up from there.

@@ -67,9 +67,9 @@ pub type Survey {
   claim every link in @unfollowed { @may_keep(link) }
   claim every waiting in @to_ancestors { @may_keep(waiting.0) }
   // Nothing that's held is to be copied.
-  claim every path, metadata in @found { not @held.covers(path, metadata) }
-  claim every path, metadata in @on_the_way { not @held.covers(path, metadata) }
-  claim every path, link in @links { not @held.covers(path, link.metadata) }
+  claim every path, metadata in @found { not @held.plainly_has(path, metadata) }
+  claim every path, metadata in @on_the_way { not @held.plainly_has(path, metadata) }
+  claim every path, link in @links { not @held.plainly_has(path, link.metadata) }
 
 pub fn Survey.of(source: Archive, trench: [Text], take held: Held) -> Survey {
   // A kept link's target is where it led.
@@ -187,7 +187,7 @@ fn Survey.add_tree(edit self, source: Archive, top: [Text], access_times: Access
 
     invariant every link in old @unfollowed { @unfollowed.has(link) }
     invariant every link in @unfollowed { @may_keep(link) }
-    invariant every known, metadata in @found { not @held.covers(known, metadata) }
+    invariant every known, metadata in @found { not @held.plainly_has(known, metadata) }
     invariant every known, _ in @held_back {
       (old @held_back).has(known) or was_seen_held(@held, known)
     }
@@ -213,7 +213,7 @@ fn Survey.add_tree(edit self, source: Archive, top: [Text], access_times: Access
     }
 
     prove @may_hold(path) and (path == top or @is_in_found_folder(path))
-    prove not @held.covers(path, metadata)
+    prove not @held.plainly_has(path, metadata)
     match metadata.kind {
       :file if source.can_read(path) => @found[path] = metadata
       :file => @leave_out(Omission { source: path, reason: :unreadable })
@@ -445,7 +445,7 @@ pub spec fn Survey.may_hold_link(self, path: [Text]) -> Bool {
 }
 
 spec fn Survey.may_keep(self, link: Link) -> Bool {
-  @may_hold_link(link.source) and not @held.covers(link.source, link.metadata)
+  @may_hold_link(link.source) and not @held.plainly_has(link.source, link.metadata)
 }
 
 pub spec fn Survey.is_in_found_folder(self, path: [Text]) -> Bool {

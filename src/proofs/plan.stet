@@ -18,7 +18,7 @@ spec fn Plan.has_shelf_if_needed(self) -> Bool {
 // The top counts as its own parent.
 proof fn parent_is_planned(plan: Plan, survey: Survey, entry: Entry) {
   require survey.is_finished(),
-    plan.covers(survey),
+    plan.accounts_for_all(survey),
     plan.is_sound(survey),
     plan.has_shelf_if_needed()
   require plan.layout.trench == survey.trench, plan.entries.has(entry)
@@ -38,7 +38,7 @@ proof fn parent_is_planned(plan: Plan, survey: Survey, entry: Entry) {
 }
 
 proof fn targets_are_planned(plan: Plan, survey: Survey) {
-  require survey.is_finished(), plan.covers(survey)
+  require survey.is_finished(), plan.accounts_for_all(survey)
   require every entry in plan.entries { is_right(entry, survey, plan.layout) }
   claim plan.links_lead_to_targets(survey)
 }
@@ -46,5 +46,5 @@ proof fn targets_are_planned(plan: Plan, survey: Survey) {
 proof fn nothing_held_is_planned(plan: Plan, survey: Survey) {
   require survey.is_finished()
   require every entry in plan.entries { is_right(entry, survey, plan.layout) }
-  claim every entry in plan.entries { not survey.held.covers(entry.source, entry.metadata) }
+  claim every entry in plan.entries { not survey.held.plainly_has(entry.source, entry.metadata) }
 }
