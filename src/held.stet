@@ -1,11 +1,9 @@
 // Finds what `--hold` keeps out of the copy. Paths here start at the top of the archive.
-import system { FileTime }
 import unix { Metadata }
 import ./archive { Archive, FileId, is_unchanged, was_listed, was_read }
 import ./paths { Names, holds }
+import ./recognition { Finding, Thing, has_changed_in_run, may_have_been_moved }
 import ./resolver { AccessTimes, DeadEnd, Resolver }
-
-const clock_slack = 1s  // How far a disk's clock may be from ours, and still agree.
 
 // One PATH, as it was written and as an absolute path, which may still have links in it.
 pub data Request { written: Text, absolute: Text }
@@ -20,9 +18,6 @@ pub data CannotHold { written: Text, problem: Problem }
 
 // There's no telling whether what's at `path` is held.
 pub data MayBeHeld { path: Names }
-
-// Something at or below a PATH, with the first of its names there.
-type Thing { first_name: Names, metadata: Metadata }
 
 // A thing is known both by where it is and by what it is. So it stays held if it's moved, and so is
 // whatever takes its place.
@@ -170,53 +165,17 @@ pub fn Held.has(self, source: Archive, path: [Text], metadata: Metadata) -> Bool
 
   if @is_empty() { return false }
   if @has_path(path) { return true }
-  if @things.get(FileId.of(metadata)) is some(thing) and thing.is_same_as(source, path, metadata) {
-    return true
+
+  numbered = @things.get(FileId.of(metadata))
+  finding = if numbered is some(thing) { thing.judge(source, path, metadata) } else { Finding.new }
+  match finding {
+    :held => true
+    :cannot_tell => fail MayBeHeld { path }
+    :new if @may_lack_things and may_have_been_moved(source, path, metadata) => fail MayBeHeld {
+      path,
+    }
+    :new => false
   }
-
-  if @may_lack_things and may_have_been_moved(source, path, metadata) { fail MayBeHeld { path } }
-  false
-}
-
-// What was `seen` at `path` has this thing's inode number. That alone proves nothing, since a new
-// thing can get the number of one that was deleted.
-fn Thing.is_same_as(self, source: Archive, path: [Text], seen: Metadata) -> Bool {
-  if seen.kind != @metadata.kind { return false }
-  looks_alike = seen.size == @metadata.size and seen.modified == @metadata.modified
-
-  // A hard link to a symbolic link doesn't count. But one with a single name may have been moved.
-  if seen.kind is :link {
-    if looks_alike and seen.links == 1 and @metadata.links == 1 { fail MayBeHeld { path } }
-    return false
-  }
-
-  if archive.version(seen) == archive.version(@metadata) { return true }
-  if source.is_at(@first_name, seen) { return true }
-
-  // Clocks can be wrong, so the disk's has to agree with ours. And an overlay gives a file a new
-  // birth time when it's first moved, so a new one also has to look different.
-  born = source.birth_time(path, seen) else fail MayBeHeld { path }
-  if born <= @metadata.changed and born <= FileTime.of(source.opened_at) { return true }
-  is_new = born > @metadata.changed and is_since(born, source.opened_at - clock_slack)
-  if is_new and not looks_alike { return false }
-  fail MayBeHeld { path }
-}
-
-// A move changes the thing, and the folder that gets it, which may be that of another of its names.
-fn may_have_been_moved(source: Archive, path: [Text], seen: Metadata) -> Bool {
-  has_other_names = seen.kind is not :folder and seen.links > 1
-  has_changed_in_run(source, seen)
-    and (has_other_names or has_changed_in_run(source, source.metadata(paths.parent(path))))
-    and not (source.birth_time(path, seen) is some(born) and is_since(born, source.opened_at))
-}
-
-fn has_changed_in_run(source: Archive, seen: Metadata) -> Bool {
-  is_since(seen.changed, source.opened_at)
-}
-
-// A time in the future doesn't count.
-fn is_since(time: FileTime, start: Moment) -> Bool {
-  FileTime.of(start) < time and time <= FileTime.of(Clock.now() + clock_slack)
 }
 
 // Whether `path` is at or below a PATH.

@@ -1,6 +1,6 @@
 import file_details
 import io
-import system { FakeDisk }
+import system { FakeDisk, FileTime }
 import tasks
 import ./disks
 import ./trees
