@@ -3,7 +3,7 @@ import unix { Metadata }
 import ./archive { Archive, FileId, is_unchanged, was_listed, was_read }
 import ./paths { Names, holds }
 import ./recognition { Finding, Thing, has_changed_in_run, may_have_been_moved }
-import ./resolver { AccessTimes, DeadEnd, Resolver }
+import ./resolver { DeadEnd, Resolver }
 
 // One PATH, as it was written and as an absolute path, which may still have links in it.
 pub data Request { written: Text, absolute: Text }
@@ -27,7 +27,6 @@ pub type Held {
   listed: Set<Names> = Set(),  // PATHs may overlap, but each folder is only read once.
   // Whether a held folder changed during the run, before it was read. Something may have left it.
   may_lack_things: Bool = false,
-  pub readonly access_times: AccessTimes = Map(),  // Of the folders on the way to the PATHs.
 }
 
 pub fn Held.of(source: Archive, trench: [Text], requests: [Request]) -> Held {
@@ -78,7 +77,6 @@ pub fn Held.of(source: Archive, trench: [Text], requests: [Request]) -> Held {
     }
   }
 
-  held.access_times = resolver.access_times
   held
 }
 

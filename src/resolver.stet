@@ -6,9 +6,10 @@
 // one that the survey knows it by.
 import file_details
 import io
-import system { FileKind, FileTime, FsError }
+import system { FileKind, FsError }
 import unicode
 import unix { Metadata }
+import ./access_times { AccessTimes }
 import ./archive { FileId, as_change }
 import ./paths { Names, holds }
 
@@ -23,9 +24,6 @@ pub type Outcome = reached(Place) | dead_end(DeadEnd)
 // A link that's being followed, and the names of its text that remain, with the next one last.
 type Hop { link: Names, remaining: List<Text> }
 
-// The access times that folders had before they were listed, by their paths in the archive.
-pub type AccessTimes = Map<Names, FileTime>
-
 pub type Resolver {
   root: io.Folder,
   archive: Names,
@@ -37,19 +35,13 @@ pub type Resolver {
   own_paths: Map<Names, Names> = Map(),
   // The names in each folder that had to be listed, by `unicode.name_key`.
   listings: Map<Names, Map<Text, List<Text>>> = Map(),
-  pub readonly access_times: AccessTimes,
   // Each link is followed once, or a few links that name each other twice could take forever.
   outcomes: Map<Names, Outcome> = Map(),
   // Where each step of `find` led, since its paths may share a long way down.
   steps: Map<Names, Place> = Map(),
 }
 
-// `access_times` are those of the folders that an earlier resolver listed.
-pub fn Resolver.new(
-  archive: [Text],
-  trench: [Text],
-  take access_times: AccessTimes = Map(),
-) -> Resolver {
+pub fn Resolver.new(archive: [Text], trench: [Text]) -> Resolver {
   root = io.Folder.open_to_read("/")
   var landmarks = Map<FileId, Names>()
   for depth in 1..=trench.size {
@@ -58,7 +50,7 @@ pub fn Resolver.new(
     landmarks[FileId.of(folder)] = trench[..depth]
   }
 
-  Resolver { root, archive, landmarks, access_times }
+  Resolver { root, archive, landmarks }
 }
 
 pub fn Resolver.follow(edit self, link: [Text]) -> Outcome {
@@ -176,10 +168,7 @@ fn Resolver.listed_name(edit self, folder: Names, name: Str, thing: Metadata) ->
 
   if not @listings.has(folder) {
     before = file_details.metadata_in(@root, paths.join(folder)) catch e { fail as_change(e) }
-    if before is some(seen) {
-      _ = @access_times.get_or_insert(folder[@archive.size..], seen.accessed)
-    }
-
+    if before is some(seen) { AccessTimes.remember(folder[@archive.size..], seen.accessed) }
     @listings[folder] = @list(folder)
   }
 

@@ -2,10 +2,11 @@
 // the archive. "The trench" is the folder that's being copied.
 import io
 import unix { Metadata }
+import ./access_times { AccessTimes }
 import ./archive { Archive, was_listed, was_read }
 import ./held { Held }
 import ./paths { Names, holds }
-import ./resolver { AccessTimes, DeadEnd, Resolver }
+import ./resolver { DeadEnd, Resolver }
 import ./rules
 
 part proofs/survey
@@ -105,9 +106,9 @@ pub fn Survey.of(source: Archive, trench: [Text], take held: Held) -> Survey {
   // Each folder that's copied whole was looked at again, and was still as it was listed.
   claim if succeeds { result.was_confirmed() }
 
-  var resolver = Resolver(source.place, source.place + trench, held.access_times)
+  var resolver = Resolver(source.place, source.place + trench)
   var survey = Survey { trench, held }
-  survey.add_tree(source, trench, resolver.access_times)
+  survey.add_tree(source, trench)
   if survey.left_out.has(trench) { fail source.error(trench, :denied) }
   if survey.found.get(trench)?.kind != :folder { fail source.error(trench, :changed) }
 
@@ -159,7 +160,7 @@ pub fn Survey.of(source: Archive, trench: [Text], take held: Held) -> Survey {
 
 // Adds `top` and everything below it that isn't held, without following any link. No path is added
 // twice.
-fn Survey.add_tree(edit self, source: Archive, top: [Text], access_times: AccessTimes) {
+fn Survey.add_tree(edit self, source: Archive, top: [Text]) {
   proved require @may_hold(top)
   claim if succeeds {
     every path, _ in @found {
@@ -205,7 +206,7 @@ fn Survey.add_tree(edit self, source: Archive, top: [Text], access_times: Access
     }
 
     if @found.has(path) or @left_out.has(path) { continue }
-    metadata = look_at(source, path, access_times)
+    metadata = look_at(source, path)
     if @held.has(source, path, metadata) {
       if path == top { fail source.error(path, :changed) }  // It wasn't held a moment ago.
       @hold_back(path, form_of(path, metadata, @held))
@@ -245,7 +246,7 @@ fn Survey.follow(edit self, source: Archive, edit resolver: Resolver, link: Link
   proved require @may_keep(link)
 
   // A link never brings in a folder that it's in.
-  claim before Survey.borrow(_, _, target, _) { not holds(target, link.source) }
+  claim before Survey.borrow(_, _, target) { not holds(target, link.source) }
 
   claim if succeeds {
     every path, _ in @found { (old @found).has(path) or @has_parent(path) }
@@ -292,7 +293,7 @@ fn Survey.follow(edit self, source: Archive, edit resolver: Resolver, link: Link
   match verdict {
     :inside(path) => @keep_if_found(link, path, :target_left_out(path))
     :outside(path) => {
-      @borrow(source, path, resolver.access_times)
+      @borrow(source, path)
       @keep_if_found(link, path, :target_left_out(path))
     }
     :ancestor(path) => @to_ancestors.push((link, path))
@@ -317,7 +318,7 @@ fn Survey.is_held(self, source: Archive, target: [Text]) -> Bool {
   @held.has(source, target, source.metadata(target))
 }
 
-fn Survey.borrow(edit self, source: Archive, target: [Text], access_times: AccessTimes) {
+fn Survey.borrow(edit self, source: Archive, target: [Text]) {
   proved require not holds(@trench, target) and not holds(target, @trench)
   claim if succeeds {
     every path, _ in @found { (old @found).has(path) or @has_parent(path) }
@@ -334,21 +335,21 @@ fn Survey.borrow(edit self, source: Archive, target: [Text], access_times: Acces
     }
   }
 
-  @add_tree(source, target, access_times)
+  @add_tree(source, target)
   if not @found.has(target) { return }
 
   for depth in 1..target.size {
     invariant depth == 1 or @on_the_way.has(target[..depth - 1])
 
     folder = target[..depth]
-    if not @on_the_way.has(folder) { @add_to_way(source, folder, access_times) }
+    if not @on_the_way.has(folder) { @add_to_way(source, folder) }
   }
 }
 
-fn Survey.add_to_way(edit self, source: Archive, folder: [Text], access_times: AccessTimes) {
+fn Survey.add_to_way(edit self, source: Archive, folder: [Text]) {
   proved require folder.size > 0 and not holds(@trench, folder) and @has_way_down(folder)
 
-  metadata = look_at(source, folder, access_times)
+  metadata = look_at(source, folder)
   if metadata.kind is not :folder or @held.has(source, folder, metadata) {
     fail source.error(folder, :changed)
   }
@@ -370,9 +371,9 @@ fn Survey.hold_back(edit self, path: [Text], take form: Form) {
 }
 
 // Following a link may have listed a folder already, and so changed its access time.
-fn look_at(source: Archive, path: [Text], access_times: AccessTimes) -> Metadata {
+fn look_at(source: Archive, path: [Text]) -> Metadata {
   now = source.metadata(path)
-  Metadata { ..now, accessed: access_times.get(path) else now.accessed }
+  Metadata { ..now, accessed: AccessTimes.recall(path) else now.accessed }
 }
 
 fn form_of(path: [Text], metadata: Metadata, held: Held) -> Form {
