@@ -84,7 +84,7 @@ fn Plan.unsorted(survey: Survey) -> Plan {
   claim result.is_sound(survey)
   claim result.layout.trench == survey.trench and result.has_shelf_if_needed()
 
-  shelf = layout.free_shelf_name(survey.top_names)
+  shelf = layout.free_shelf_name(survey.names_in_trench())
   var plan = Plan {
     layout: Layout { trench: survey.trench, shelf },
     entries: [],

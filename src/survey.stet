@@ -45,7 +45,6 @@ fn Link.omitted(self, reason: Reason) -> Omission {
 pub type Survey {
   pub readonly trench: Names,
   pub readonly held: Held,
-  pub readonly top_names: List<Text> = [],  // Those that are directly in the trench.
   // The files, and the folders whose contents are all copied.
   pub readonly found: Map<Names, Metadata> = Map(),
   // The folders on the way down to what's borrowed. That doesn't bring in their other contents.
@@ -221,7 +220,6 @@ fn Survey.add_tree(edit self, source: Archive, top: [Text]) {
       :folder => if source.list(path) is some(names) {
         @found[path] = metadata
         @listings[path] = names
-        if path == @trench { @top_names = names }
         paths.push_children(edit waiting, path, names)
       } else {
         @leave_out(Omission { source: path, reason: :unreadable })
@@ -424,6 +422,10 @@ fn fail_if_disk_failed(dead_end: DeadEnd, source: Archive) {
   }
 }
 
+pub fn Survey.names_in_trench(self) -> read List<Text> {
+  @listings.get(@trench) else panic("a survey fails unless it lists its trench")
+}
+
 // Whether `folder` is one of those that are copied.
 pub fn Survey.includes(self, folder: Metadata) -> Bool {
   @found.any((_, metadata) => metadata.is_same_file(folder))
@@ -431,11 +433,14 @@ pub fn Survey.includes(self, folder: Metadata) -> Bool {
 
 // The rest defines the terms in the claims above.
 
-// What's in the trench is below one of `top_names`. What's outside it is never a folder above it,
-// so no run of links can drag in the whole dig.
+// What's in the trench is below a name in its listing. What's outside it is never a folder above
+// it, so no run of links can drag in the whole dig.
 pub spec fn Survey.may_hold(self, path: [Text]) -> Bool {
   if holds(@trench, path) {
-    path.size == @trench.size or (@found.has(@trench) and @top_names.has(path[@trench.size]))
+    path.size == @trench.size
+      or (@found.has(@trench)
+        and @listings.get(@trench) is some(names)
+        and names.has(path[@trench.size]))
   } else {
     not holds(path, @trench)
   }

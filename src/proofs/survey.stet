@@ -24,5 +24,5 @@ spec fn Survey.extends(self, earlier: Survey) -> Bool {
     and (every path, metadata in @on_the_way {
       earlier.on_the_way.get(path) == metadata or @held.was_told_apart(path, metadata)
     })
-    and (not earlier.found.has(@trench) or @top_names == earlier.top_names)
+    and (not earlier.found.has(@trench) or @listings.get(@trench) == earlier.listings.get(@trench))
 }
