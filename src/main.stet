@@ -13,7 +13,7 @@ import ./archive { Archive }
 import ./build
 import ./held { CannotHold, Held, MayBeHeld, Request }
 import ./loans { Loan }
-import ./note { Note }
+import ./note { Note, note_text }
 import ./paths
 import ./plan { Plan }
 import ./report
@@ -81,9 +81,7 @@ fn run(options: Options) -> u8 {
   claim before build.make_copy(_, built, noted, _, _) {
     (noted is not none) == options.note
       and if noted is some(about) {
-        any report.note_text(described, _) returned text {
-          described == built and text == about.text
-        }
+        any note_text(described, _) returned text { described == built and text == about.text }
       }
   }
 
@@ -116,7 +114,7 @@ fn run(options: Options) -> u8 {
 
   plan = Plan.of(survey)
   borrowed = if options.why or options.note { loans.list(survey, plan) } else { List<Loan>() }
-  note: Note? = if options.note { Note.of(plan, report.note_text(plan, borrowed)) } else { none }
+  note: Note? = if options.note { Note.of(plan, note_text(plan, borrowed)) } else { none }
   explained = if options.why { borrowed } else { List<Loan>() }
   for draft in build.other_drafts(into) {
     Log.line(

@@ -1,5 +1,10 @@
-// The file that `--note` puts at the top of the copy. Its words come from src/report.stet.
+// The file that `--note` puts at the top of the copy. It goes to someone else, so it must never
+// give a path in a held folder or beyond the archive, or say where the archive is.
+import ./loans { Loan }
 import ./plan { Entry, Plan }
+import ./resolver { DeadEnd }
+import ./survey { Reason }
+import ./wording { left_out_line, shown, totals, why_lines }
 
 pub data Note { name: Text, text: Text }
 
@@ -24,6 +29,35 @@ pub fn Note.of(plan: Plan, text: Str) -> Note {
   }
 
   Note { name, text }
+}
+
+// It only counts what's held back, and gives no link's text, which could name something held.
+pub fn note_text(plan: Plan, loans: [Loan]) -> Text {
+  require plan.entries.size > 0
+
+  trench = plan.layout.trench
+  origin: Text = if trench.is_empty() { "the whole archive" } else { shown(trench) }
+  left_out = plan.omissions.map(omission => {
+    left_out_line(shown(omission.source), discreet_reason(omission.reason))
+  })
+
+  "Copied from {origin}.\n{why_lines(loans)}{left_out.join("")}In all: {totals(plan)}.\n"
+}
+
+// Some of these read the same as the report's. They're kept apart from those on purpose, so that
+// adding a path to one there can't put it in the note.
+fn discreet_reason(reason: Reason) -> Text {
+  match reason {
+    :unreadable => "you don't have permission to read it"
+    :special => "it's a pipe, a socket or a device"
+    :dead_end(DeadEnd { obstacle: :blocked(_), .. }) => "it can't be followed"
+    :dead_end(_) => "broken, it leads nowhere"
+    :beyond(_) => "refused, it leads beyond the archive"
+    :ancestor([]) => "refused, it leads back up to the whole archive"
+    :ancestor(target) => "refused, it leads back up to {shown(target)}"
+    :target_left_out(target) => "it leads to {shown(target)}, which couldn't be copied"
+    :too_far => "the way to its target in the copy is too long for a link to hold"
+  }
 }
 
 spec fn has_at_top(entries: [Entry], lower_name: Str) -> Bool {
