@@ -5,13 +5,11 @@ import signal
 import subprocess
 import time
 
-
-def command(trench):
-    return [os.environ["PROGRAM"], f"dig/{trench}", "--archive", "dig", "--into", "out"]
+import program
 
 
 def copy(trench, exit_code=0, options=()):
-    run = subprocess.run([*command(trench), *options], capture_output=True, text=True)
+    run = program.run(program.command(f"dig/{trench}", *options))
     assert run.returncode == exit_code, (run.returncode, run.stdout[-500:], run.stderr[-500:])
     return run.stdout
 
@@ -146,7 +144,7 @@ def interrupted(by):
     write("dig/slow/scan")
     os.truncate("dig/slow/scan", 1 << 40)
     before = set(os.listdir("out"))
-    process = subprocess.Popen(command("slow"), stderr=subprocess.DEVNULL)
+    process = subprocess.Popen(program.command("dig/slow"), stderr=subprocess.DEVNULL)
     try:
         while set(os.listdir("out")) == before and process.poll() is None:
             time.sleep(0.01)

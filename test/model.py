@@ -6,14 +6,15 @@ import random
 import re
 import shutil
 import stat
-import subprocess
+
+import program
 
 TRENCH = "dig/all/t"
 
 
 def make_archive(rng):
     folders = ["dig", "dig/all", TRENCH, "dig/plans", "dig2"]
-    for folder in folders + ["out"]:
+    for folder in folders:
         os.makedirs(folder)
     files, links = [], []
     for number in range(rng.randrange(10, 45)):
@@ -163,9 +164,8 @@ def in_copy(path):
 
 
 def run_with(holds, *options):
-    command = [os.environ["PROGRAM"], TRENCH, "--archive", "dig", "--into", "out", *options]
-    command += [word for hold in holds for word in ["--hold", hold]]
-    return subprocess.run(command, capture_output=True, text=True)
+    holding = [word for hold in holds for word in ["--hold", hold]]
+    return program.run(program.command(TRENCH, *options, *holding))
 
 
 def give_access_times():
@@ -280,9 +280,7 @@ def check_holds(rng):
 
 os.umask(0o022)
 for seed in range(300):
-    os.mkdir(f"case-{seed}")
-    os.chdir(f"case-{seed}")
-    try:
+    with program.new_folder(f"seed {seed}"):
         rng = random.Random(seed)
         make_archive(rng)
         if seed >= 200:
@@ -293,7 +291,3 @@ for seed in range(300):
         if seed % 5 == 0:
             add_upper_case_names()
             check_holds(rng)
-    except Exception:
-        print(f"failed with seed {seed}")
-        raise
-    os.chdir("..")

@@ -7,8 +7,9 @@ import os
 import random
 import stat
 import struct
-import subprocess
 import sys
+
+import program
 
 ACCESS, DEFAULT = "system.posix_acl_access", "system.posix_acl_default"
 OWNER, USER, OWNING_GROUP, GROUP, MASK, OTHERS = 1, 2, 4, 8, 16, 32
@@ -56,10 +57,8 @@ def give_up_chown():
 
 
 def copy(may_chown=True, archive="dig", options=()):
-    command = [os.environ["PROGRAM"], "dig/t", "--archive", archive, "--into", "out", *options]
-    run = subprocess.run(
-        command, capture_output=True, text=True, preexec_fn=None if may_chown else give_up_chown
-    )
+    command = program.command("dig/t", *options, archive=archive)
+    run = program.run(command, preexec_fn=None if may_chown else give_up_chown)
     assert run.returncode == 0, run
     return run.stderr
 
@@ -192,17 +191,6 @@ def skip(why):
     sys.exit(0)
 
 
-def in_new_folder(name, case):
-    os.makedirs(f"{name}/out")
-    os.chdir(name)
-    try:
-        case()
-    except Exception:
-        print(f"failed in {name}")
-        raise
-    os.chdir("..")
-
-
 if (os.geteuid(), os.getegid()) != (0, 0):
     skip("it takes root to make files of other groups")
 try:
@@ -218,7 +206,9 @@ for case in [
     the_trench_is_the_whole_archive,
     the_note_is_for_those_who_see_every_folder,
 ]:
-    in_new_folder(case.__name__, case)
+    with program.new_folder(case.__name__):
+        case()
 for seed in range(200):
-    in_new_folder(f"seed-{seed}", lambda: random_permissions(random.Random(seed)))
-    in_new_folder(f"note-{seed}", lambda: random_note(random.Random(seed)))
+    for case in [random_permissions, random_note]:
+        with program.new_folder(f"{case.__name__} with seed {seed}"):
+            case(random.Random(seed))
