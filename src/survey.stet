@@ -206,7 +206,15 @@ fn Survey.add_tree(edit self, source: Archive, top: [Text]) {
 
     if @found.has(path) or @left_out.has(path) { continue }
     metadata = look_at(source, path)
-    if @held.has(source, path, metadata) {
+    is_held = @held.has(source, path, metadata)
+
+    // Those looks listed nothing and changed nothing, which is slow for the prover to see later.
+    prove every link in @unfollowed { @may_keep(link) }
+    prove every known: Names {
+      if was_listed(known) { @has_seen(known) or waiting.has(known) or known == path }
+    }
+
+    if is_held {
       if path == top { fail source.error(path, :changed) }  // It wasn't held a moment ago.
       @hold_back(path, form_of(path, metadata, @held))
       continue
@@ -346,6 +354,8 @@ fn Survey.borrow(edit self, source: Archive, target: [Text]) {
 
 fn Survey.add_to_way(edit self, source: Archive, folder: [Text]) {
   proved require folder.size > 0 and not holds(@trench, folder) and @has_way_down(folder)
+  claim identical(self, Survey { ..old self, on_the_way: @on_the_way })
+  claim if succeeds { @extends(old self) and @on_the_way.has(folder) }
 
   metadata = look_at(source, folder)
   if metadata.kind is not :folder or @held.has(source, folder, metadata) {
