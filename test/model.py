@@ -177,54 +177,103 @@ def give_access_times():
     return times
 
 
-def check(holds):
-    held = held_by(holds)
-    paths, firsts = rounds(held)
-    targets = {link: final_target(link) for link in filter(os.path.islink, paths)}
-    kept = paths - {link for link, target in targets.items() if target not in paths}
-    dropped = {link for link in paths - kept if targets[link] not in held}
-    held_back = held_lines(held, paths)
+class Model:
+    """What a run with these `holds` should do with the archive as it is now."""
 
+    def __init__(self, holds):
+        held = held_by(holds)
+        paths, firsts = rounds(held)
+        targets = {link: final_target(link) for link in filter(os.path.islink, paths)}
+        self.kept = paths - {link for link, target in targets.items() if target not in paths}
+        self.left_out = {link for link in paths - self.kept if targets[link] not in held}
+        self.held_lines = held_lines(held, paths)
+        self.why_lines = why_lines(firsts, self.kept)
+        self.names = {"moved"}
+        for name in map(in_copy, self.kept):
+            while name != "moved":
+                self.names.add(name)
+                name = os.path.dirname(name)
+
+
+def check(holds):
+    """Makes a copy and moves it to moved/, where each rule is checked."""
+    model = Model(holds)
     preview = run_with(holds, "--preview")
     with_why = run_with(holds, "--preview", "--why")
     access_times = give_access_times()
     run = run_with(holds)
-    assert run.returncode == preview.returncode == (1 if dropped else 0), run
+    assert run.returncode == preview.returncode == (1 if model.left_out else 0), run
     os.rename("out/t", "moved")
-    for path, accessed in access_times.items():  # This comes before the copy is listed or read.
+
+    check_access_times(access_times)  # This has to come before the copy is listed or read.
+    check_names(model)
+    check_modes_and_modified_times(model)
+    check_symbolic_links(model)
+    check_bytes(model)
+    check_hard_links(model)
+    check_held_lines(model, run)
+    check_left_out_lines(model, run)
+    check_preview(model, preview)
+    check_why_lines(model, preview, with_why)
+    check_note(model, holds, run)
+    shutil.rmtree("moved")
+
+
+def check_access_times(access_times):
+    for path, accessed in access_times.items():
         if os.path.lexists(in_copy(path)):
             assert os.lstat(in_copy(path)).st_atime_ns == accessed, path
 
-    *report, totals = run.stdout.splitlines()
-    assert report[:len(held_back)] == held_back
-    assert (f", {len(held_back)} held back" in totals) if held_back else ("held" not in totals)
-    explained = {line[10:].split(" -> ")[0] for line in report[len(held_back):]}
-    assert explained == set(map(named, dropped))
 
-    names = {"moved"}
-    for name in map(in_copy, kept):
-        while name != "moved":
-            names.add(name)
-            name = os.path.dirname(name)
-    assert tree("moved") == names
-    listing = preview.stdout.splitlines()
-    assert len(listing) == len(names) + len(held_back) + len(dropped)
-    listing[len(names) - 1:len(names) - 1] = why_lines(firsts, kept)
-    assert with_why.stdout.splitlines() == listing
+def check_names(model):
+    assert tree("moved") == model.names
 
-    inodes = set()
-    for path in kept:
+
+def check_modes_and_modified_times(model):
+    for path in model.kept:
         old, new = os.lstat(path), os.lstat(in_copy(path))
         assert (old.st_mode, old.st_mtime_ns) == (new.st_mode, new.st_mtime_ns), path
-        if stat.S_ISLNK(old.st_mode):
-            assert final_target(in_copy(path)) == in_copy(final_target(path)), path
-        elif stat.S_ISREG(old.st_mode):
-            with open(path, "rb") as original, open(in_copy(path), "rb") as copy:
-                assert original.read() == copy.read(), path
-            inodes.add((old.st_ino, new.st_ino))
+
+
+def check_symbolic_links(model):
+    for link in filter(os.path.islink, model.kept):
+        assert final_target(in_copy(link)) == in_copy(final_target(link)), link
+
+
+def check_bytes(model):
+    for path in filter(is_file, model.kept):
+        with open(path, "rb") as original, open(in_copy(path), "rb") as copy:
+            assert original.read() == copy.read(), path
+
+
+def check_hard_links(model):
+    """Two names share a file in the copy just when they did before."""
+    files = filter(is_file, model.kept)
+    inodes = {(os.lstat(path).st_ino, os.lstat(in_copy(path)).st_ino) for path in files}
     assert len(inodes) == len({old for old, _ in inodes}) == len({new for _, new in inodes})
-    check_note(holds, run, why_lines(firsts, kept) + list(map(noted, in_order(dropped))))
-    shutil.rmtree("moved")
+
+
+def check_held_lines(model, run):
+    *report, totals = run.stdout.splitlines()
+    count = len(model.held_lines)
+    assert report[:count] == model.held_lines
+    assert (f", {count} held back" in totals) if count else ("held" not in totals)
+
+
+def check_left_out_lines(model, run):
+    lines = run.stdout.splitlines()[len(model.held_lines):-1]
+    assert {line[10:].split(" -> ")[0] for line in lines} == set(map(named, model.left_out))
+
+
+def check_preview(model, preview):
+    """The copy's top has no line, but the totals do."""
+    expected = len(model.names) + len(model.held_lines) + len(model.left_out)
+    assert len(preview.stdout.splitlines()) == expected
+
+
+def check_why_lines(model, preview, with_why):
+    lines, listed = preview.stdout.splitlines(), len(model.names) - 1
+    assert with_why.stdout.splitlines() == lines[:listed] + model.why_lines + lines[listed:]
 
 
 def noted(link):
@@ -246,10 +295,11 @@ def check_gives_nothing_away(note, holds):
         assert "/" not in word or re.sub(r"(?<=.)[/:,.]$", "", word) in public, word
 
 
-def check_note(holds, plain, lines):
+def check_note(model, holds, plain):
     """Compares a copy that has a note with the `plain` run's, which is in moved/."""
     *report, last = plain.stdout.splitlines()
-    lines = ["Copied from all/t.", *lines, last.replace("Made out/t:", "In all:")]
+    left_out = map(noted, in_order(model.left_out))
+    lines = ["Copied from all/t.", *model.why_lines, *left_out, last.replace("Made out/t:", "In all:")]
     text = "".join(f"{line}\n" for line in lines).encode()
 
     run = run_with(holds, "--note")
