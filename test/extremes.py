@@ -1,5 +1,7 @@
 #!/usr/bin/env python3
-"""Runs the built program on what's large, deep or long, and interrupts it."""
+"""Runs the built program on what's large, deep or long, and interrupts it.
+
+Each case starts in a folder of its own, with just dig/plan and an empty out/."""
 import os
 import signal
 import subprocess
@@ -29,17 +31,23 @@ def descend(top, names, make=False):
     return fd
 
 
-def many_files():
+def make_many(top):
+    """Makes 5,000 files, each with a hard link, and with a symbolic link to dig/plan beside it."""
     for layer in range(50):
-        os.makedirs(f"dig/many/{layer}")
+        os.makedirs(f"{top}/{layer}")
         for find in range(100):
-            write(f"dig/many/{layer}/{find}")
-            os.link(f"dig/many/{layer}/{find}", f"dig/many/{layer}-{find}")
-            os.symlink("../../plan", f"dig/many/{layer}/{find}.plan")
+            write(f"{top}/{layer}/{find}")
+            os.link(f"{top}/{layer}/{find}", f"{top}/{layer}-{find}")
+            os.symlink("../../plan", f"{top}/{layer}/{find}.plan")
+
+
+def many_files():
+    make_many("dig/many")
     assert "5,001 files (20,004 bytes), 51 folders, 5,000 hard links, 5,000 symbolic" in copy("many")
 
 
 def many_holds():
+    make_many("dig/many")
     holds = [f"--hold=dig/many/{layer}-{find}" for layer in range(50) for find in range(100)]
     report = copy("many", options=["--name", "held", "--hold", "dig/plan", *holds]).splitlines()
     assert report[:2] == ["held      many/0/0 = many/0-0", "held      many/0/0.plan -> ../../plan"]
@@ -72,7 +80,7 @@ def many_rounds():
     for number in range(2_000):
         os.makedirs(f"dig/round-{number}")
         os.symlink(f"../round-{number + 1}", f"dig/round-{number}/next")
-    os.rename("dig/many", "dig/round-2000")
+    make_many("dig/round-2000")
     assert copy("round-0", options=["--why", "--preview"]).splitlines()[-4:-1] == [
         "why       round-1999/ (0 files, 0 bytes) for round-1998/next",
         "why       round-2000/ (5,000 files, 20,000 bytes) for round-1999/next",
@@ -140,31 +148,41 @@ def the_longest_link_that_the_kernel_takes():
 
 def interrupted(by):
     signal.signal(by, signal.SIG_DFL)  # Under nohup, the program would inherit an ignored signal.
-    os.makedirs("dig/slow", exist_ok=True)
+    os.makedirs("dig/slow")
     write("dig/slow/scan")
     os.truncate("dig/slow/scan", 1 << 40)
-    before = set(os.listdir("out"))
     process = subprocess.Popen(program.command("dig/slow"), stderr=subprocess.DEVNULL)
     try:
-        while set(os.listdir("out")) == before and process.poll() is None:
+        while not os.listdir("out") and process.poll() is None:
             time.sleep(0.01)
         process.send_signal(by)
         assert process.wait(60) == -by
     finally:
         process.kill()
-    assert set(os.listdir("out")) == before
+    assert not os.listdir("out")
 
 
-os.makedirs("dig")
-os.makedirs("out")
-write("dig/plan")
-many_files()
-many_holds()
-overlapping_holds()
-many_rounds()
-a_long_note()
-far_more_hops_than_the_kernel_follows()
-paths_longer_than_the_kernel_takes()
-the_longest_link_that_the_kernel_takes()
-interrupted(signal.SIGTERM)
-interrupted(signal.SIGHUP)
+def terminated():
+    interrupted(signal.SIGTERM)
+
+
+def hung_up():
+    interrupted(signal.SIGHUP)
+
+
+for case in [
+    many_files,
+    many_holds,
+    overlapping_holds,
+    many_rounds,
+    a_long_note,
+    far_more_hops_than_the_kernel_follows,
+    paths_longer_than_the_kernel_takes,
+    the_longest_link_that_the_kernel_takes,
+    terminated,
+    hung_up,
+]:
+    with program.new_folder(case.__name__):
+        os.mkdir("dig")
+        write("dig/plan")
+        case()
