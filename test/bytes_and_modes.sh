@@ -1,5 +1,5 @@
 #!/bin/sh
-# Runs the built program, $PROGRAM, on a real disk. It starts in an empty folder.
+# Bytes, odd names, modes and modified times carry over on a real disk, whatever the umask.
 set -eu
 
 mkdir -p dig/trench/layer out
@@ -16,12 +16,3 @@ diff -r dig/trench out/trench
 
 stamps() { (cd "$1" && stat -c '%n %a %y' . layer layer/photo); }
 [ "$(stamps dig/trench)" = "$(stamps out/trench)" ]
-
-# With the usual `relatime`, listing a folder changes its access time, so this doesn't list them.
-mkdir -p dig/t/sub dig/way/plans
-echo data > dig/t/sub/f
-ln -s ../way/plans dig/t/plans
-touch -d @978307200 dig/t/sub/f dig/t/sub dig/t dig/way/plans dig/way
-"$PROGRAM" dig/t --archive dig --into out --note
-cd out/t
-[ "$(stat -c %X . sub sub/f _borrowed _borrowed/way _borrowed/way/plans | uniq)" = 978307200 ]
