@@ -1,11 +1,112 @@
 # standalone
 
-Copies one folder of a heavily linked archive so that it stands alone. For Linux.
+`standalone` is a Linux command that copies one folder out of a heavily linked archive, so that the
+copy works on its own. It's meant for an archaeologist who wants to send a colleague the folder for
+one trench, although that folder has links to site plans elsewhere in the dig. Links within the
+folder keep working, and what the other links lead to is *borrowed*, which means that it's brought
+into the copy. Nothing is ever taken from beyond the archive, and whatever is left out is explained.
+
+The main rules, such as that nothing goes missing silently, are proved of the list of what to copy.
+Following links, writing the bytes and printing the report are only tested.
+[How far it's checked](#how-far-its-checked) says where each proof stops.
+
+## Try it
+
+Build the program at the top of this project, and go to an empty folder:
+
+    stet build
+    alias standalone="$PWD/tmp/main"
+    cd "$(mktemp -d)"
+
+Make a small dig. Its trench has a photo with two names, a link to a site plan, and a link back up
+to the whole dig.
+
+```sh
+mkdir -p dig/trench-7/layer-2 dig/trench-7/finds dig/plans outbox
+echo photo > dig/trench-7/finds/17.jpg
+ln dig/trench-7/finds/17.jpg dig/trench-7/layer-2/pot.jpg
+echo plan > dig/plans/site.pdf
+ln -s ../plans/site.pdf dig/trench-7/plan.pdf
+ln -s .. dig/trench-7/everything
+```
+
+Name the folder, the archive that it may borrow from and the destination. With `--preview`, the
+program lists what the copy would have, and makes nothing.
+
+```sh
+standalone dig/trench-7 --archive dig --into outbox --preview
+```
+
+```text
+borrow    _borrowed/
+borrow    _borrowed/plans/
+borrow    _borrowed/plans/site.pdf (5 bytes)
+copy      finds/
+copy      finds/17.jpg (6 bytes)
+copy      layer-2/
+copy      layer-2/pot.jpg = finds/17.jpg
+copy      plan.pdf -> _borrowed/plans/site.pdf
+left out  trench-7/everything -> ..: refused, it leads back up to the whole archive
+Would make outbox/trench-7: 2 files (11 bytes), 4 folders, 1 hard link, 1 symbolic link, 1 borrowed in _borrowed, 1 left out.
+```
+
+Without `--preview`, it makes the copy. It exits with 1 here, because one link is left out.
+
+```sh
+standalone dig/trench-7 --archive dig --into outbox
+```
+
+```text
+left out  trench-7/everything -> ..: refused, it leads back up to the whole archive
+Made outbox/trench-7: 2 files (11 bytes), 4 folders, 1 hard link, 1 symbolic link, 1 borrowed in _borrowed, 1 left out.
+```
+
+The copy's link to the site plan still works after the copy has been moved away from the dig.
+
+```sh
+mv outbox/trench-7 sent
+readlink sent/plan.pdf
+cat sent/plan.pdf
+```
+
+```text
+_borrowed/plans/site.pdf
+plan
+```
+
+## Running it
 
     standalone FOLDER --archive ARCHIVE --into DESTINATION [--name NAME]
                [--hold PATH]... [--why] [--note] [--preview]
 
-The copy appears in the existing folder DESTINATION, in one rename, and never replaces anything.
+FOLDER, which this page also calls *the trench*, has to be in ARCHIVE. The copy appears in the
+existing folder DESTINATION, in one rename, and never replaces anything. It has FOLDER's name unless
+you give it another with `--name`.
+
+A run begins with a *survey*, which looks through the folders and changes nothing. From that it
+makes the *plan*, which is the list of what to make. A preview prints the plan, and a real run
+carries it out. A run takes about 1 KB of memory for each name, and 330,000 names took under 20
+seconds.
+
+## Exit codes and failures
+
+| Exit code | Meaning |
+|-|-|
+| 0 | Everything that isn't held back was copied, or would be. |
+| 1 | Everything was copied, or would be, apart from what's held back or listed as left out. |
+| 2 | No copy was made. If a file or a folder changed midway, run it again. |
+| 3 | The work was done, but the report couldn't be printed or the copy's name couldn't be synced. |
+
+A failure or Ctrl-C removes the unfinished copy. A kill or a power cut leaves it as a hidden
+`.standalone-unfinished-…` folder, which the next run points out.
+
+A run fails, and so does a preview, if a folder that's copied whole has a name added, removed or
+replaced between its listing and the end of the survey. The message names the folder.
+
+A preview doesn't check that DESTINATION can be written, that it has room, or what it can keep.
+
+## What's copied
+
 Hard links stay shared, and modes, times and holes carry over. What happens to a symbolic link
 depends on where it finally leads, after any number of hops:
 
@@ -97,7 +198,8 @@ disk can hold them. Otherwise its permissions are narrowed, so that nobody new g
 | has an ACL, and the ACL or the group can't be kept | no rights |
 | may or may not have an ACL | no rights |
 
-Default ACLs aren't copied, and the copy doesn't take on the destination's.
+Default ACLs aren't copied, and the copy doesn't take on the destination's. A file keeps its
+set-user-ID bit only if its owner stays the same, and its set-group-ID bit only if its group does.
 
 ## What wasn't kept
 
@@ -112,50 +214,6 @@ An item is a file, a folder or a symbolic link, and hard links count once. "Firs
 preview's order, after the top, which is `.`. A modified time counts if it's off by more than two
 seconds. On a disk that doesn't keep modes, such as exFAT, anyone may be able to read the copy, and
 Stet's runtime adds a warning of its own.
-
-## Try it
-
-`stet build` writes the program to tmp/main. With that on your PATH as `standalone`:
-
-    mkdir -p dig/trench-7/layer-2 dig/trench-7/finds dig/plans outbox
-    echo photo > dig/trench-7/finds/17.jpg
-    ln dig/trench-7/finds/17.jpg dig/trench-7/layer-2/pot.jpg
-    echo plan > dig/plans/site.pdf
-    ln -s ../plans/site.pdf dig/trench-7/plan.pdf
-    ln -s .. dig/trench-7/everything
-    standalone dig/trench-7 --archive dig --into outbox --preview
-
-That prints the following. Without `--preview` it makes outbox/trench-7, and prints only what was
-left out and the totals.
-
-    borrow    _borrowed/
-    borrow    _borrowed/plans/
-    borrow    _borrowed/plans/site.pdf (5 bytes)
-    copy      finds/
-    copy      finds/17.jpg (6 bytes)
-    copy      layer-2/
-    copy      layer-2/pot.jpg = finds/17.jpg
-    copy      plan.pdf -> _borrowed/plans/site.pdf
-    left out  trench-7/everything -> ..: refused, it leads back up to the whole archive
-    Would make outbox/trench-7: 2 files (11 bytes), 4 folders, 1 hard link, 1 symbolic link, 1 borrowed in _borrowed, 1 left out.
-
-| Exit code | Meaning |
-|-|-|
-| 0 | Everything that isn't held back was copied, or would be. |
-| 1 | The same, apart from what's listed as left out. |
-| 2 | No copy was made. If a file or a folder changed midway, run it again. |
-| 3 | The work was done, but the report couldn't be printed or the copy's name couldn't be synced. |
-
-A run begins with a *survey* of the folders. It fails, and so does a preview, if a folder that's
-copied whole has a name added, removed or replaced between its listing and the end of the survey.
-The message names the folder.
-
-A preview doesn't check that DESTINATION can be written, that it has room, or what it can keep.
-
-A failure or Ctrl-C removes the unfinished copy. A kill or a power cut leaves it as a hidden
-`.standalone-unfinished-…` folder, which the next run points out.
-
-It takes about 1 KB of memory for each name, and 330,000 names took under 20 seconds.
 
 ## Limits
 
@@ -196,16 +254,17 @@ It takes about 1 KB of memory for each name, and 330,000 names took under 20 sec
 
 ## How far it's checked
 
-**Proved,** whatever the disk answers. Each item also says where its proof stops. The *survey* is
-the first look through the folders, and the *plan* is the list of what to make, as a preview shows
-it. Three gaps are shared:
+### Proved
+
+These rules are proved whatever the disk answers, and each says where its proof stops. They also
+share three gaps:
 - The rules are about what the survey saw. That no folder's names changed under it is checked on
   every run, within the limit above.
 - What's printed, and what the note says, are only tested. That includes every line and total.
 - A program that failed every run would keep these rules too. That a good run succeeds is only
   tested.
 
-The rules:
+These are the rules:
 - **Nothing goes missing silently.** Each folder that's copied whole was listed, and every name in
   that listing is planned, held back or left out. Nothing in the plan is skipped, and the exit code
   is 0 only if nothing is left out. That a thing is left out only for a good reason, and that the
@@ -247,7 +306,8 @@ The rules:
 - **A preview** makes no call that changes a file.
 - **No index, size or offset** in the program's own code can go out of range and crash it.
 
-**Checked on every run**
+### Checked on every run
+
 - Files are opened from the archive's own handle, with no link followed, so a swapped link can't
   lead beyond it.
 - A file that's replaced or changed while it's being copied fails the run, as does a name that the
@@ -259,39 +319,66 @@ The rules:
   reports one thing and stores another goes unnoticed.
 - Nothing can be written outside DESTINATION.
 
-**Only tested**
-- On a simulated disk: hard links, modes, owners, times and the explanations; look-alike files on
-  different disks; a second mount of the trench; an archive that ignores case; a destination that
-  ignores case or has no links; and a swapped link, a replaced name, a second run, a look at the
-  unfinished copy, Ctrl-C, a kill, a power cut or a disk error at each file operation of a small
-  copy.
-- On a simulated disk too: the `held` and `why` lines, and a name that's swapped for a symbolic or
-  hard link to something held, at each file operation of a small copy.
-- On a simulated disk too: the warnings, against a model, with fixed modes and ext4's range of
-  times; a disk that refuses a group or an ACL, or only pretends to set it; and ACLs that can't be
-  read.
-- On a simulated disk too: the note, with a full disk, kills, power cuts and disk errors.
-- On a simulated disk too: a move within the trench, or from a held folder into it, at each file
-  operation; and random changes to what's held, with reused inode numbers, and birth times that are
-  right, wrong or missing.
-- On a real disk, in the middle of a survey: each kind of change to a name, in each kind of folder,
-  and a held file that's saved, deleted, edited or moved.
-- On a real disk, when run as root: 200 random sets of groups, ACLs and default ACLs, and 200 more
-  for the note, against a model of what Linux lets each person do.
-- On a real disk: holes, 300 random archives against a model in which the kernel resolves the links,
-  with and without `--hold`, `--why` and `--note`, a chain of 10,000 links, 5,000 PATHs, 500 that
-  overlap, 2,000 rounds of borrowing, a note of 10,000 lines, paths over 4,096 bytes, the longest
-  link, SIGTERM and SIGHUP.
-- Real mounts, and real disks that ignore case, aren't tested.
+### Only tested
+
+The tests below run on a simulated disk, unless they say that it's a real one. A *step* is one file
+operation of a small copy. Besides these, 300 random archives on a real disk are compared with a
+model in which the kernel resolves the links, with and without `--hold`, `--why` and `--note`. Real
+mounts, and real disks that ignore case, aren't tested.
+
+- **Files arrive as they were.** Tests cover bytes, hard links, modes, owners and times, and
+  look-alike files on different disks. Holes are tested on a real disk.
+- **Links lead where they did, and borrow just what they need.** Tests include a second mount of the
+  trench, and an archive that ignores case. A real disk gets a chain of 10,000 links, paths over
+  4,096 bytes and the longest link.
+- **Nothing comes from beyond the archive.** A name is swapped for a link at each step.
+- **What's left out is explained.** The explanations are compared word for word.
+- **A change during a run loses nothing silently.** At each step, a name is replaced, or a file is
+  rewritten or moved within the trench. On a real disk, each kind of change to a name is made in
+  each kind of folder, in the middle of a survey.
+- **The copy appears whole or not at all.** Each step gets a second run, Ctrl-C, a kill, a power cut
+  or a disk error. Tests also try a destination that ignores case or has no links. On a real disk, a
+  run is stopped by SIGTERM and by SIGHUP.
+- **Nobody new gets in.** The unfinished copy is looked at before each step. Tests also try a disk
+  that refuses a group or an ACL, or only pretends to set it, and ACLs that can't be read. On a real
+  disk, when the tests run as root, 200 random sets of groups, ACLs and default ACLs are compared
+  with a model of what Linux lets each person do.
+- **You're told what wasn't kept.** The warnings are compared with a model, on a disk that has fixed
+  modes and ext4's range of times.
+- **What's held stays out, and nothing else does.** Tests cover the `held` lines. At each step, a
+  name is swapped for a symbolic or hard link to something held, or something held is moved into the
+  trench. What's held also gets random changes, with reused inode numbers, and birth times that are
+  right, wrong or missing. On a real disk, a held file is saved, deleted, edited or moved in the
+  middle of a survey, and runs are given 5,000 PATHs, or 500 that overlap.
+- **`--why` names the right links.** Its lines are compared word for word, and a real disk gets
+  2,000 rounds of borrowing.
+- **The note is true, and gives nothing away.** Tests cover its text, name and mode, with a full
+  disk, kills, power cuts and disk errors. A real disk gets a note of 10,000 lines and, when the
+  tests run as root, 200 random sets of permissions for it.
 
 ## The code
 
-src/survey.stet finds what belongs in the copy, with src/resolver.stet to follow links and
-src/rules.stet to judge them. src/plan.stet turns that into a list, which src/build.stet makes and
-src/report.stet prints. All contents are read through src/archive.stet.
-src/held.stet finds what's held, before the survey, and src/loans.stet works out the `why` lines.
-src/permissions.stet passes on groups and ACLs, src/modes.stet chooses each mode, and
-src/losses.stet counts what wasn't kept. src/note.stet names the note.
+src/main.stet does these five things in order. NOTES.md has the rules that a change must keep.
 
-The main claims are on `Held.of`, `Survey`, `Survey.of` and `Plan.of`. Their terms are defined at the
-ends of those files, and their lemmas are in src/proofs.
+1. **Holding.** src/held.stet reads what the PATHs hold. Later, src/recognition.stet judges whether
+   something that the survey sees is one of those things.
+2. **The survey.** src/survey.stet finds what belongs in the copy, with src/resolver.stet to follow
+   links and src/rules.stet to judge them. src/access_times.stet keeps the times that the resolver's
+   listings would change. All contents are read through src/archive.stet.
+3. **The plan.** src/plan.stet turns the survey into a list, and src/layout.stet says where each
+   thing goes. src/loans.stet works out the `why` lines, and src/note.stet names and words the note,
+   which your colleague reads.
+4. **The copy.** src/build.stet makes it, and src/holes.stet finds the holes. src/permissions.stet
+   passes on groups and ACLs, src/modes.stet chooses each mode, and src/losses.stet counts what
+   wasn't kept.
+5. **The report.** src/report.stet words what only you read. The words that it shares with the note
+   are in src/wording.stet.
+
+The main claims are on `Held.of`, `Held.has`, `Survey`, `Survey.of` and `Plan.of`. Their terms are
+defined at the ends of those files, and their lemmas are in src/proofs.
+
+The tests of the whole program are in src/scenes, with a file for each topic, and their helpers are
+in src/main.tests. A module's own tests are beside it. src/trees.tests makes trees of files for both
+kinds, and src/disks.tests has their odd disks. The scripts for a real disk are in test/, and the
+Python ones share test/program.py. To check everything, run `stet prove --thorough`, and then
+`stet test --thorough --scripts`.
